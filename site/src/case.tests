@@ -1,17 +1,4 @@
-// A tile that's 5 wide and 8 long.
-fn tile(id: Size, around: Around, along: Size) -> Tile {
-  Tile { piece: Piece { id, material: :grit, width: 5, length: 8 }, around, along }
-}
-
-fn case_of(tiles: [Tile]) -> Case {
-  var case = Case()
-  for next in tiles {
-    if not case.has_room_for(next) { panic("the test's tiles don't fit") }
-    case.add(next)
-  }
-
-  case
-}
+import ./samples { case_of, tile }
 
 test "tiles may touch but not overlap" {
   case = case_of([tile(0, 10, 0)])

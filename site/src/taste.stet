@@ -1,0 +1,64 @@
+// What a larva would like its case to look like.
+import json { Json }
+import random { Rng }
+import ./case { Case, Tile, girth }
+import ./piece { Material }
+
+pub type Pattern = bands | spiral | stripes | chevrons | tips
+pub Pattern is Json
+
+// Whether it prefers small pieces or large ones.
+pub type Grain = fine | bold
+pub Grain is Json
+
+pub data Taste { ground: Material, accent: Material, pattern: Pattern, grain: Grain }
+  where ground != accent
+
+pub Taste is Json
+
+fn is_accented(pattern: Pattern, around: Int, along: Int) -> Bool {
+  match pattern {
+    :bands => along % 24 >= 12
+    :spiral => (around + along) % girth < 18
+    :stripes => around % (girth / 2) < girth / 4
+    :chevrons => (along + (around - girth / 2).abs()) % 30 < 13
+    :tips => along < 36 or along >= 66
+  }
+}
+
+// The material that it wants for a spot on its case.
+pub fn Taste.wants(self, around: Int, along: Int) -> Material {
+  if is_accented(@pattern, around % girth, along) { @accent } else { @ground }
+}
+
+// A tile is judged by the spot under its middle.
+pub fn Taste.likes(self, tile: Tile) -> Bool {
+  tile.piece.material == @wants(tile.around + tile.width() / 2, tile.along + tile.length() / 2)
+}
+
+// The percentage of a case's pieces that are what it wanted there, rounded down.
+pub fn Taste.percent_met(self, case: Case) -> Int? {
+  if case.tiles.is_empty() { return none }
+  case.tiles.count(tile => @likes(tile)) * 100 / case.tiles.size
+}
+
+spec fn differences(a: Taste, b: Taste) -> Int {
+  Int(a.ground != b.ground)
+    + Int(a.accent != b.accent)
+    + Int(a.pattern != b.pattern)
+    + Int(a.grain != b.grain)
+}
+
+pub fn Taste.passed_on(self, edit rng: Rng) -> Taste {
+  // A daughter differs from her mother in one liking at most.
+  claim differences(self, result) <= 1
+
+  material = Material.all[rng.below(Material.all.size)]
+  is_new = material != @ground and material != @accent
+  match rng.below(7) {
+    0 | 1 if is_new => Taste { ..self, ground: material }
+    2 | 3 if is_new => Taste { ..self, accent: material }
+    4 => Taste { ..self, grain: if @grain == :fine { :bold } else { :fine } }
+    else => Taste { ..self, pattern: Pattern.all[rng.below(Pattern.all.size)] }
+  }
+}
