@@ -1,6 +1,8 @@
 // Values that several modules' tests build on.
 import ./case { Around, Case, Tile }
+import ./larva { Jeweler, Larva }
 import ./piece { Material, Piece }
+import ./point { Point }
 import ./taste { Taste }
 
 // This wants lapis up to 12 from the tail, gold from there to 24, and so on.
@@ -19,4 +21,8 @@ pub fn case_of(tiles: [Tile]) -> Case {
   }
 
   case
+}
+
+pub fn larva_at(x: F64, y: F64) -> Larva {
+  Larva { jeweler: Jeweler { name: "Tess", taste: banded }, mouth: Point { x, y } }
 }
