@@ -42,22 +42,14 @@ pub fn ways_to_hold(piece: Piece, gaps: [Gap]) -> List<Fit> {
   ways
 }
 
-// Whether no piece, in any gap and either way round, fits better than `chosen`. If nothing was
-// chosen, it says that nothing fits at all.
-pub spec fn is_unbeaten(
-  chosen: Fit?,
-  case: Case,
-  taste: Taste,
-  pieces: [Piece],
-  gaps: [Gap],
-) -> Bool {
-  every piece in pieces {
-    every gap in gaps {
-      every is_turned: Bool {
-        rival = Fit { piece, gap, is_turned }
-        if case.has_room_for(rival.tile()) {
-          chosen is some(fit) and fit.flaws(taste) <= rival.flaws(taste)
-        }
+// Whether `chosen` is at least as good as this piece is in any gap, and either way round. If
+// nothing was chosen, it says that the piece doesn't fit at all.
+pub spec fn is_unbeaten(chosen: Fit?, case: Case, taste: Taste, piece: Piece, gaps: [Gap]) -> Bool {
+  every gap in gaps {
+    every is_turned: Bool {
+      rival = Fit { piece, gap, is_turned }
+      if case.has_room_for(rival.tile()) {
+        chosen is some(fit) and fit.flaws(taste) <= rival.flaws(taste)
       }
     }
   }
@@ -68,7 +60,7 @@ pub fn best_fit(case: Case, taste: Taste, pieces: [Piece], gaps: [Gap]) -> Fit? 
     pieces.has(fit.piece) and gaps.has(fit.gap) and case.has_room_for(fit.tile())
   }
 
-  claim is_unbeaten(result, case, taste, pieces, gaps)
+  claim every piece in pieces { is_unbeaten(result, case, taste, piece, gaps) }
 
   ways = pieces.flat_map(piece => ways_to_hold(piece, gaps))
   fits = ways.filter(fit => case.has_room_for(fit.tile()))

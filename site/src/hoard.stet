@@ -1,0 +1,113 @@
+// Where every piece is. Only the functions here can move one from place to place.
+import json { Json }
+import random { Rng }
+import ./case { Case, Tile }
+import ./current { Loose }
+import ./fitting { Fit, best_fit, is_unbeaten }
+import ./larva { Jeweler, Larva, Seat, larva_count }
+import ./piece { Material, Piece }
+import ./point { Point }
+import ./rim { Gap }
+
+// An empty case on the necklace.
+pub data Jewel { maker: Jeweler, case: Case }
+pub Jewel is Json
+
+// The pieces are numbered from 0 as they're scattered. There's a case for each larva's seat.
+pub type Hoard {
+  pub readonly basin: List<Loose>,
+  pub readonly cases: List<Case>,
+  pub readonly necklace: List<Jewel>,
+  pub readonly scattered: Size,
+}
+  claim @cases.size == larva_count
+  // Every piece that was scattered is in exactly one place, and there are no others.
+  claim every id: Size {
+    in_basin(@basin, id) + in_cases(@cases, id) + on_necklace(@necklace, id) == Int(id < @scattered)
+  }
+
+spec fn in_basin(basin: [Loose], id: Size) -> Int { basin.count(loose => loose.piece.id == id) }
+spec fn in_tiles(tiles: [Tile], id: Size) -> Int { tiles.count(tile => tile.piece.id == id) }
+spec fn in_cases(cases: [Case], id: Size) -> Int { cases.sum(case => in_tiles(case.tiles, id)) }
+
+spec fn on_necklace(necklace: [Jewel], id: Size) -> Int {
+  necklace.sum(jewel => in_tiles(jewel.case.tiles, id))
+}
+
+pub fn Hoard.new() -> Hoard {
+  Hoard { basin: [], cases: List.filled(larva_count, Case()), necklace: [], scattered: 0 }
+}
+
+pub fn Hoard.scatter(edit self, material: Material, position: Point, edit rng: Rng) {
+  claim @scattered == old @scattered + 1
+
+  @basin.push(Loose.dropped(Piece.random(@scattered, material, edit rng), position))
+  @scattered += 1
+}
+
+pub fn Hoard.drift(edit self, seconds: F64) {
+  for index in 0..@basin.size {
+    invariant every id: Size { in_basin(@basin, id) == in_basin(old @basin, id) }
+
+    @basin[index].drift(seconds)
+  }
+}
+
+// Gives the chosen pieces back to the current.
+pub fn Hoard.lift(edit self, is_chosen: pure fn(Piece) -> Bool) {
+  for index in 0..@basin.size {
+    invariant every id: Size { in_basin(@basin, id) == in_basin(old @basin, id) }
+
+    if is_chosen(@basin[index].piece) { @basin[index].lift() }
+  }
+}
+
+// Of the pieces that a larva has tried, she sets the best fit that's still within her reach.
+pub fn Hoard.build(edit self, seat: Seat, larva: Larva, tried: [Piece], gaps: [Gap]) -> Fit? {
+  claim if result is some(fit) {
+    any loose in old @basin { loose.piece == fit.piece and larva.can_reach(loose.position) }
+  }
+
+  claim if result is some(fit) {
+    @cases[seat].tiles == old @cases[seat].tiles + [fit.tile()]
+  } else {
+    identical(self, old self)
+  }
+
+  claim every loose in old @basin {
+    if tried.has(loose.piece) and larva.can_reach(loose.position) {
+      is_unbeaten(result, old @cases[seat], larva.jeweler.taste, loose.piece, gaps)
+    }
+  }
+
+  at_hand = @basin.filter(loose => tried.has(loose.piece) and larva.can_reach(loose.position))
+  fit = try best_fit(@cases[seat], larva.jeweler.taste, at_hand.map(loose => loose.piece), gaps)
+  index = @basin.find_where(loose => loose.piece == fit.piece) else panic("it came from the basin")
+  _ = @basin.remove(index)
+  @cases[seat].add(fit.tile())
+  fit
+}
+
+// Cuts a case down to `length`. What comes off falls back into the basin at `position`.
+pub fn Hoard.trim(edit self, seat: Seat, length: Size, position: Point) {
+  spec before = old @cases[seat].tiles
+  claim @cases[seat].tiles.size <= before.size
+    and @cases[seat].tiles == before[before.size - @cases[seat].tiles.size..]
+
+  trimmed = @cases[seat].trim(length)
+  for index, tile in trimmed {
+    invariant every id: Size {
+      in_basin(@basin, id) == in_basin(old @basin, id) + in_tiles(trimmed[..index], id)
+    }
+
+    @basin.push(Loose.dropped(tile.piece, position))
+  }
+}
+
+// Moves a case, just as it is, to the end of the necklace, and leaves its seat with none.
+pub fn Hoard.string(edit self, seat: Seat, take maker: Jeweler) {
+  claim @necklace == old @necklace + [Jewel { maker: old maker, case: old @cases[seat] }]
+  claim @cases[seat].tiles.is_empty()
+
+  @necklace.push(Jewel { maker, case: replace(edit @cases[seat], Case()) })
+}
