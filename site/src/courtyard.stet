@@ -1,0 +1,153 @@
+// The five larvae and their pieces, and what happens to them as time passes.
+import math { tau }
+import random { Rng }
+import ./foraging
+import ./hoard { Hoard }
+import ./larva { Jeweler, Larva, Seat, body_length, full_growth, larva_count, reach }
+import ./names
+import ./piece { Material, Piece }
+import ./point { Point }
+import ./rim { Gap }
+
+// Scattering stops at this many loose pieces, since more would bury the larvae.
+pub const capacity = 500
+
+pub const seconds_to_try_a_piece = 0.5
+pub const seconds_to_glue = 0.45
+const seconds_to_look_round = 0.4
+const seconds_to_trim = 1.0
+const seconds_to_pupate = 8.0
+
+pub type Courtyard { pub readonly hoard: Hoard, pub readonly larvae: List<Larva> }
+  claim @larvae.size == larva_count
+
+pub fn Courtyard.new(take hoard: Hoard, take larvae: List<Larva>) -> Courtyard {
+  require larvae.size == larva_count
+
+  Courtyard { hoard, larvae }
+}
+
+pub fn Courtyard.room(self) -> Size { max(capacity - @hoard.basin.size, 0) }
+
+// Drops `count` pieces round about `position`, or as many as there's room for.
+pub fn Courtyard.scatter(
+  edit self,
+  material: Material,
+  position: Point,
+  count: Size,
+  edit rng: Rng,
+) {
+  for _ in 0..min(count, @room()) {
+    offset = Point.polar(rng.float().sqrt() * 16.0, rng.float() * tau)
+    @hoard.scatter(material, position + offset, edit rng)
+  }
+}
+
+pub fn Courtyard.stir(edit self) { @hoard.lift(_ => true) }
+
+pub fn Courtyard.gaps(self, seat: Seat) -> List<Gap> {
+  rim.gaps(@hoard.cases[seat], @larvae[seat].leeway())
+}
+
+// Moves everything on by a fraction of a second, and returns those who flew away meanwhile.
+pub fn Courtyard.advance(edit self, seconds: F64, edit rng: Rng) -> List<Larva> {
+  @hoard.drift(seconds)
+  var flown = List<Larva>()
+  for seat in 0..larva_count {
+    @larvae[seat].seconds += seconds
+    spent = @larvae[seat].seconds
+    match copy @larvae[seat].activity {
+      :waiting => if spent >= seconds_to_look_round { @decide(seat) }
+      :fetching(piece) => @fetch(seat, piece, seconds)
+      :measuring(tried) => if spent >= F64(tried.size) * seconds_to_try_a_piece {
+        @choose(seat, tried)
+      }
+      :gluing => if spent >= seconds_to_glue { @decide(seat) }
+      :trimming => if spent >= seconds_to_trim { @trim(seat) }
+      :pupating => if spent >= seconds_to_pupate { flown.push(@emerge(seat, edit rng)) }
+    }
+  }
+
+  flown
+}
+
+fn Courtyard.decide(edit self, seat: Seat) {
+  case = @hoard.cases[seat]
+  is_grown = case.front() >= full_growth
+
+  // While she's growing, she lets about a row build up before she goes back to trim it.
+  overhang = if is_grown { 0 } else { 6 }
+  next: larva.Activity = if case.length() > body_length(case) + overhang {
+    :trimming
+  } else if is_grown {
+    :pupating
+  } else if foraging.next_goal(@larvae[seat], @hoard.basin, @gaps(seat)) is some(piece) {
+    :fetching(piece)
+  } else {
+    :waiting
+  }
+
+  @larvae[seat].begin(next)
+}
+
+fn Courtyard.fetch(edit self, seat: Seat, piece: Piece, seconds: F64) {
+  // Another larva may have taken it, or the water may have been stirred.
+  found = @hoard.basin.first_where(loose => loose.piece.id == piece.id and loose.is_settled())
+  goal = found?.position else return @decide(seat)
+  if @larvae[seat].mouth.distance_to(goal) <= reach * 0.6 {
+    tried = foraging.pieces_to_try(@larvae[seat], @hoard.basin, @gaps(seat))
+    @larvae[seat].begin(:measuring(tried))
+  } else {
+    @larvae[seat].mouth += @sidestep(seat) * seconds
+    @larvae[seat].crawl_toward(goal, seconds)
+  }
+}
+
+// She edges away from the others' cases as she walks. It's slower than her walk, so she clambers
+// over anyone who's right in her way.
+fn Courtyard.sidestep(self, seat: Seat) -> Point {
+  var push = Point {}
+  for other_seat, other in @larvae {
+    if other_seat == seat { continue }
+    for along in [10.0, 30.0, 50.0] {
+      away = @larvae[seat].behind(12.0) - other.behind(along)
+      push += Point.polar(max(28.0 - away.length(), 0.0) * 2.0, away.angle())
+    }
+  }
+
+  push.within(24.0)
+}
+
+fn Courtyard.choose(edit self, seat: Seat, tried: [Piece]) {
+  gaps = @gaps(seat)
+  if @hoard.build(seat, @larvae[seat], tried, gaps) is none {
+    // Tossing the rejects to the current keeps her from trying the same ones again.
+    @hoard.lift(piece => tried.has(piece))
+    @larvae[seat].misses += 1
+    @decide(seat)
+  } else {
+    @larvae[seat].misses = 0
+    @larvae[seat].begin(:gluing)
+  }
+}
+
+fn Courtyard.trim(edit self, seat: Seat) {
+  length = body_length(@hoard.cases[seat])
+  @hoard.trim(seat, length, @larvae[seat].behind(F64(length) + 14.0))
+  @decide(seat)
+}
+
+// The adult leaves her case for the necklace, and a daughter hatches where she was.
+fn Courtyard.emerge(edit self, seat: Seat, edit rng: Rng) -> Larva {
+  mother = copy @larvae[seat]
+  daughter = Jeweler {
+    name: names.nth(larva_count + @hoard.necklace.size),
+    mother: mother.jeweler.name,
+    generation: mother.jeweler.generation + 1,
+    taste: mother.jeweler.taste.passed_on(edit rng),
+  }
+
+  @hoard.string(seat, mother.jeweler)
+  @larvae[seat] = Larva { jeweler: daughter, mouth: mother.mouth, heading: mother.heading }
+  mother
+}

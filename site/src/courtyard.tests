@@ -1,0 +1,105 @@
+import random
+import ./case { Case, girth }
+import ./current { basin_radius }
+import ./founders
+
+const step = 0.1
+
+fn top_up(edit courtyard: Courtyard, materials: [Material], edit rng: Rng) {
+  for material in materials {
+    if courtyard.hoard.basin.count(loose => loose.piece.material == material) < 35 {
+      courtyard.scatter(material, Point.polar(100.0, rng.float() * tau), 8, edit rng)
+    }
+  }
+}
+
+// The courtyard after someone has kept it stocked with these materials for a while.
+fn tended(materials: [Material], seconds: Int) -> Courtyard {
+  var rng = random.new(7)
+  var courtyard = founders.courtyard(edit rng)
+  for _ in 0..seconds {
+    top_up(edit courtyard, materials, edit rng)
+    for _ in 0..10 { _ = courtyard.advance(step, edit rng) }
+  }
+
+  courtyard
+}
+
+fn percent_covered(case: Case) -> Int {
+  case.tiles.sum(tile => tile.width() * tile.length()) * 100 / (girth * case.length())
+}
+
+test "well supplied larvae leave close-set cases that follow their tastes" {
+  necklace = tended(Material.all, 480).hoard.necklace
+  expect necklace.size >= 7
+  for jewel in necklace {
+    expect 53 <= jewel.case.length() <= 62 and percent_covered(jewel.case) >= 75
+    expect (jewel.maker.taste.percent_met(jewel.case) else 0) >= 90
+  }
+}
+
+test "larvae that get nothing but grit still finish, in grit" {
+  last = tended([:grit], 600).hoard.necklace.last() else panic("nobody finished")
+  expect last.maker.generation > 1
+    and last.case.tiles.count(tile => tile.piece.material != :grit) < 5
+}
+
+test "with nothing scattered they use up the basin and wait, and go on when there's more" {
+  var courtyard = tended([], 420), rng = random.new(1)
+  expect courtyard.hoard.basin.is_empty()
+    and courtyard.larvae.all(larva => larva.activity == :waiting)
+  courtyard.scatter(:shell, Point {}, 5, edit rng)
+  for _ in 0..300 { _ = courtyard.advance(step, edit rng) }
+  expect courtyard.hoard.basin.count(loose => loose.piece.id >= courtyard.hoard.scattered - 5) < 5
+}
+
+test "scattering stops when the basin is full" {
+  var rng = random.new(1)
+  var courtyard = founders.courtyard(edit rng)
+  courtyard.scatter(:gold, Point {}, 1000, edit rng)
+  expect courtyard.hoard.basin.size == 500 and courtyard.room() == 0
+}
+
+// Compares one seat before and after a step, without using the code's own tests of reach.
+fn check_step(before: Courtyard, after: Courtyard, seat: Seat) {
+  (was, now) = (before.hoard.cases[seat].tiles[..], after.hoard.cases[seat].tiles[..])
+  larva = before.larvae[seat]
+  if after.larvae[seat].jeweler != larva.jeweler {
+    expect after.larvae[seat].jeweler.mother == larva.jeweler.name and now.is_empty()
+    expect after.hoard.necklace.any(
+      jewel => jewel.maker == larva.jeweler and jewel.case.tiles == was
+    )
+    (mothers, hers) = (larva.jeweler.taste, after.larvae[seat].jeweler.taste)
+    kept = [
+      mothers.ground == hers.ground,
+      mothers.accent == hers.accent,
+      mothers.pattern == hers.pattern,
+      mothers.grain == hers.grain,
+    ]
+    expect kept.count(is_kept => is_kept) >= 3
+  } else if now.size > was.size {
+    expect now[..now.size - 1] == was
+    source = before.hoard.basin.first_where(loose => loose.piece == now[was.size].piece)
+    offset = (source?.position else panic("it wasn't in the basin")) - larva.mouth
+    expect offset.x.hypot(offset.y) <= 24.0
+  } else {
+    expect now == was[was.size - now.size..]
+  }
+
+  expect after.larvae[seat].mouth.length() < basin_radius
+  expect larva.activity is not :fetching(_) or larva.seconds < 30.0
+}
+
+test "all five keep the rules at every step, while someone scatters and stirs" {
+  var rng = random.new(each(0..3))
+  var courtyard = founders.courtyard(edit rng)
+  for _ in 0..1500 {
+    if rng.chance(0.05) { top_up(edit courtyard, Material.all, edit rng) }
+    if rng.chance(0.003) { courtyard.stir() }
+    before = copy courtyard
+    _ = courtyard.advance(step, edit rng)
+    for seat in 0..larva_count { check_step(before, courtyard, seat) }
+  }
+
+  expect not courtyard.hoard.necklace.is_empty()
+}
