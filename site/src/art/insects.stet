@@ -1,0 +1,24 @@
+// The insects, seen from above and facing right.
+
+// How far her mouth is in front of her case's rim.
+pub const neck = 13.0
+
+// A larva without her case, whose rim would be at the origin.
+pub view Grub(length: Int) {
+  <path class="abdomen" d="M-3 0H{14 - length}"/>
+  <path class="segments" d="M-3 0H{13 - length}"/>
+  for side in [1, -1] {
+    <g class="legs" class.left={side < 0} transform="scale(1 {side})">
+      <path d="M0 3L1 8.5-1.5 12.5-1 14"/>
+      <path d="M3.5 3L7 8 7 12 8.5 13"/>
+      <path d="M6.5 2L10 6 14 4.5 15 3"/>
+    </g>
+  }
+  <rect class="plate pale" x="-2.5" y="-4.1" width="5" height="8.2" rx="2.2"/>
+  <rect class="plate" x="1.6" y="-3.7" width="4" height="7.4" rx="1.8"/>
+  <ellipse class="head" cx="10.2" rx="3.1" ry="2.8"/>
+  <rect class="plate" x="5" y="-3.2" width="3.4" height="6.4" rx="1.5"/>
+  <path class="markings" d="M-1.5 0H9.8L12-1M9.8 0L12 1"/>
+  <path class="eyes" d="M11.4-1.9h.1M11.4 1.9h.1"/>
+  <path class="glints" d="M11.5-2.1h.01M11.5 1.7h.01"/>
+}
