@@ -46,6 +46,8 @@ main > header {
 h1 { font-size: 2rem; font-weight: 500; line-height: 1.1; letter-spacing: 0; }
 main > header p { color: var(--faint-ink); }
 
+button[aria-pressed="true"] { color: var(--primary-foreground); background: var(--primary); }
+
 .courtyard { display: grid; justify-items: center; align-content: start; gap: 0.75rem; }
 .definitions { position: absolute; width: 0; height: 0; }
 

@@ -1,5 +1,8 @@
+import icons { Icon }
 import ./art/stones
+import ./session
 import ./views/basin { Basin }
+import ./views/dishes { Dishes }
 
 view Page() {
   <main class="light">
@@ -11,7 +14,20 @@ view Page() {
           "Five stream larvae build their cases from whatever you scatter. When they fly, the cases are yours."
         </p>
       </hgroup>
+      <Pace/>
     </header>
-    <section class="courtyard" aria-label="Courtyard"><Basin/></section>
+    <section class="courtyard" aria-label="Courtyard"><Basin/><Dishes/></section>
   </main>
+}
+
+view Pace() {
+  <div class="row">
+    <button on.click={session.toggle_pause()}>
+      <Icon name={if session.is_paused { icons.play } else { icons.pause }}/>
+      if session.is_paused { "Resume" } else { "Pause" }
+    </button>
+    <button aria-pressed={session.is_hurried} on.click={session.toggle_hurry()}>
+      <Icon name={icons.fast_forward}/>"Hurry ×{session.hurried_pace}"
+    </button>
+  </div>
 }

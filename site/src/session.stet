@@ -2,24 +2,49 @@
 import random
 import ./courtyard { Courtyard }
 import ./founders
+import ./piece { Material }
+import ./point { Point }
 
 // A longer gap between frames, as when the tab was hidden, counts as this many seconds.
 const longest_frame = 0.1
 
+pub const hurried_pace = 4
+
 var rng = random.new(Random.below(1 << 30))
 
 pub var courtyard = first_courtyard()
+pub var is_paused = false
+pub var is_hurried = false
+
+// How many pieces of each material are loose in the basin.
+pub live stock = Material.all.map(
+  material => @courtyard.hoard.basin.count(loose => loose.piece.material == material)
+)
 
 fn first_courtyard() -> Courtyard {
   var founding_rng = random.new(Random.below(1 << 30))
   founders.courtyard(edit founding_rng)
 }
 
+pub fn scatter(material: Material, position: Point, count: Size) {
+  @courtyard.scatter(material, position, count, edit @rng)
+}
+
+pub fn stir() { @courtyard.stir() }
+pub fn toggle_pause() { @is_paused = not @is_paused }
+pub fn toggle_hurry() { @is_hurried = not @is_hurried }
+
+fn advance(seconds: F64) { _ = @courtyard.advance(seconds, edit @rng) }
+
 task keep_time {
+  run while not @is_paused
+
   var last_frame = await Window.next_frame()
   loop {
     now = await Window.next_frame()
-    _ = @courtyard.advance(min((now - last_frame) / 1000.0, longest_frame), edit @rng)
+    seconds = min((now - last_frame) / 1000.0, longest_frame)
     last_frame = now
+    pace = if @is_hurried { hurried_pace } else { 1 }
+    for _ in 0..pace { advance(seconds) }
   }
 }

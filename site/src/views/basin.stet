@@ -1,16 +1,26 @@
 // The basin, seen from above.
 import ../art/insects { Grub, neck }
-import ../art/scenery { Floor, Layer, Surface, Wall }
+import ../art/scenery { Floor, Layer, Surface, Wall, extent }
 import ../art/stones { Stone }
 import ../art/tube { Tube }
 import ../case { Case }
 import ../current { Loose }
+import ../hand
 import ../larva { Larva, body_length }
 import ../point { Point }
 import ../session
 
 pub view Basin() {
-  <div class="basin" role="img" aria-label="The basin">
+  <div
+    class="basin"
+    role="img"
+    aria-label="The basin"
+    on.pointerdown={if event.button == 0 { hand.press(place_of(event)) }}
+    on.pointermove={hand.move(place_of(event))}
+    on.pointerup={hand.release()}
+    on.pointercancel={hand.release()}
+    on.contextmenu.prevent={}
+  >
     <Floor/>
     <Layer class="loose">
       for loose in session.courtyard.hoard.basin key loose.piece.id { <LoosePiece loose={loose}/> }
@@ -21,8 +31,18 @@ pub view Basin() {
       }
     </Layer>
     <Surface/>
+    <Layer>
+      for splash in hand.splashes {
+        <circle class="splash" cx={splash.position.x} cy={splash.position.y} r="30"/>
+      }
+    </Layer>
     <Wall/>
   </div>
+}
+
+fn place_of(event: PointerEvent) -> Point {
+  Point { x: event.x - event.width / 2.0, y: event.y - event.height / 2.0 }
+    * (extent * 2.0 / max(event.width, 1.0))
 }
 
 fn placement(position: Point, degrees: F64) -> Text {

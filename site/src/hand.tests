@@ -1,0 +1,74 @@
+import test_tabs { BrowserTab, css, wait }
+import ./visits { open_paused, stock }
+
+with test_tabs
+
+// Points at a place that's given as shares of the basin's width and height.
+fn point(tab: BrowserTab, across: F64, down: F64) {
+  box = tab.bounding_box(css(".basin"))
+  tab.point_at(css(".basin"), box.width * across, box.height * down)
+}
+
+fn newest_position(tab: BrowserTab) -> Point {
+  transform = tab.attribute(css(".loose use:last-child"), "transform") else panic("no pieces")
+  numbers =
+    transform.cut(')').0.replace("translate(", "").words().filter_map(word => word.to_float())
+  Point { x: numbers[0], y: numbers[1] }
+}
+
+test "a handful is twenty of the chosen material, and each is drawn" {
+  tab = open_paused()
+  var expected = stock(tab)
+  tab.click("Coral")
+  tab.click("Scatter a handful")
+  expected[2] += 20
+  expect stock(tab) == expected and tab.count(css(".loose use")) == expected.sum()
+}
+
+test "a tap drops a pinch where it's made, and the current takes gold to the middle" {
+  tab = open_paused()
+  before = stock(tab).sum()
+  tab.click("Gold")
+  point(tab, 0.75, 0.25)
+  tab.pointer_down()
+  tab.pointer_up()
+  wait(2s)
+  expect stock(tab).sum() == before + 5
+  expect newest_position(tab).distance_to(Point { x: 118.0, y: -118.0 }) < 18.0
+  tab.click("Resume")
+  wait(8s)
+  expect newest_position(tab).length() < 50.0
+}
+
+test "holding pours until the pointer is let go, but not while it's off the water" {
+  tab = open_paused()
+  before = stock(tab).sum()
+  point(tab, 0.5, 0.5)
+  tab.pointer_down()
+  wait(700ms)
+  expect stock(tab).sum() == before + 15
+  point(tab, 0.97, 0.5)
+  wait(1s)
+  tab.pointer_up()
+  point(tab, 0.5, 0.5)
+  wait(1s)
+  expect stock(tab).sum() == before + 15
+}
+
+test "a touch that's canceled stops pouring, and a right click never starts" {
+  tab = open_paused()
+  before = stock(tab).sum()
+  tab.right_click(css(".basin"))
+  tab.finger_down(css(".basin"), 200.0, 200.0)
+  tab.cancel_touch()
+  wait(1s)
+  expect stock(tab).sum() == before + 5
+}
+
+test "a full basin says so and takes no more" {
+  tab = open_paused()
+  while tab.is_enabled("Scatter a handful") { tab.click("Scatter a handful") }
+  tab.click(css(".basin"))
+  expect stock(tab).sum() == 500
+    and tab.is_visible("The basin is full. Let the larvae use some up.")
+}

@@ -1,0 +1,15 @@
+// What the page tests share.
+import test_tabs { BrowserTab, css, open_tab }
+
+// A tab in which time stands still until "Resume" is clicked.
+pub fn open_paused() -> BrowserTab {
+  tab = open_tab("/")
+  tab.set_frame_rate(10)
+  tab.click("Pause")
+  tab
+}
+
+// The numbers under the dishes.
+pub fn stock(tab: BrowserTab) -> List<Int> {
+  tab.texts(css(".dish small")).map(text => text.to_int() else panic("a dish has no number"))
+}
