@@ -7,7 +7,6 @@
   --ink: #33261a;
   --faint-ink: #6a5640;
   --paper: #fdf8ec;
-  --edge: #d9c7a4;
   --gilt: #e9c46a;
 }
 
@@ -44,11 +43,17 @@ main > header {
 }
 
 h1 { font-size: 2rem; font-weight: 500; line-height: 1.1; letter-spacing: 0; }
+h2 { font-size: 1.35rem; font-weight: 500; letter-spacing: 0; }
+h2 small { margin-left: 0.3rem; color: var(--faint-ink); font: 0.8rem var(--font-sans); }
 main > header p { color: var(--faint-ink); }
 
-button[aria-pressed="true"] { color: var(--primary-foreground); background: var(--primary); }
+main p { margin: 0; }
+main :is(.row, .actions) > button:where(:not(.primary)) { background: #fffcf4; box-shadow: inset 0 0 0 1px #cdb892; }
+main .row > button[aria-pressed="true"] { color: var(--primary-foreground); background: var(--primary); }
 
 .courtyard { display: grid; justify-items: center; align-content: start; gap: 0.75rem; }
+.panels { display: flex; flex-direction: column; gap: 1rem; z-index: 1; }
+.panel { flex-shrink: 0; overflow: hidden; border-radius: 0.9rem; box-shadow: 0.3rem 0.5rem 1.2rem #4a2c1040; }
 .definitions { position: absolute; width: 0; height: 0; }
 
 @media (max-width: 56rem) {

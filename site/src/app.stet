@@ -3,6 +3,7 @@ import ./art/stones
 import ./session
 import ./views/basin { Basin }
 import ./views/dishes { Dishes }
+import ./views/workbench { Workbench }
 
 view Page() {
   <main class="light">
@@ -17,6 +18,7 @@ view Page() {
       <Pace/>
     </header>
     <section class="courtyard" aria-label="Courtyard"><Basin/><Dishes/></section>
+    <div class="panels"><Workbench/></div>
   </main>
 }
 

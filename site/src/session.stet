@@ -2,6 +2,7 @@
 import random
 import ./courtyard { Courtyard }
 import ./founders
+import ./larva { Seat }
 import ./piece { Material }
 import ./point { Point }
 
@@ -15,6 +16,7 @@ var rng = random.new(Random.below(1 << 30))
 pub var courtyard = first_courtyard()
 pub var is_paused = false
 pub var is_hurried = false
+pub var watched: Seat = 0
 
 // How many pieces of each material are loose in the basin.
 pub live stock = Material.all.map(
@@ -31,6 +33,7 @@ pub fn scatter(material: Material, position: Point, count: Size) {
 }
 
 pub fn stir() { @courtyard.stir() }
+pub fn watch(seat: Seat) { @watched = seat }
 pub fn toggle_pause() { @is_paused = not @is_paused }
 pub fn toggle_hurry() { @is_hurried = not @is_hurried }
 

@@ -9,3 +9,18 @@ path { fill: none; stroke-linecap: round; stroke-linejoin: round; }
 .eyes { stroke: #1c1006; stroke-width: 1.4; }
 .glints { stroke: #fff; stroke-width: 0.4; }
 .legs path { stroke: #d9a45a; stroke-width: 0.9; }
+.legs path:nth-child(1) { transform-origin: 0 3px; }
+.legs path:nth-child(2) { transform-origin: 3.5px 3px; --beat: -0.16s; }
+.legs path:nth-child(3) { transform-origin: 6.5px 2px; }
+
+.walking .legs path, .working .legs path:last-child {
+  animation: stride 0.16s var(--beat, 0s) ease-in-out infinite alternate;
+}
+
+.walking .left path { animation-direction: alternate-reverse; }
+.grub.still .legs path { animation-play-state: paused; }
+.forebody { transition: translate 0.4s, scale 0.4s; }
+.withdrawn .forebody { translate: -15px; scale: 1 0.45; }
+.withdrawn > path { translate: -5px; }
+
+@keyframes stride { from { rotate: -11deg; } to { rotate: 11deg; } }

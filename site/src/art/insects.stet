@@ -1,12 +1,26 @@
 // The insects, seen from above and facing right.
+import ../larva { Activity }
 
 // How far her mouth is in front of her case's rim.
 pub const neck = 13.0
 
 // A larva without her case, whose rim would be at the origin.
-pub view Grub(length: Int) {
-  <path class="abdomen" d="M-3 0H{14 - length}"/>
-  <path class="segments" d="M-3 0H{13 - length}"/>
+pub view Grub(length: Int, activity: Activity, is_still: Bool) {
+  <g class="grub {pose(activity)}" class.still={is_still}>
+    <path class="abdomen" d="M-3 0H{14 - length}"/>
+    <path class="segments" d="M-3 0H{13 - length}"/>
+    <g class="forebody"><Forebody/></g>
+  </g>
+}
+
+table pose(activity: Activity) -> Literal {
+  :waiting                 => "resting"
+  :fetching(_)             => "walking"
+  :measuring(_) or :gluing => "working"
+  :trimming or :pupating   => "withdrawn"
+}
+
+view Forebody() {
   for side in [1, -1] {
     <g class="legs" class.left={side < 0} transform="scale(1 {side})">
       <path d="M0 3L1 8.5-1.5 12.5-1 14"/>

@@ -37,12 +37,6 @@ const flakes: [Str; cuts] = [
 // The page draws this once, and `Stone` refers to it.
 pub view Definitions() {
   <defs id="stones">
-    <linearGradient id="tube-shade" x2="0" y2="1">
-      <stop stop-color="#04141a" stop-opacity="0.4"/>
-      <stop offset="0.28" stop-color="#fff" stop-opacity="0.1"/>
-      <stop offset="0.55" stop-color="#04141a" stop-opacity="0"/>
-      <stop offset="1" stop-color="#04141a" stop-opacity="0.55"/>
-    </linearGradient>
     for material in Material.all {
       (highlight, body, shadow) = colors(material)
       <radialGradient id="sheen-{Int(material)}" cx="0.36" cy="0.3" r="0.85">
@@ -130,8 +124,14 @@ view Shape(material: Material, cut: Int) {
   }
 }
 
-pub view Stone(piece: Piece, transform: Str) {
-  <use href="#stone-{piece.material.name}-{piece.id % cuts}" transform={transform}/>
+// Less `light` lets the dark behind it show through, which costs the browser less than a filter.
+pub view Stone(piece: Piece, transform: Str, light: F64? = none) {
+  <use
+    href="#stone-{piece.material.name}-{piece.id % cuts}"
+    transform={transform}
+    fill-opacity={light}
+    stroke-opacity={light}
+  />
 }
 
 // A piece of a material, to set beside its name.

@@ -37,6 +37,12 @@ pub fn Patch.transform(self) -> Text {
   "translate({@left + half_width} {(@top + half_height).to_fixed(2)}) scale({half_width} {half_height.to_fixed(2)})"
 }
 
+// The tube is lit from above, and darkens where it curves away.
+fn Patch.light(self) -> F64 {
+  slope = ((@top + @bottom) / 2.0 + 1.5) / 10.0
+  (1.0 - slope * slope * 0.5).round_to(2)
+}
+
 // The silk lining, which shows between the pieces.
 fn lining(case: Case) -> Text {
   (back, front) = (F64(case.tail()) + 3.0, F64(case.lined_to()) + 3.0)
@@ -48,14 +54,13 @@ fn lining(case: Case) -> Text {
 pub view Tube(case: Case, facing: F64 = full_turn / 2.0, children: view()) {
   <g class="tube" transform="translate({-case.front()})">
     if not case.tiles.is_empty() {
-      <path d={lining(case)} fill="#40301f"/>
+      <path d={lining(case)} fill="#2f2217"/>
       <g class="tiles">
         for tile in case.tiles key tile.piece.id {
           patch = project(tile, facing) else continue
-          <Stone piece={tile.piece} transform={patch.transform()}/>
+          <Stone piece={tile.piece} transform={patch.transform()} light={patch.light()}/>
         }
       </g>
-      <path d={lining(case)} fill="url(#tube-shade)"/>
     }
     children()
   </g>

@@ -1,6 +1,7 @@
 .basin {
   position: relative;
-  width: min(100%, max(100dvh - 14.5rem, 24rem));
+  width: min(100%, max(100dvh - 15.2rem, 24rem));
+  margin-bottom: 0.6rem;
   aspect-ratio: 1;
   cursor: crosshair;
   touch-action: none;
@@ -9,7 +10,18 @@
   box-shadow: 0.2rem 0.4rem 0 #8f4a2c, 0.8rem 1.2rem 1.8rem #4a2c1059;
 }
 
-.shadow { stroke: #02171e55; stroke-width: 22; stroke-linecap: round; }
+.shadow { stroke: #02171e40; stroke-width: 21; stroke-linecap: round; }
+.watched circle { fill: #ffffff0d; stroke: #fff9; stroke-width: 0.7; stroke-dasharray: 2 2.7; }
+
+.watched text {
+  fill: #fff;
+  stroke: #083540b0;
+  stroke-width: 2.5;
+  stroke-linejoin: round;
+  paint-order: stroke;
+  font: italic 12px var(--font-heading);
+  text-anchor: middle;
+}
 
 .splash {
   fill: none;

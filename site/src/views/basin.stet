@@ -6,7 +6,7 @@ import ../art/tube { Tube }
 import ../case { Case }
 import ../current { Loose }
 import ../hand
-import ../larva { Larva, body_length }
+import ../larva { Larva, body_length, reach }
 import ../point { Point }
 import ../session
 
@@ -29,6 +29,7 @@ pub view Basin() {
       for seat, larva in session.courtyard.larvae key larva.jeweler.name {
         <Crawler larva={larva} case={session.courtyard.hoard.cases[seat]}/>
       }
+      <Watched larva={session.courtyard.larvae[session.watched]}/>
     </Layer>
     <Surface/>
     <Layer>
@@ -56,15 +57,24 @@ view LoosePiece(loose: Loose) {
 }
 
 view Crawler(larva: Larva, case: Case) {
-  <g
-    class="larva"
-    class.walking={larva.activity is :fetching(_)}
-    transform={placement(larva.mouth, larva.heading.to_degrees())}
-  >
+  <g class="larva" transform={placement(larva.mouth, larva.heading.to_degrees())}>
     <g transform="translate({-neck})">
       <path class="shadow" d="M-4 0H{min(8 - case.length(), -12)}"/>
-      <Grub length={body_length(case)}/>
+      <Grub length={body_length(case)} activity={larva.activity} is_still={session.is_paused}/>
       <Tube case={case}/>
     </g>
+  </g>
+}
+
+// The ring shows how far she can reach. Her name goes on the side that's away from the wall.
+view Watched(larva: Larva) {
+  <g class="watched" transform={placement(larva.mouth, 0.0)}>
+    <circle r={reach}/>
+    <text
+      x={larva.mouth.x / -9.0}
+      y={if larva.mouth.y > -90.0 { -reach - 5.0 } else { reach + 12.0 }}
+    >
+      {larva.jeweler.name}
+    </text>
   </g>
 }

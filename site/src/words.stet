@@ -1,0 +1,39 @@
+// The sentences that the page says about the larvae.
+import ./case { Case }
+import ./larva { Activity, Jeweler }
+import ./taste { Pattern, Taste }
+
+table pattern_name(pattern: Pattern) -> Str {
+  :bands    => "bands"
+  :spiral   => "a spiral"
+  :stripes  => "stripes"
+  :chevrons => "chevrons"
+  :tips     => "tips"
+}
+
+pub fn taste(taste: Taste) -> Text {
+  size = if taste.grain == :fine { "small" } else { "large" }
+  "{pattern_name(taste.pattern)} of {taste.accent.name} on {taste.ground.name}, in {size} pieces"
+}
+
+pub fn lineage(jeweler: Jeweler) -> Text {
+  mother = jeweler.mother else return "First of her line"
+  "Daughter of {mother}, generation {jeweler.generation}"
+}
+
+pub fn workmanship(jeweler: Jeweler, case: Case) -> Text {
+  percent = jeweler.taste.percent_met(case) else return "No pieces yet"
+  "{case.tiles.size.with_noun("piece", "pieces")}, {percent}% to her taste"
+}
+
+pub fn activity(activity: Activity, is_basin_empty: Bool) -> Text {
+  match activity {
+    :waiting if is_basin_empty => "Waiting for you to scatter something"
+    :waiting => "Waiting for the pieces to settle"
+    :fetching(piece) => "Fetching {piece.material.one}"
+    :measuring(_) => "Measuring against her rim"
+    :gluing => "Binding the best fit with silk"
+    :trimming => "Trimming the old end"
+    :pupating => "Sealed in, and growing wings"
+  }
+}
