@@ -43,7 +43,7 @@ main > header {
 }
 
 h1 { font-size: 2rem; font-weight: 500; line-height: 1.1; letter-spacing: 0; }
-h2 { font-size: 1.35rem; font-weight: 500; letter-spacing: 0; }
+h2 { margin: 0; font: 500 1.4rem var(--font-heading); letter-spacing: 0; }
 h2 small { margin-left: 0.3rem; color: var(--faint-ink); font: 0.8rem var(--font-sans); }
 main > header p { color: var(--faint-ink); }
 
@@ -54,6 +54,8 @@ main .row > button[aria-pressed="true"] { color: var(--primary-foreground); back
 .courtyard { display: grid; justify-items: center; align-content: start; gap: 0.75rem; }
 .panels { display: flex; flex-direction: column; gap: 1rem; z-index: 1; }
 .panel { flex-shrink: 0; overflow: hidden; border-radius: 0.9rem; box-shadow: 0.3rem 0.5rem 1.2rem #4a2c1040; }
+.velvet { --faint-ink: #dcc3c8; color: #fbeedd; background: radial-gradient(at 50% 65%, #4d1f35, #22101c); }
+.toasts { --toasts-inset: 0.5rem max(0.5rem, min(17rem, 50vw - 12rem)) auto auto; }
 .definitions { position: absolute; width: 0; height: 0; }
 
 @media (max-width: 56rem) {

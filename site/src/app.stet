@@ -1,8 +1,10 @@
 import icons { Icon }
+import widgets/toasts
 import ./art/stones
 import ./session
 import ./views/basin { Basin }
 import ./views/dishes { Dishes }
+import ./views/necklace { Necklace }
 import ./views/workbench { Workbench }
 
 view Page() {
@@ -18,7 +20,8 @@ view Page() {
       <Pace/>
     </header>
     <section class="courtyard" aria-label="Courtyard"><Basin/><Dishes/></section>
-    <div class="panels"><Workbench/></div>
+    <div class="panels"><Workbench/><Necklace/></div>
+    <toasts.ToastList/>
   </main>
 }
 

@@ -1,8 +1,9 @@
 // The page's state, and the clock that drives it.
 import random
+import widgets/toasts
 import ./courtyard { Courtyard }
 import ./founders
-import ./larva { Seat }
+import ./larva { Larva, Seat }
 import ./piece { Material }
 import ./point { Point }
 
@@ -17,6 +18,9 @@ pub var courtyard = first_courtyard()
 pub var is_paused = false
 pub var is_hurried = false
 pub var watched: Seat = 0
+
+// The adults that are still in sight.
+pub var flying = List<Larva>()
 
 // How many pieces of each material are loose in the basin.
 pub live stock = Material.all.map(
@@ -37,7 +41,24 @@ pub fn watch(seat: Seat) { @watched = seat }
 pub fn toggle_pause() { @is_paused = not @is_paused }
 pub fn toggle_hurry() { @is_hurried = not @is_hurried }
 
-fn advance(seconds: F64) { _ = @courtyard.advance(seconds, edit @rng) }
+fn advance(seconds: F64) {
+  for adult in @courtyard.advance(seconds, edit @rng) { see_off(adult) }
+}
+
+action see_off(adult: Larva) {
+  overlap if running
+
+  name = adult.jeweler.name
+  if @courtyard.larvae.first_where(larva => larva.jeweler.mother == name) is some(daughter) {
+    toasts.show(
+      "{name} has flown and left you her case. Her daughter {daughter.jeweler.name} has hatched."
+    )
+  }
+
+  @flying.push(adult)
+  await sleep(5s)
+  @flying.retain(other => other.jeweler.name != name)
+}
 
 task keep_time {
   run while not @is_paused

@@ -24,3 +24,11 @@ path { fill: none; stroke-linecap: round; stroke-linejoin: round; }
 .withdrawn > path { translate: -5px; }
 
 @keyframes stride { from { rotate: -11deg; } to { rotate: 11deg; } }
+
+.wings { animation: flutter 0.09s ease-in-out infinite alternate; }
+.fore { fill: #ecd3a0e8; }
+.hind { fill: #fff6e0b0; }
+.veins { stroke: #96703a; stroke-width: 0.4; }
+.antenna { stroke: #d9a45a; stroke-width: 0.6; }
+
+@keyframes flutter { to { scale: 1 0.6; } }

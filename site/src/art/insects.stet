@@ -36,3 +36,21 @@ view Forebody() {
   <path class="eyes" d="M11.4-1.9h.1M11.4 1.9h.1"/>
   <path class="glints" d="M11.5-2.1h.01M11.5 1.7h.01"/>
 }
+
+// A caddisfly, with her long antennae and her four soft wings.
+pub view Adult() {
+  for side in [1, -1] {
+    <g transform="scale(1 {side})">
+      <g class="wings">
+        <path class="hind" d="M0 1C-2 14-10 24-17 23S-18 6-6 1Z"/>
+        <path class="fore" d="M4 1C9 14 8 31 1 35S-10 22-1 1Z"/>
+        <path class="veins" d="M2 2Q5 18 2 33M1 2Q0 18-2 32M0 2Q-4 16-5 26M-2 2Q-7 14-14 21"/>
+      </g>
+      <path class="antenna" d="M10 1Q24 2 38 13"/>
+    </g>
+  }
+  <ellipse class="plate" cx="-7" rx="11" ry="2.4"/>
+  <ellipse class="plate" cx="3" rx="4.5" ry="3"/>
+  <circle class="head" cx="8.5" r="2.4"/>
+  <path class="eyes" d="M9-2h.1M9 2h.1"/>
+}

@@ -33,3 +33,13 @@
 }
 
 @keyframes spread { from { scale: 0.1; opacity: 0.9; } }
+
+.flight { animation: fly-off 5s ease-in forwards; }
+
+/* She dries her wings on the water for a moment, and then rises toward us and away. */
+@keyframes fly-off {
+  0% { scale: 0.3; opacity: 0; }
+  15%, 35% { scale: 1; translate: 0; rotate: 0deg; opacity: 1; }
+  85% { opacity: 1; }
+  100% { scale: 2.6; translate: 330px -60px; rotate: -25deg; opacity: 0; }
+}

@@ -1,5 +1,5 @@
 // The basin, seen from above.
-import ../art/insects { Grub, neck }
+import ../art/insects { Adult, Grub, neck }
 import ../art/scenery { Floor, Layer, Surface, Wall, extent }
 import ../art/stones { Stone }
 import ../art/tube { Tube }
@@ -38,6 +38,11 @@ pub view Basin() {
       }
     </Layer>
     <Wall/>
+    <Layer>
+      for adult in session.flying key adult.jeweler.name {
+        <g transform={placement(adult.mouth, -115.0)}><g class="flight"><Adult/></g></g>
+      }
+    </Layer>
   </div>
 }
 

@@ -26,5 +26,5 @@ figcaption { margin: 0; color: #d7f2ee; font: italic 1rem var(--font-heading); t
 .about { display: grid; gap: 0.3rem; margin: 0; padding: 0.75rem 1.1rem 0.9rem; }
 .about .row { --gap: 0.4rem; margin-top: 0.2rem; }
 .about :global(.swatch) { width: 1rem; height: 1rem; }
-.progress { color: var(--faint-ink); font-size: 0.8rem; font-variant-numeric: tabular-nums; }
+.about .progress { margin-left: auto; color: var(--faint-ink); font-size: 0.8rem; font-variant-numeric: tabular-nums; }
 strong { color: #b3330f; }

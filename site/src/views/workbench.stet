@@ -60,9 +60,7 @@ view Portrait(seat: Seat) {
     <div class="row">
       <Favorite material={@jeweler.taste.accent}/>
       <Favorite material={@jeweler.taste.ground}/>
-      <p class="progress end">
-        "{percent_grown(@case)}% grown · {words.workmanship(@jeweler, @case)}"
-      </p>
+      <p class="progress">"{percent_grown(@case)}% grown · {words.workmanship(@jeweler, @case)}"</p>
     </div>
   </div>
 }

@@ -1,0 +1,27 @@
+.necklace { display: flex; flex: 1; flex-direction: column; }
+
+header {
+  display: flex;
+  flex-wrap: wrap;
+  align-items: center;
+  gap: 0.25rem 0.5rem;
+  min-height: 3rem;
+  padding: 0.4rem 0.6rem 0.4rem 1.1rem;
+  border-bottom: 1px solid #e9c46a30;
+}
+
+h2 { margin: 0 auto 0 0; }
+.strands { display: flex; align-items: center; font-size: 0.8rem; }
+.display { position: relative; flex: 1; min-height: 10rem; }
+.display :global(#strand) { position: absolute; width: 100%; height: 100%; }
+
+.display p {
+  position: absolute;
+  inset: 14% 30% auto;
+  color: var(--faint-ink);
+  font: italic 1rem/1.25 var(--font-heading);
+  text-align: center;
+}
+
+.ledger { padding: 0 1rem 0.6rem; color: var(--faint-ink); font-size: 0.8rem; text-align: center; }
+.ledger b { color: var(--gilt); font-variant-numeric: tabular-nums; }
