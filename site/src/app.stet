@@ -27,6 +27,7 @@ view Page() {
 
 view Pace() {
   <div class="row">
+    if session.is_tended_elsewhere { <p>"Another tab has the basin."</p> }
     <button on.click={session.toggle_pause()}>
       <Icon name={if session.is_paused { icons.play } else { icons.pause }}/>
       if session.is_paused { "Resume" } else { "Pause" }

@@ -1,4 +1,5 @@
 // The five larvae and their pieces, and what happens to them as time passes.
+import json { Json }
 import math { tau }
 import random { Rng }
 import ./foraging
@@ -20,6 +21,8 @@ const seconds_to_pupate = 8.0
 
 pub type Courtyard { pub readonly hoard: Hoard, pub readonly larvae: List<Larva> }
   claim @larvae.size == larva_count
+
+pub Courtyard is Json
 
 pub fn Courtyard.new(take hoard: Hoard, take larvae: List<Larva>) -> Courtyard {
   require larvae.size == larva_count

@@ -1,7 +1,8 @@
 // Where every piece is. Only the functions here can move one from place to place.
 import json { Json }
 import random { Rng }
-import ./case { Case, Tile }
+import ./case { Case }
+import ./census { Census, in_basin, in_cases, in_tiles, on_necklace }
 import ./current { Loose }
 import ./fitting { Fit, best_fit, is_unbeaten }
 import ./larva { Jeweler, Larva, Seat, larva_count }
@@ -26,12 +27,15 @@ pub type Hoard {
     in_basin(@basin, id) + in_cases(@cases, id) + on_necklace(@necklace, id) == Int(id < @scattered)
   }
 
-spec fn in_basin(basin: [Loose], id: Size) -> Int { basin.count(loose => loose.piece.id == id) }
-spec fn in_tiles(tiles: [Tile], id: Size) -> Int { tiles.count(tile => tile.piece.id == id) }
-spec fn in_cases(cases: [Case], id: Size) -> Int { cases.sum(case => in_tiles(case.tiles, id)) }
+pub Hoard is StandIn {
+  fn stand_in(self) -> Census { Census { basin: @basin, cases: @cases, necklace: @necklace } }
 
-spec fn on_necklace(necklace: [Jewel], id: Size) -> Int {
-  necklace.sum(jewel => in_tiles(jewel.case.tiles, id))
+  fn from_stand_in(take census: Census) -> Hoard? {
+    if census.cases.size != larva_count { return none }
+    scattered = try census.piece_count()
+    Census { basin, cases, necklace } = take census
+    Hoard { basin, cases, necklace, scattered }
+  }
 }
 
 pub fn Hoard.new() -> Hoard {

@@ -1,3 +1,4 @@
+import json
 import random
 import ./rim
 import ./samples { larva_at }
@@ -51,4 +52,15 @@ test "a case goes on the necklace whole" {
   case = copy hoard.cases[2]
   hoard.string(2, larva_at(0.0, 0.0).jeweler)
   expect hoard.necklace.map(jewel => jewel.case) == [case] and hoard.cases[2] == Case()
+}
+
+test "a hoard reads back as it was saved, but not if a piece is lost or doubled" {
+  var hoard = built_from(40)
+  hoard.trim(2, 20, Point {})
+  hoard.string(2, larva_at(0.0, 0.0).jeweler)
+  expect build_once(edit hoard) is not none
+  saved = json.encode(hoard)
+  expect json.try_decode<Hoard>(saved) == hoard
+  expect json.try_decode<Hoard>(saved.replace(`"id":7,`, `"id":8,`)) is none
+  expect json.try_decode<Hoard>(saved.replace(`"id":7,`, `"id":40,`)) is none
 }

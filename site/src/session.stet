@@ -1,5 +1,6 @@
 // The page's state, and the clock that drives it.
 import random
+import storage
 import widgets/toasts
 import ./courtyard { Courtyard }
 import ./founders
@@ -14,7 +15,12 @@ pub const hurried_pace = 4
 
 var rng = random.new(Random.below(1 << 30))
 
-pub var courtyard = first_courtyard()
+live saved = storage.slot<Courtyard?>("courtyard", none, on.outside_change: follow_other_tab())
+
+pub var courtyard = @saved.value else first_courtyard()
+var has_unsaved_changes = false
+pub var is_tended_elsewhere = false
+
 pub var is_paused = false
 pub var is_hurried = false
 pub var watched: Seat = 0
@@ -34,15 +40,21 @@ fn first_courtyard() -> Courtyard {
 
 pub fn scatter(material: Material, position: Point, count: Size) {
   @courtyard.scatter(material, position, count, edit @rng)
+  note_change()
 }
 
-pub fn stir() { @courtyard.stir() }
+pub fn stir() {
+  @courtyard.stir()
+  note_change()
+}
+
 pub fn watch(seat: Seat) { @watched = seat }
 pub fn toggle_pause() { @is_paused = not @is_paused }
 pub fn toggle_hurry() { @is_hurried = not @is_hurried }
 
 fn advance(seconds: F64) {
   for adult in @courtyard.advance(seconds, edit @rng) { see_off(adult) }
+  note_change()
 }
 
 action see_off(adult: Larva) {
@@ -70,5 +82,44 @@ task keep_time {
     last_frame = now
     pace = if @is_hurried { hurried_pace } else { 1 }
     for _ in 0..pace { advance(seconds) }
+  }
+}
+
+// Only one tab tends the basin at a time. This one takes over by saving at once.
+fn note_change() {
+  @has_unsaved_changes = true
+  if @is_tended_elsewhere {
+    @is_tended_elsewhere = false
+    save()
+  }
+}
+
+fn follow_other_tab() {
+  @courtyard = @saved.value else return
+  @has_unsaved_changes = false
+  @is_tended_elsewhere = true
+  @is_paused = true
+}
+
+fn save() {
+  if @has_unsaved_changes { @saved.set(@courtyard) }
+  @has_unsaved_changes = false
+}
+
+task save_often {
+  if @saved.is_unreadable {
+    toasts.show("Your saved basin couldn’t be read, so this is a new one.", kind: :warning)
+  }
+
+  loop {
+    await sleep(3s)
+    save()
+  }
+}
+
+task save_on_leaving {
+  loop {
+    await Window.wait_for(["visibilitychange", "pagehide", "blur"])
+    save()
   }
 }

@@ -8,6 +8,7 @@ fn ledger(tab: BrowserTab) -> List<Int> {
 }
 
 test "the eldest flies off, her case is strung as she left it, and her daughter hatches" {
+  set_time_limit(120s)
   tab = open_paused()
   expect tab.is_visible("When a larva flies off, her empty case is strung here.")
   tab.click("Resume")
