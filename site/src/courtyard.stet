@@ -48,6 +48,8 @@ pub fn Courtyard.scatter(
 
 pub fn Courtyard.stir(edit self) { @hoard.lift(_ => true) }
 
+pub fn Courtyard.restring(edit self, from: Size, to: Size) { @hoard.restring(from, to) }
+
 pub fn Courtyard.gaps(self, seat: Seat) -> List<Gap> {
   rim.gaps(@hoard.cases[seat], @larvae[seat].leeway())
 }

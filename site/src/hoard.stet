@@ -115,3 +115,11 @@ pub fn Hoard.string(edit self, seat: Seat, take maker: Jeweler) {
 
   @necklace.push(Jewel { maker, case: replace(edit @cases[seat], Case()) })
 }
+
+// Takes a case off the necklace, and puts it back with `to` others before it.
+pub fn Hoard.restring(edit self, from: Size, to: Size) {
+  require from < @necklace.size and to < @necklace.size
+
+  jewel = @necklace.remove(from)
+  @necklace.insert(to, jewel)
+}

@@ -48,6 +48,11 @@ pub fn stir() {
   note_change()
 }
 
+pub fn restring(from: Size, to: Size) {
+  @courtyard.restring(from, to)
+  note_change()
+}
+
 pub fn watch(seat: Seat) { @watched = seat }
 pub fn toggle_pause() { @is_paused = not @is_paused }
 pub fn toggle_hurry() { @is_hurried = not @is_hurried }

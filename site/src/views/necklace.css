@@ -11,7 +11,6 @@ header {
 }
 
 h2 { margin: 0 auto 0 0; }
-.strands { display: flex; align-items: center; font-size: 0.8rem; }
 .display { position: relative; flex: 1; min-height: 10rem; }
 .display :global(#strand) { position: absolute; width: 100%; height: 100%; }
 

@@ -1,56 +1,46 @@
-// The necklace, a strand at a time.
+// The newest strand of the necklace, and an account of where all the pieces are.
 import icons { Icon }
-import ../art/strand { Strand, places }
+import ../art/strand { Strand }
 import ../session
-
-// The strand that the keeper has turned back to. With none, the newest is shown.
-var earlier_strand: Int? = none
-
-live total = session.courtyard.hoard.necklace.size
-live strand_count = max(@total.ceil_div(places), 1)
-live shown = min(@earlier_strand else @strand_count, @strand_count - 1)
-live jewels = session.courtyard.hoard.necklace[@shown * places..min((@shown + 1) * places, @total)]
-
-fn turn_to(index: Int) {
-  @earlier_strand = if index < @strand_count - 1 { index } else { none }
-}
+import ../strands
+import ./showcase { Showcase }
 
 pub view Necklace() {
+  var is_open = false
+
+  // The showcase stays on its strand, even if a new one is begun meanwhile.
+  fn open() {
+    strands.turn_to(strands.shown)
+    @is_open = true
+  }
+
+  fn close() {
+    strands.follow_newest()
+    @is_open = false
+  }
+
   <section class="necklace panel velvet dark" aria-label="Your necklace">
     <header>
-      <h2>"Your necklace "<small>{@total.with_noun("case", "cases")}</small></h2>
-      if @strand_count > 1 { <StrandPicker/> }
+      <h2>
+        "Your necklace "
+        <small>
+          {strands.case_count.with_noun("case", "cases")}
+          if strands.count > 1 { " on {strands.count} strands" }
+        </small>
+      </h2>
+      <button class="ghost" disabled={strands.case_count == 0} on.click={open()}>
+        <Icon name={icons.zoom_in}/>"Look closer"
+      </button>
     </header>
     <div class="display">
-      <Strand id="strand" jewels={@jewels}/>
-      if @total == 0 {
+      <Strand id="strand" jewels={strands.jewels}/>
+      if strands.case_count == 0 {
         <p>"When a larva flies off, her empty case is strung here."</p>
       }
     </div>
     <Ledger/>
   </section>
-}
-
-view StrandPicker() {
-  <div class="strands">
-    <button
-      class="ghost icon small"
-      aria-label="Earlier strand"
-      disabled={@shown == 0}
-      on.click={turn_to(@shown - 1)}
-    >
-      <Icon name={icons.chevron_left}/>
-    </button>
-    <span>"Strand {@shown + 1} of {@strand_count}"</span>
-    <button
-      class="ghost icon small"
-      aria-label="Later strand"
-      disabled={@shown == @strand_count - 1}
-      on.click={turn_to(@shown + 1)}
-    >
-      <Icon name={icons.chevron_right}/>
-    </button>
-  </div>
+  if @is_open { <Showcase on.close={close()}/> }
 }
 
 view Ledger() {

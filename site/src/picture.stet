@@ -1,0 +1,15 @@
+// Saves the strand that's on show as an SVG file.
+import browser
+
+pub fn download() {
+  stones = document.query_selector("#stones") else return
+  strand = document.query_selector("#strand") else return
+  picture = """
+    <svg xmlns="http://www.w3.org/2000/svg" viewBox="-215 30 430 210" width="1720" height="840">
+    <rect x="-215" y="30" width="430" height="210" fill="#38182a"/>
+    {stones.outer_html}{strand.inner_html}
+    </svg>
+    """
+
+  Files.download(Files.from_bytes("necklace.svg", "image/svg+xml", picture))
+}

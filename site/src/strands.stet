@@ -1,0 +1,19 @@
+// Which strand of the necklace is on show.
+import ./art/strand { places }
+import ./session
+
+// With none, it's the newest.
+var chosen: Int? = none
+
+pub live case_count = session.courtyard.hoard.necklace.size
+pub live count = max(@case_count.ceil_div(places), 1)
+pub live shown = min(@chosen else @count, @count - 1)
+
+live start = @shown * places
+pub live jewels = session.courtyard.hoard.necklace[@start..min(@start + places, @case_count)]
+
+pub fn turn_to(index: Int) { @chosen = index }
+pub fn follow_newest() { @chosen = none }
+
+// The places are counted along the strand that's on show.
+pub fn move(from: Size, to: Size) { session.restring(@start + from, @start + to) }

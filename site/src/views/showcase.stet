@@ -1,0 +1,72 @@
+// The necklace at full size, to look over, rearrange and save.
+import icons { Icon }
+import extra/sortable { Sortable }
+import extra/zoomable { Zoomable }
+import widgets/dialog
+import ../art/strand { Strand }
+import ../art/tube { Tube }
+import ../hoard { Jewel }
+import ../picture
+import ../strands
+import ../words
+
+pub view Showcase(on.close) {
+  <dialog.Dialog class="showcase velvet dark" aria-label="The showcase" on.close={on.close()}>
+    <header>
+      <h2>"Your necklace"</h2>
+      if strands.count > 1 { <StrandPicker/> }
+      <button class="ghost" on.click={picture.download()}>
+        <Icon name={icons.download}/>"Save a picture"
+      </button>
+      <button class="ghost icon close" aria-label="Close" autofocus on.click={on.close()}>
+        <Icon name={icons.x}/>
+      </button>
+    </header>
+    <Zoomable label="The necklace" most={6.0}>
+      <Strand class="large" jewels={strands.jewels}/>
+    </Zoomable>
+    <p>"Drag the cases to restring them."</p>
+    <Sortable
+      class="labels"
+      items={strands.jewels}
+      id={jewel => jewel.maker.name}
+      name={jewel => jewel.maker.name}
+      label="Cases"
+      flow={:across}
+      on.move={strands.move(value.from.index, value.to.index)}
+    >
+      view row(jewel) { <Label jewel={jewel}/> }
+    </Sortable>
+  </dialog.Dialog>
+}
+
+view StrandPicker() {
+  <div class="strands">
+    <button
+      class="ghost icon"
+      aria-label="Earlier strand"
+      disabled={strands.shown == 0}
+      on.click={strands.turn_to(strands.shown - 1)}
+    >
+      <Icon name={icons.chevron_left}/>
+    </button>
+    <span>"Strand {strands.shown + 1} of {strands.count}"</span>
+    <button
+      class="ghost icon"
+      aria-label="Later strand"
+      disabled={strands.shown == strands.count - 1}
+      on.click={strands.turn_to(strands.shown + 1)}
+    >
+      <Icon name={icons.chevron_right}/>
+    </button>
+  </div>
+}
+
+view Label(jewel: Jewel) {
+  <div class="label">
+    <h3>{jewel.maker.name}</h3>
+    <svg viewBox="-63 -10 64 20" aria-hidden="true"><Tube case={jewel.case}/></svg>
+    <small>"{words.lineage(jewel.maker)}. She liked {words.taste(jewel.maker.taste)}."</small>
+    <small class="score">{words.workmanship(jewel.maker, jewel.case)}</small>
+  </div>
+}

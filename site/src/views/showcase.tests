@@ -1,0 +1,76 @@
+import json
+import test_tabs { BrowserTab, css, open_blank_tab, role, wait }
+import ../keeping { tended }
+import ../piece { Material }
+import ../visits { open_paused }
+
+with test_tabs
+
+// A tab with the showcase open on two strands, and the necklace that it was given.
+fn open_showcase() -> (BrowserTab, List<Jewel>) {
+  courtyard = tended(Material.all, 720)
+  tab = open_blank_tab()
+  tab.store(:local, "courtyard", json.encode(courtyard))
+  tab.visit("/")
+  tab.click("Pause")
+  tab.click("Look closer")
+  (tab, courtyard.hoard.necklace)
+}
+
+// Checks that the pendant at this place is drawn from this case's pieces. The side that's on show
+// runs from 11 to 33 round the tube.
+fn check_pendant(tab: BrowserTab, place: Int, jewel: Jewel) {
+  stones = ".large > g:nth-child({place + 2}) use"
+  facing = jewel.case.tiles.filter(tile => tile.around < 33 and tile.around + tile.width() > 11)
+  expect tab.count(css(stones)) == facing.size
+  for index, tile in facing {
+    expected = "#stone-{tile.piece.material.name}-{tile.piece.id % 3}"
+    expect tab.attribute(css("{stones}:nth-child({index + 1})"), "href") == expected
+  }
+}
+
+test "there's nothing to look at until a case has been strung" {
+  expect open_paused().is_disabled("Look closer")
+}
+
+test "every case is on show, thirteen to a strand" {
+  set_time_limit(120s)
+  (tab, necklace) = open_showcase()
+  names = necklace.map(jewel => jewel.maker.name)
+  expect tab.is_visible("Strand 2 of 2") and tab.is_disabled("Later strand")
+  expect tab.texts(css(".label h3")) == names[13..]
+  tab.click("Earlier strand")
+  expect tab.texts(css(".label h3")) == names[..13] and tab.is_disabled("Earlier strand")
+  for place in [0, 6, 12] { check_pendant(tab, place, necklace[place]) }
+
+  tab.click("Close")
+  expect tab.count(css(".pendant")) == names.size - 13
+  expect tab.is_visible("{names.size} cases on 2 strands")
+}
+
+test "moving a case on the second strand leaves the first alone, and outlasts a reload" {
+  set_time_limit(120s)
+  (tab, necklace) = open_showcase()
+  var names = necklace.map(jewel => jewel.maker.name)
+  tab.press_in(css(".labels li:first-child button"), "space")
+  tab.press("right")
+  tab.press("space")
+  names.swap(13, 14)
+  tab.reload()
+  tab.click("Look closer")
+  expect tab.texts(css(".label h3")) == names[13..]
+  tab.click("Earlier strand")
+  expect tab.texts(css(".label h3")) == names[..13]
+}
+
+test "the saved picture has the strand that's on show, and the stones that it refers to" {
+  set_time_limit(120s)
+  (tab, necklace) = open_showcase()
+  tab.click("Earlier strand")
+  tab.click("Save a picture")
+  [file] = tab.downloads() else panic("there should be one download")
+  expect file.name == "necklace.svg" and file.text().contains(`id="stone-gold-0"`)
+  for place, jewel in necklace {
+    expect file.text().contains("{jewel.maker.name}’s case") == (place < 13)
+  }
+}
