@@ -9,3 +9,11 @@ test "a first visit finds five larvae already at work" {
   wait(5s)
   expect tab.attribute(css(".basin .larva:first-child"), "transform") != before
 }
+
+test "the page fits a phone, and all of it is in sight on a laptop" {
+  tab = open_tab("/")
+  tab.resize(340, 700)
+  expect not tab.overflows_horizontally(css("html"))
+  tab.resize(1280, 720)
+  expect tab.bounding_box(css("main")).height <= 720.0
+}

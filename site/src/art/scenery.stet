@@ -22,6 +22,7 @@ pub view Floor() {
       <stop offset="1" stop-color="#052631"/>
     </radialGradient>
     <circle r={basin_radius + 2.0} fill="url(#water)"/>
+    <Sunlight/>
     <g class="inlay">
       for petal in 0..12 { <circle cx="100" r="100" transform="rotate({petal * 30})"/> }
     </g>
@@ -31,6 +32,16 @@ pub view Floor() {
       <circle r="7"/>
     </g>
   </Layer>
+}
+
+// The net of light that ripples cast on the floor is made from the creases in some noise.
+view Sunlight() {
+  <filter id="sunlight">
+    <feTurbulence baseFrequency="0.022" seed="4"/>
+    <feColorMatrix values="0 0 0 0 0.6  0 0 0 0 1  0 0 0 0 0.95  -2.2 0 0 0 0.13"/>
+    <feComposite in2="SourceGraphic" operator="in"/>
+  </filter>
+  <circle r={basin_radius} filter="url(#sunlight)"/>
 }
 
 // Two sets of streaks turn at different speeds, and show which way the current runs.

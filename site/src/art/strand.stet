@@ -1,5 +1,6 @@
 // One strand of the necklace, laid out on velvet. It uses no style sheet, so that it can be saved.
 import ../hoard { Jewel }
+import ../piece { Material }
 import ../words
 import ./tube { Tube }
 
@@ -45,18 +46,23 @@ pub view Strand(jewels: [Jewel], ...svg) {
   </svg>
 }
 
-// A case hangs by its tail.
+// A case hangs from a cap on its tail.
 view Pendant(jewel: Jewel) {
   <g class="pendant">
     <title>"{jewel.maker.name}’s case: {words.workmanship(jewel.maker, jewel.case)}"</title>
     <path
-      d="M16-1H{jewel.case.length()}"
+      d="M18-1.5H{jewel.case.length() - 7}"
       stroke="#00000038"
       stroke-width="18"
       stroke-linecap="round"
     />
     <circle cx="1.6" r="2.4" fill="none" stroke="#f3d98a" stroke-width="0.9"/>
-    <path d="M4 0H10" stroke="#e9c46a" stroke-width="1.2"/>
     <g transform="translate({jewel.case.length() + 6})"><Tube case={jewel.case}/></g>
+    <path
+      d="M3.5 0C3.5-4 6-7 11-7.8Q9-5 11.5-2.8Q9.5 0 11.5 2.8Q9 5 11 7.8C6 7 3.5 4 3.5 0Z"
+      fill="url(#sheen-{Int(Material.gold)})"
+      stroke="#8a6420"
+      stroke-width="0.3"
+    />
   </g>
 }

@@ -10,6 +10,7 @@
   box-shadow: 0.2rem 0.4rem 0 #8f4a2c, 0.8rem 1.2rem 1.8rem #4a2c1059;
 }
 
+.basin.paused :global(.swirl) { animation-play-state: paused; }
 .shadow { stroke: #02171e40; stroke-width: 21; stroke-linecap: round; }
 .watched circle { fill: #ffffff0d; stroke: #fff9; stroke-width: 0.7; stroke-dasharray: 2 2.7; }
 

@@ -10,9 +10,11 @@ import ../larva { Larva, body_length, reach }
 import ../point { Point }
 import ../session
 
+// It has no context menu, since a finger that's held down to pour would open one.
 pub view Basin() {
   <div
     class="basin"
+    class.paused={session.is_paused}
     role="img"
     aria-label="The basin"
     on.pointerdown={if event.button == 0 { hand.press(place_of(event)) }}

@@ -1,4 +1,4 @@
-svg { display: block; width: 100%; }
+svg { display: block; width: 100%; will-change: transform; }
 rect, .cut { fill: none; stroke: currentColor; stroke-width: 0.45; }
 text { fill: currentColor; font-size: 3px; }
 

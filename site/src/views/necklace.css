@@ -2,7 +2,6 @@
 
 header {
   display: flex;
-  flex-wrap: wrap;
   align-items: center;
   gap: 0.25rem 0.5rem;
   min-height: 3rem;
@@ -10,9 +9,11 @@ header {
   border-bottom: 1px solid #e9c46a30;
 }
 
-h2 { margin: 0 auto 0 0; }
+h2 { margin-right: auto; }
+h2 small { display: inline-block; }
+button { flex-shrink: 0; }
 .display { position: relative; flex: 1; min-height: 10rem; }
-.display :global(#strand) { position: absolute; width: 100%; height: 100%; }
+.display :global(#strand) { position: absolute; width: 100%; height: 100%; will-change: transform; }
 
 .display p {
   position: absolute;

@@ -25,3 +25,8 @@ p { color: var(--faint-ink); text-align: center; }
 .label h3 { margin: 0; font: 1.15rem var(--font-heading); }
 .label small { grid-column: 1 / -1; color: var(--faint-ink); }
 .label .score { color: var(--gilt); }
+
+/* This keeps the zoom buttons clear of the cases. */
+@media (max-width: 44rem) {
+  .large { padding-bottom: 3rem; }
+}

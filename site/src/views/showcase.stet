@@ -25,7 +25,7 @@ pub view Showcase(on.close) {
     <Zoomable label="The necklace" most={6.0}>
       <Strand class="large" jewels={strands.jewels}/>
     </Zoomable>
-    <p>"Drag the cases to restring them."</p>
+    <p>"Drag these cards to change the order of the cases."</p>
     <Sortable
       class="labels"
       items={strands.jewels}

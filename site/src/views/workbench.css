@@ -15,7 +15,7 @@
 
 .workbench :global([role="tab"][aria-selected="true"]) { color: #fff; background: #0b4552; outline-color: #fff; }
 
-.name { position: relative; font: 1rem var(--font-heading); }
+.name { position: relative; font: min(1rem, 3.6vw) var(--font-heading); }
 .needy { position: absolute; top: 0; right: -0.6rem; padding: 0.22rem; border-radius: 50%; background: #e8552f; }
 .growth { width: 65%; height: 3px; border-radius: 2px; background: #9b8a6648; }
 .growth span { display: block; height: 100%; border-radius: inherit; background: #d29a26; }
