@@ -1,7 +1,9 @@
 import icons { Icon }
+import widgets/dialog
 import widgets/toasts
 import ./art/stones
 import ./session
+import ./views/about { About }
 import ./views/basin { Basin }
 import ./views/dishes { Dishes }
 import ./views/necklace { Necklace }
@@ -17,15 +19,16 @@ view Page() {
           "Five stream larvae build their cases from whatever you scatter. When they fly, the cases are yours."
         </p>
       </hgroup>
-      <Pace/>
+      <Controls/>
     </header>
     <section class="courtyard" aria-label="Courtyard"><Basin/><Dishes/></section>
     <div class="panels"><Workbench/><Necklace/></div>
     <toasts.ToastList/>
+    <dialog.ConfirmDialog/>
   </main>
 }
 
-view Pace() {
+view Controls() {
   <div class="row">
     if session.is_tended_elsewhere { <p>"Another tab has the basin."</p> }
     <button on.click={session.toggle_pause()}>
@@ -35,5 +38,6 @@ view Pace() {
     <button aria-pressed={session.is_hurried} on.click={session.toggle_hurry()}>
       <Icon name={icons.fast_forward}/>"Hurry ×{session.hurried_pace}"
     </button>
+    <About/>
   </div>
 }

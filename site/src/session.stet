@@ -53,6 +53,12 @@ pub fn restring(from: Size, to: Size) {
   note_change()
 }
 
+pub fn start_over() {
+  @courtyard = first_courtyard()
+  @is_paused = false
+  note_change()
+}
+
 pub fn watch(seat: Seat) { @watched = seat }
 pub fn toggle_pause() { @is_paused = not @is_paused }
 pub fn toggle_hurry() { @is_hurried = not @is_hurried }
