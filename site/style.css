@@ -55,7 +55,6 @@ main .row > button[aria-pressed="true"] { color: var(--primary-foreground); back
 .panels { display: flex; flex-direction: column; gap: 1rem; z-index: 1; }
 .panel { flex-shrink: 0; overflow: hidden; border-radius: 0.9rem; box-shadow: 0.3rem 0.5rem 1.2rem #4a2c1040; }
 .velvet { --faint-ink: #dcc3c8; color: #fbeedd; background: radial-gradient(at 50% 65%, #4d1f35, #22101c); }
-.toasts { --toasts-inset: 0.5rem max(0.5rem, min(17rem, 50vw - 12rem)) auto auto; }
 .definitions { position: absolute; width: 0; height: 0; }
 
 @media (max-width: 56rem) {

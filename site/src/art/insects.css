@@ -20,7 +20,7 @@ path { fill: none; stroke-linecap: round; stroke-linejoin: round; }
 .walking .left path { animation-direction: alternate-reverse; }
 .grub.still .legs path { animation-play-state: paused; }
 .forebody { transition: translate 0.4s, scale 0.4s; }
-.withdrawn .forebody { translate: -15px; scale: 1 0.45; }
+.withdrawn .forebody { translate: -18px; scale: 1 0.45; }
 .withdrawn > path { translate: -5px; }
 
 @keyframes stride { from { rotate: -11deg; } to { rotate: 11deg; } }

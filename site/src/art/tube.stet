@@ -53,15 +53,13 @@ fn lining(case: Case) -> Text {
 // `children` are drawn over the case, in the same units as a Patch.
 pub view Tube(case: Case, facing: F64 = full_turn / 2.0, children: view()) {
   <g class="tube" transform="translate({-case.front()})">
-    if not case.tiles.is_empty() {
-      <path d={lining(case)} fill="#2f2217"/>
-      <g class="tiles">
-        for tile in case.tiles key tile.piece.id {
-          patch = project(tile, facing) else continue
-          <Stone piece={tile.piece} transform={patch.transform()} light={patch.light()}/>
-        }
-      </g>
-    }
+    if case.lined_to() > case.tail() { <path d={lining(case)} fill="#3a2a1b"/> }
+    <g>
+      for tile in case.tiles key tile.piece.id {
+        patch = project(tile, facing) else continue
+        <Stone piece={tile.piece} transform={patch.transform()} light={patch.light()}/>
+      }
+    </g>
     children()
   </g>
 }

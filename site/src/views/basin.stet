@@ -73,15 +73,13 @@ view Crawler(larva: Larva, case: Case) {
   </g>
 }
 
-// The ring shows how far she can reach. Her name goes on the side that's away from the wall.
+// The ring shows how far she can reach. Her name goes ahead of her, unless the wall is in the way.
 view Watched(larva: Larva) {
-  <g class="watched" transform={placement(larva.mouth, 0.0)}>
-    <circle r={reach}/>
-    <text
-      x={larva.mouth.x / -9.0}
-      y={if larva.mouth.y > -90.0 { -reach - 5.0 } else { reach + 12.0 }}
-    >
-      {larva.jeweler.name}
-    </text>
+  live ahead = Point { x: larva.heading.cos() * 46.0, y: larva.heading.sin() * 33.0 }
+  live name_at = (larva.mouth + @ahead).within(172.0)
+
+  <g class="watched">
+    <circle cx={larva.mouth.x} cy={larva.mouth.y} r={reach}/>
+    <text x={@name_at.x} y={@name_at.y + 4.0}>{larva.jeweler.name}</text>
   </g>
 }
