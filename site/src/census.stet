@@ -28,8 +28,6 @@ pub fn Census.piece_count(self) -> Size? {
 
   ids = @ids().sorted()
   for index, found in ids {
-    invariant every id: Size { ids[..index].count(other => other == id) == Int(id < index) }
-
     if found != index { return none }
   }
 

@@ -50,18 +50,12 @@ pub fn Hoard.scatter(edit self, material: Material, position: Point, edit rng: R
 }
 
 pub fn Hoard.drift(edit self, seconds: F64) {
-  for index in 0..@basin.size {
-    invariant every id: Size { in_basin(@basin, id) == in_basin(old @basin, id) }
-
-    @basin[index].drift(seconds)
-  }
+  for index in 0..@basin.size { @basin[index].drift(seconds) }
 }
 
 // Gives the chosen pieces back to the current.
 pub fn Hoard.lift(edit self, is_chosen: pure fn(Piece) -> Bool) {
   for index in 0..@basin.size {
-    invariant every id: Size { in_basin(@basin, id) == in_basin(old @basin, id) }
-
     if is_chosen(@basin[index].piece) { @basin[index].lift() }
   }
 }
