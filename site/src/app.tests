@@ -17,3 +17,10 @@ test "the page fits a phone, and all of it is in sight on a laptop" {
   tab.resize(1280, 720)
   expect tab.bounding_box(css("main")).height <= 720.0
 }
+
+test "clicking about at random breaks nothing" {
+  set_time_limit(180s)
+  tab = open_tab("/")
+  tab.set_frame_rate(4)
+  tab.run_random_steps(40)
+}

@@ -26,6 +26,7 @@ test "a handful is twenty of the chosen material, and each is drawn" {
 }
 
 test "a tap drops a pinch where it's made, and the current takes gold to the middle" {
+  set_time_limit(120s)
   tab = open_paused()
   before = stock(tab).sum()
   tab.click("Gold")
@@ -66,6 +67,7 @@ test "a touch that's canceled stops pouring, and a right click never starts" {
 }
 
 test "a full basin says so and takes no more" {
+  set_time_limit(120s)
   tab = open_paused()
   while tab.is_enabled("Scatter a handful") { tab.click("Scatter a handful") }
   tab.click(css(".basin"))

@@ -55,3 +55,26 @@ test "a save that can't be read gives a new courtyard, and the page says so" {
   expect tab.is_visible("Your saved basin couldn’t be read, so this is a new one.")
   expect tab.count(css(".basin .larva")) == 5
 }
+
+test "hurrying turns a pupa's eight seconds into two" {
+  set_time_limit(120s)
+  tab = open_paused()
+  tab.click("Hurry ×4")
+  tab.click("Resume")
+  while not tab.is_visible("Sealed in, and growing wings") { wait(100ms) }
+  wait(1800ms)
+  expect tab.count(css(".pendant")) == 0
+  wait(300ms)
+  expect tab.count(css(".pendant")) == 1
+}
+
+test "stirring sets the pieces drifting, and the larvae wait for them" {
+  tab = open_paused()
+  tab.click("Resume")
+  wait(4s)
+  before = tab.attribute(css(".loose use:nth-child(100)"), "transform") else panic("too few pieces")
+  tab.click("Stir")
+  wait(3s)
+  expect tab.count(css(".loose use[transform='{before}']")) == 0
+  expect tab.count(css(".basin .resting")) >= 4
+}

@@ -1,10 +1,21 @@
 // What the page tests share.
-import test_tabs { BrowserTab, css, open_tab }
+import json
+import test_tabs { BrowserTab, css, open_blank_tab, open_tab }
+import ./courtyard { Courtyard }
 
 // A tab in which time stands still until "Resume" is clicked.
 pub fn open_paused() -> BrowserTab {
   tab = open_tab("/")
   tab.set_frame_rate(10)
+  tab.click("Pause")
+  tab
+}
+
+// The same, for someone who has come back to this courtyard.
+pub fn open_saved(courtyard: Courtyard) -> BrowserTab {
+  tab = open_blank_tab()
+  tab.store(:local, "courtyard", json.encode(courtyard))
+  tab.visit("/")
   tab.click("Pause")
   tab
 }

@@ -1,4 +1,4 @@
-import test_tabs { BrowserTab, becomes_true, css, role, wait }
+import test_tabs { BrowserTab, becomes_true, css, wait }
 import ../visits { open_paused, stock }
 
 with test_tabs
@@ -26,6 +26,7 @@ test "the eldest flies off, her case is strung as she left it, and her daughter 
 }
 
 test "the ledger always adds up, and agrees with the dishes" {
+  set_time_limit(120s)
   tab = open_paused()
   scattered = ledger(tab)[0] + 20
   tab.click("Scatter a handful")

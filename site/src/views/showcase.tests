@@ -1,18 +1,14 @@
-import json
-import test_tabs { BrowserTab, css, open_blank_tab, role, wait }
+import test_tabs { BrowserTab, css }
 import ../keeping { tended }
 import ../piece { Material }
-import ../visits { open_paused }
+import ../visits { open_paused, open_saved }
 
 with test_tabs
 
 // A tab with the showcase open on two strands, and the necklace that it was given.
 fn open_showcase() -> (BrowserTab, List<Jewel>) {
   courtyard = tended(Material.all, 720)
-  tab = open_blank_tab()
-  tab.store(:local, "courtyard", json.encode(courtyard))
-  tab.visit("/")
-  tab.click("Pause")
+  tab = open_saved(courtyard)
   tab.click("Look closer")
   (tab, courtyard.hoard.necklace)
 }

@@ -1,5 +1,6 @@
 import test_tabs { becomes_true, css, role, wait }
-import ../visits { open_paused, stock }
+import ../keeping { tended }
+import ../visits { open_paused, open_saved, stock }
 
 with test_tabs
 
@@ -40,4 +41,27 @@ test "neglected larvae ask for their favorites, and then for anything" {
   wait(100s)
   expect stock(tab).sum() == 0 and tab.is_visible("Waiting for you to scatter something")
   expect tab.count(css(".needy")) == 5 and tab.texts(css(".about strong")) == ["low", "low"]
+}
+
+test "each larva's figures and drawings come from her own case" {
+  // On a diet of two materials, no case is quite to its wearer's taste.
+  courtyard = tended([:gold, :glass], 200)
+  tab = open_saved(courtyard)
+  for seat, larva in courtyard.larvae {
+    tiles = courtyard.hoard.cases[seat].tiles
+    front = tiles.map(tile => tile.along + tile.length()).max() else panic("she has no case")
+    grown = min(front * 100 / 80, 100)
+    liked = tiles.count(tile => larva.jeweler.taste.likes(tile)) * 100 / tiles.size
+
+    tab.click(css("[role=tab]:nth-child({seat + 1})"))
+    expect tab.texts(css(".progress"))
+      == ["{grown}% grown · {tiles.size} pieces, {liked}% to her taste"]
+    expect tab.attribute(css("figure .tube"), "transform") == "translate(-{front})"
+    expect tab.attribute(css(".watched circle"), "cx") == "{larva.mouth.x}"
+
+    in_basin = ".larva:nth-child({seat + 1})"
+    place = tab.attribute(css(in_basin), "transform") else panic("she isn't drawn")
+    expect place.starts_with("translate({larva.mouth.x.to_fixed(1)} {larva.mouth.y.to_fixed(1)})")
+    expect tab.attribute(css("{in_basin} .tube"), "transform") == "translate(-{front})"
+  }
 }
