@@ -78,6 +78,8 @@ action see_off(adult: Larva) {
     )
   }
 
+  // She can fly twice, if another tab's save has set the courtyard back a moment.
+  @flying.retain(other => other.jeweler.name != name)
   @flying.push(adult)
   await sleep(5s)
   @flying.retain(other => other.jeweler.name != name)
