@@ -62,16 +62,19 @@ pub fn Hoard.lift(edit self, is_chosen: pure fn(Piece) -> Bool) {
 
 // Of the pieces that a larva has tried, she sets the best fit that's still within her reach.
 pub fn Hoard.build(edit self, seat: Seat, larva: Larva, tried: [Piece], gaps: [Gap]) -> Fit? {
+  // The piece was lying in the basin, within her reach.
   claim if result is some(fit) {
     any loose in old @basin { loose.piece == fit.piece and larva.can_reach(loose.position) }
   }
 
+  // It goes on the front of her own case. If none fits, nothing changes.
   claim if result is some(fit) {
     @cases[seat].tiles == old @cases[seat].tiles + [fit.tile()]
   } else {
     identical(self, old self)
   }
 
+  // Nothing else that she tried and could reach would have fitted better.
   claim every loose in old @basin {
     if tried.has(loose.piece) and larva.can_reach(loose.position) {
       is_unbeaten(result, old @cases[seat], larva.jeweler.taste, loose.piece, gaps)
@@ -89,6 +92,9 @@ pub fn Hoard.build(edit self, seat: Seat, larva: Larva, tried: [Piece], gaps: [G
 // Cuts a case down to `length`. What comes off falls back into the basin at `position`.
 pub fn Hoard.trim(edit self, seat: Seat, length: Size, position: Point) {
   spec before = old @cases[seat].tiles
+
+  // What's left is the newest part, untouched, and none of it sticks out behind.
+  claim every tile in @cases[seat].tiles { tile.along >= old @cases[seat].front() - length }
   claim @cases[seat].tiles.size <= before.size
     and @cases[seat].tiles == before[before.size - @cases[seat].tiles.size..]
 
