@@ -1,7 +1,7 @@
 // A larva's case is a tube of pieces. Think of it as slit open and laid flat: `along` runs from the
 // tail toward the rim, and `around` goes round the tube and comes back to 0.
 import json { Json }
-import ./piece { Piece, Side }
+import ./piece { Piece, Side, longest_side }
 
 pub const girth = 44
 
@@ -58,7 +58,19 @@ pub Case is Json
 pub fn Case.new() -> Case { Case { tiles: [] } }
 
 pub fn Case.tail(self) -> Size { @tiles.first()?.along else 0 }
-pub fn Case.front(self) -> Int { @tiles.map(tile => tile.front()).max() else 0 }
+
+pub fn Case.front(self) -> Int {
+  // Trimming measures from here, which is as far forward as any piece reaches.
+  claim every tile in @tiles { tile.along + tile.length() <= result }
+  claim if @tiles.is_empty() {
+    result == 0
+  } else {
+    any tile in @tiles { tile.along + tile.length() == result }
+  }
+
+  @tiles.map(tile => tile.front()).max() else 0
+}
+
 pub fn Case.length(self) -> Int { @front() - @tail() }
 
 // Behind its newest piece a case is lined with silk, and nothing more can be set there.
@@ -77,6 +89,19 @@ pub fn Case.add(edit self, tile: Tile) {
   @tiles.push(tile)
 }
 
+// As many of the oldest tiles as a case has lost.
+pub spec fn offcuts(before: Case, after: Case) -> [Tile] {
+  before.tiles[..max(before.tiles.size - after.tiles.size, 0)]
+}
+
+// Whether `after` is `before` without its oldest tiles: all that stick out behind `length`, and no
+// others.
+pub spec fn is_trimmed(before: Case, after: Case, length: Size) -> Bool {
+  offcuts(before, after) + after.tiles == before.tiles
+    and (every tile in offcuts(before, after) { tile.along < before.front() - length })
+    and (every tile in after.tiles { tile.along >= before.front() - length })
+}
+
 // Cuts the case down to `length`, and returns the tiles that came off.
 pub fn Case.trim(edit self, length: Size) -> List<Tile> {
   // The oldest tiles come off, in order, and the rest stay just as they were.
@@ -85,6 +110,9 @@ pub fn Case.trim(edit self, length: Size) -> List<Tile> {
   // It takes off all that stick out behind, and no others.
   claim every tile in result { tile.along < old @front() - length }
   claim every tile in @tiles { tile.along >= old @front() - length }
+
+  // So long as there's room for one piece, it never sets the rim back.
+  claim if length >= longest_side { @front() == old @front() }
 
   cut = @front() - length
   count = @tiles.find_where(tile => tile.along >= cut) else @tiles.size

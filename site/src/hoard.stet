@@ -1,7 +1,7 @@
 // Where every piece is. Only the functions here can move one from place to place.
 import json { Json }
 import random { Rng }
-import ./case { Case }
+import ./case { Case, is_trimmed, offcuts }
 import ./census { Census, in_basin, in_cases, in_tiles, on_necklace }
 import ./current { Loose }
 import ./fitting { Fit, best_fit, is_unbeaten }
@@ -91,12 +91,14 @@ pub fn Hoard.build(edit self, seat: Seat, larva: Larva, tried: [Piece], gaps: [G
 
 // Cuts a case down to `length`. What comes off falls back into the basin at `position`.
 pub fn Hoard.trim(edit self, seat: Seat, length: Size, position: Point) {
-  spec before = old @cases[seat].tiles
+  claim is_trimmed(old @cases[seat], @cases[seat], length)
 
-  // What's left is the newest part, untouched, and none of it sticks out behind.
-  claim every tile in @cases[seat].tiles { tile.along >= old @cases[seat].front() - length }
-  claim @cases[seat].tiles.size <= before.size
-    and @cases[seat].tiles == before[before.size - @cases[seat].tiles.size..]
+  // Just those pieces land in the basin, and what was there already stays where it was.
+  claim identical(
+    @basin,
+    old @basin
+      + offcuts(old @cases[seat], @cases[seat]).map(tile => Loose.dropped(tile.piece, position)),
+  )
 
   trimmed = @cases[seat].trim(length)
   for index, tile in trimmed {
