@@ -26,6 +26,9 @@ pub type Hoard {
   claim every id: Size {
     in_basin(@basin, id) + in_cases(@cases, id) + on_necklace(@necklace, id) == Int(id < @scattered)
   }
+  // These are the only ways to change a case or the necklace.
+  claim every method except [build, trim, string] { @cases == old @cases }
+  claim every method except [string, restring] { @necklace == old @necklace }
 
 pub Hoard is StandIn {
   fn stand_in(self) -> Census { Census { basin: @basin, cases: @cases, necklace: @necklace } }
@@ -40,6 +43,10 @@ pub Hoard is StandIn {
 
 pub fn Hoard.new() -> Hoard {
   Hoard { basin: [], cases: List.filled(larva_count, Case()), necklace: [], scattered: 0 }
+}
+
+pub spec fn keeps_other_cases(before: Hoard, after: Hoard, seat: Seat) -> Bool {
+  every other in 0..larva_count { other == seat or after.cases[other] == before.cases[other] }
 }
 
 pub fn Hoard.scatter(edit self, material: Material, position: Point, edit rng: Rng) {
@@ -74,6 +81,8 @@ pub fn Hoard.build(edit self, seat: Seat, larva: Larva, tried: [Piece], gaps: [G
     identical(self, old self)
   }
 
+  claim keeps_other_cases(old self, self, seat)
+
   // Nothing else that she tried and could reach would have fitted better.
   claim every loose in old @basin {
     if tried.has(loose.piece) and larva.can_reach(loose.position) {
@@ -92,6 +101,7 @@ pub fn Hoard.build(edit self, seat: Seat, larva: Larva, tried: [Piece], gaps: [G
 // Cuts a case down to `length`. What comes off falls back into the basin at `position`.
 pub fn Hoard.trim(edit self, seat: Seat, length: Size, position: Point) {
   claim is_trimmed(old @cases[seat], @cases[seat], length)
+  claim keeps_other_cases(old self, self, seat)
 
   // Just those pieces land in the basin, and what was there already stays where it was.
   claim identical(
@@ -114,13 +124,28 @@ pub fn Hoard.trim(edit self, seat: Seat, length: Size, position: Point) {
 pub fn Hoard.string(edit self, seat: Seat, take maker: Jeweler) {
   claim @necklace == old @necklace + [Jewel { maker: old maker, case: old @cases[seat] }]
   claim @cases[seat].tiles.is_empty()
+  claim keeps_other_cases(old self, self, seat) and identical(@basin, old @basin)
 
   @necklace.push(Jewel { maker, case: replace(edit @cases[seat], Case()) })
+}
+
+spec fn without(necklace: [Jewel], place: Size) -> [Jewel] {
+  require place < necklace.size
+
+  necklace[..place] + necklace[place + 1..]
 }
 
 // Takes a case off the necklace, and puts it back with `to` others before it.
 pub fn Hoard.restring(edit self, from: Size, to: Size) {
   require from < @necklace.size and to < @necklace.size
+
+  // That case ends up there, and the others keep their order.
+  claim @necklace.size == old @necklace.size and @necklace[to] == old @necklace[from]
+  claim without(@necklace, to) == without(old @necklace, from)
+
+  // No case is lost, doubled or altered.
+  claim is_permutation(@necklace, old @necklace)
+  claim identical(@basin, old @basin)
 
   jewel = @necklace.remove(from)
   @necklace.insert(to, jewel)

@@ -1,7 +1,7 @@
 import json
 import random
 import ./rim
-import ./samples { larva_at }
+import ./samples { banded, larva_at }
 
 fn hoard_with(pieces: [(Material, F64)]) -> Hoard {
   var hoard = Hoard(), rng = random.new(1)
@@ -63,4 +63,12 @@ test "a hoard reads back as it was saved, but not if a piece is lost or doubled"
   expect json.try_decode<Hoard>(saved) == hoard
   expect json.try_decode<Hoard>(saved.replace(`"id":7,`, `"id":8,`)) is none
   expect json.try_decode<Hoard>(saved.replace(`"id":7,`, `"id":40,`)) is none
+}
+
+test "a case can be moved forward, backward or nowhere" {
+  (from, to, expected) = each((0, 2, "BCAD"), (3, 1, "ADBC"), (0, 3, "BCDA"), (2, 2, "ABCD"))
+  var hoard = Hoard()
+  for name in ["A", "B", "C", "D"] { hoard.string(0, Jeweler { name, taste: banded }) }
+  hoard.restring(from, to)
+  expect hoard.necklace.map(jewel => jewel.maker.name).join("") == expected
 }
