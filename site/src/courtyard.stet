@@ -3,7 +3,7 @@ import json { Json }
 import math { tau }
 import random { Rng }
 import ./foraging
-import ./hoard { Hoard }
+import ./hoard { Hoard, has_same_pieces }
 import ./larva { Jeweler, Larva, Seat, body_length, full_growth, larva_count, reach }
 import ./names
 import ./piece { Material, Piece }
@@ -21,6 +21,8 @@ const seconds_to_pupate = 8.0
 
 pub type Courtyard { pub readonly hoard: Hoard, pub readonly larvae: List<Larva> }
   claim @larvae.size == larva_count
+  // Only scattering adds pieces, and nothing removes one or changes its material or its size.
+  claim every method except [scatter] { has_same_pieces(old @hoard, @hoard) }
 
 pub Courtyard is Json
 
@@ -40,6 +42,13 @@ pub fn Courtyard.scatter(
   count: Size,
   edit rng: Rng,
 ) {
+  spec before = old @hoard.basin
+
+  claim @hoard.basin.size == max(before.size, min(before.size + count, capacity))
+  claim identical(@hoard.basin[..before.size], before[..])
+  claim every loose in @hoard.basin[before.size..] { loose.piece.material == material }
+  claim @hoard.cases == old @hoard.cases and @hoard.necklace == old @hoard.necklace
+
   for _ in 0..min(count, @room()) {
     offset = Point.polar(rng.float().sqrt() * 16.0, rng.float() * tau)
     @hoard.scatter(material, position + offset, edit rng)

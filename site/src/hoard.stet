@@ -1,7 +1,7 @@
 // Where every piece is. Only the functions here can move one from place to place.
 import json { Json }
 import random { Rng }
-import ./case { Case, is_trimmed, offcuts }
+import ./case { Case, Tile, is_trimmed, offcuts }
 import ./census { Census, in_basin, in_cases, in_tiles, on_necklace }
 import ./current { Loose }
 import ./fitting { Fit, best_fit, is_unbeaten }
@@ -26,6 +26,8 @@ pub type Hoard {
   claim every id: Size {
     in_basin(@basin, id) + in_cases(@cases, id) + on_necklace(@necklace, id) == Int(id < @scattered)
   }
+  // A piece keeps its material and its size, however it's moved.
+  claim every method except [scatter] { has_same_pieces(old self, self) }
   // These are the only ways to change a case or the necklace.
   claim every method except [build, trim, string] { @cases == old @cases }
   claim every method except [string, restring] { @necklace == old @necklace }
@@ -45,12 +47,29 @@ pub fn Hoard.new() -> Hoard {
   Hoard { basin: [], cases: List.filled(larva_count, Case()), necklace: [], scattered: 0 }
 }
 
+// How many pieces have this one's number, material and size, wherever they are.
+pub spec fn copies(hoard: Hoard, piece: Piece) -> Int {
+  hoard.basin.count(loose => loose.piece == piece)
+    + hoard.cases.sum(case => copies_in(case.tiles, piece))
+    + hoard.necklace.sum(jewel => copies_in(jewel.case.tiles, piece))
+}
+
+spec fn copies_in(tiles: [Tile], piece: Piece) -> Int { tiles.count(tile => tile.piece == piece) }
+
+pub spec fn has_same_pieces(before: Hoard, after: Hoard) -> Bool {
+  every piece: Piece { copies(after, piece) == copies(before, piece) }
+}
+
 pub spec fn keeps_other_cases(before: Hoard, after: Hoard, seat: Seat) -> Bool {
   every other in 0..larva_count { other == seat or after.cases[other] == before.cases[other] }
 }
 
 pub fn Hoard.scatter(edit self, material: Material, position: Point, edit rng: Rng) {
   claim @scattered == old @scattered + 1
+
+  // The basin gains one piece of that material, and the rest lie as they did.
+  claim @basin.size == old @basin.size + 1 and @basin[old @basin.size].piece.material == material
+  claim identical(@basin[..old @basin.size], old @basin[..])
 
   @basin.push(Loose.dropped(Piece.random(@scattered, material, edit rng), position))
   @scattered += 1
@@ -114,6 +133,11 @@ pub fn Hoard.trim(edit self, seat: Seat, length: Size, position: Point) {
   for index, tile in trimmed {
     invariant every id: Size {
       in_basin(@basin, id) == in_basin(old @basin, id) + in_tiles(trimmed[..index], id)
+    }
+
+    invariant every piece: Piece {
+      @basin.count(loose => loose.piece == piece)
+        == (old @basin).count(loose => loose.piece == piece) + copies_in(trimmed[..index], piece)
     }
 
     @basin.push(Loose.dropped(tile.piece, position))
