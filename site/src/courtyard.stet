@@ -9,6 +9,7 @@ import ./names
 import ./piece { Material, Piece }
 import ./point { Point }
 import ./rim { Gap }
+import ./turns { is_turn }
 
 // Scattering stops at this many loose pieces, since more would bury the larvae.
 pub const capacity = 500
@@ -16,8 +17,8 @@ pub const capacity = 500
 pub const seconds_to_try_a_piece = 0.5
 pub const seconds_to_glue = 0.45
 const seconds_to_look_round = 0.4
-const seconds_to_trim = 1.0
-const seconds_to_pupate = 8.0
+pub const seconds_to_trim = 1.0
+pub const seconds_to_pupate = 8.0
 
 pub type Courtyard { pub readonly hoard: Hoard, pub readonly larvae: List<Larva> }
   claim @larvae.size == larva_count
@@ -68,21 +69,30 @@ pub fn Courtyard.advance(edit self, seconds: F64, edit rng: Rng) -> List<Larva> 
   @hoard.drift(seconds)
   var flown = List<Larva>()
   for seat in 0..larva_count {
-    @larvae[seat].seconds += seconds
-    spent = @larvae[seat].seconds
-    match copy @larvae[seat].activity {
-      :waiting => if spent >= seconds_to_look_round { @decide(seat) }
-      :fetching(piece) => @fetch(seat, piece, seconds)
-      :measuring(tried) => if spent >= F64(tried.size) * seconds_to_try_a_piece {
-        @choose(seat, tried)
-      }
-      :gluing => if spent >= seconds_to_glue { @decide(seat) }
-      :trimming => if spent >= seconds_to_trim { @trim(seat) }
-      :pupating => if spent >= seconds_to_pupate { flown.push(@emerge(seat, edit rng)) }
-    }
+    if @take_turn(seat, seconds, edit rng) is some(adult) { flown.push(adult) }
   }
 
   flown
+}
+
+// Returns the larva if she flew away.
+fn Courtyard.take_turn(edit self, seat: Seat, seconds: F64, edit rng: Rng) -> Larva? {
+  claim is_turn(old self, self, seat, seconds)
+
+  @larvae[seat].seconds += seconds
+  spent = @larvae[seat].seconds
+  match copy @larvae[seat].activity {
+    :waiting => if spent >= seconds_to_look_round { @decide(seat) }
+    :fetching(piece) => @fetch(seat, piece, seconds)
+    :measuring(tried) => if spent >= F64(tried.size) * seconds_to_try_a_piece {
+      @choose(seat, tried)
+    }
+    :gluing => if spent >= seconds_to_glue { @decide(seat) }
+    :trimming => if spent >= seconds_to_trim { @trim(seat) }
+    :pupating => if spent >= seconds_to_pupate { return @emerge(seat, edit rng) }
+  }
+
+  none
 }
 
 fn Courtyard.decide(edit self, seat: Seat) {

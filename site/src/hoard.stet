@@ -86,12 +86,35 @@ pub fn Hoard.lift(edit self, is_chosen: pure fn(Piece) -> Bool) {
   }
 }
 
+// Whether a larva may choose this for the case at `seat`. She may only choose none if nothing fits.
+pub spec fn is_best_choice(
+  chosen: Fit?,
+  hoard: Hoard,
+  seat: Seat,
+  larva: Larva,
+  tried: [Piece],
+  gaps: [Gap],
+) -> Bool {
+  // She tried the piece against that gap, and it's lying in the basin within her reach.
+  is_at_hand = if chosen is some(fit) {
+    tried.has(fit.piece)
+      and gaps.has(fit.gap)
+      and any loose in hoard.basin { loose.piece == fit.piece and larva.can_reach(loose.position) }
+  } else {
+    true
+  }
+
+  // Nothing else that she tried and can reach would fit better.
+  is_at_hand and every loose in hoard.basin {
+    if tried.has(loose.piece) and larva.can_reach(loose.position) {
+      is_unbeaten(chosen, hoard.cases[seat], larva.jeweler.taste, loose.piece, gaps)
+    }
+  }
+}
+
 // Of the pieces that a larva has tried, she sets the best fit that's still within her reach.
 pub fn Hoard.build(edit self, seat: Seat, larva: Larva, tried: [Piece], gaps: [Gap]) -> Fit? {
-  // The piece was lying in the basin, within her reach.
-  claim if result is some(fit) {
-    any loose in old @basin { loose.piece == fit.piece and larva.can_reach(loose.position) }
-  }
+  claim is_best_choice(result, old self, seat, larva, tried, gaps)
 
   // It goes on the front of her own case. If none fits, nothing changes.
   claim if result is some(fit) {
@@ -101,13 +124,6 @@ pub fn Hoard.build(edit self, seat: Seat, larva: Larva, tried: [Piece], gaps: [G
   }
 
   claim keeps_other_cases(old self, self, seat)
-
-  // Nothing else that she tried and could reach would have fitted better.
-  claim every loose in old @basin {
-    if tried.has(loose.piece) and larva.can_reach(loose.position) {
-      is_unbeaten(result, old @cases[seat], larva.jeweler.taste, loose.piece, gaps)
-    }
-  }
 
   at_hand = @basin.filter(loose => tried.has(loose.piece) and larva.can_reach(loose.position))
   fit = try best_fit(@cases[seat], larva.jeweler.taste, at_hand.map(loose => loose.piece), gaps)

@@ -42,7 +42,7 @@ pub fn Taste.percent_met(self, case: Case) -> Int? {
   case.tiles.count(tile => @likes(tile)) * 100 / case.tiles.size
 }
 
-spec fn differences(a: Taste, b: Taste) -> Int {
+pub spec fn differences(a: Taste, b: Taste) -> Int {
   Int(a.ground != b.ground)
     + Int(a.accent != b.accent)
     + Int(a.pattern != b.pattern)

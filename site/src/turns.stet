@@ -1,0 +1,69 @@
+// What may happen to the courtyard as time passes. Nothing here runs: it's what the claims in
+// courtyard.stet hold the larvae to.
+import ./case { is_trimmed, offcuts }
+import ./courtyard { Courtyard, seconds_to_pupate, seconds_to_trim, seconds_to_try_a_piece }
+import ./current { Loose }
+import ./fitting { Fit }
+import ./hoard { Jewel, is_best_choice, keeps_other_cases }
+import ./larva { Jeweler, Seat, body_length, larva_count }
+import ./piece { Piece }
+import ./taste { differences }
+
+// One larva's turn. She touches no other larva or case, and leaves the hoard alone unless she has
+// just finished measuring, trimming or pupating.
+pub spec fn is_turn(before: Courtyard, after: Courtyard, seat: Seat, seconds: F64) -> Bool {
+  spent = before.larvae[seat].seconds + seconds
+  stays = after.larvae[seat].jeweler == before.larvae[seat].jeweler
+    and after.hoard.necklace == before.hoard.necklace
+  does_her_work = match before.larvae[seat].activity {
+    :measuring(tried) if spent >= F64(tried.size) * seconds_to_try_a_piece =>
+      stays and has_chosen(before, after, seat, tried)
+    :trimming if spent >= seconds_to_trim => stays and has_trimmed(before, after, seat)
+    :pupating if spent >= seconds_to_pupate => has_flown(before, after, seat)
+    else => stays and identical(after.hoard, before.hoard)
+  }
+
+  does_her_work and leaves_others_alone(before, after, seat)
+}
+
+pub spec fn leaves_others_alone(before: Courtyard, after: Courtyard, seat: Seat) -> Bool {
+  keeps_other_cases(before.hoard, after.hoard, seat) and every other in 0..larva_count {
+    other == seat or identical(after.larvae[other], before.larvae[other])
+  }
+}
+
+// By her own reach and taste, and the gaps in her own rim, she adds the best fit if there's any.
+pub spec fn has_chosen(before: Courtyard, after: Courtyard, seat: Seat, tried: [Piece]) -> Bool {
+  (was, now) = (before.hoard.cases[seat], after.hoard.cases[seat])
+  any chosen: Fit? {
+    is_best_choice(chosen, before.hoard, seat, before.larvae[seat], tried, before.gaps(seat))
+      and if chosen is some(fit) { now.tiles == was.tiles + [fit.tile()] } else { now == was }
+  }
+}
+
+// She cuts her case to the length of her body, and the basin gains just what came off.
+pub spec fn has_trimmed(before: Courtyard, after: Courtyard, seat: Seat) -> Bool {
+  (was, now) = (before.hoard.cases[seat], after.hoard.cases[seat])
+  count = before.hoard.basin.size
+  is_trimmed(was, now, body_length(was))
+    and after.hoard.basin.size >= count
+    and identical(after.hoard.basin[..count], before.hoard.basin[..])
+    and after.hoard.basin[count..].map(loose => loose.piece)
+      == offcuts(was, now).map(tile => tile.piece)
+}
+
+// Her case goes on the end of the necklace, whole and under her name, and her daughter starts bare.
+pub spec fn has_flown(before: Courtyard, after: Courtyard, seat: Seat) -> Bool {
+  mother = before.larvae[seat].jeweler
+  after.hoard.necklace
+      == before.hoard.necklace + [Jewel { maker: mother, case: before.hoard.cases[seat] }]
+    and after.hoard.cases[seat].tiles.is_empty()
+    and identical(after.hoard.basin, before.hoard.basin)
+    and is_daughter(after.larvae[seat].jeweler, mother)
+}
+
+pub spec fn is_daughter(daughter: Jeweler, mother: Jeweler) -> Bool {
+  daughter.mother == mother.name
+    and daughter.generation == mother.generation + 1
+    and differences(mother.taste, daughter.taste) <= 1
+}
