@@ -9,7 +9,7 @@ import ./names
 import ./piece { Material, Piece }
 import ./point { Point }
 import ./rim { Gap }
-import ./turns { is_turn }
+import ./turns { is_round, is_turn }
 
 // Scattering stops at this many loose pieces, since more would bury the larvae.
 pub const capacity = 500
@@ -66,12 +66,23 @@ pub fn Courtyard.gaps(self, seat: Seat) -> List<Gap> {
 
 // Moves everything on by a fraction of a second, and returns those who flew away meanwhile.
 pub fn Courtyard.advance(edit self, seconds: F64, edit rng: Rng) -> List<Larva> {
+  claim any moments: List<Courtyard> { is_round(old self, moments, self, seconds) }
+
   @hoard.drift(seconds)
+  spec start = self
+  spec var moments: List<Courtyard> = [self]
   var flown = List<Larva>()
   for seat in 0..larva_count {
+    invariant moments.size == seat + 1
+      and identical(moments[0], start)
+      and identical(moments[seat], self)
+    invariant every done in 0..seat { is_turn(moments[done], moments[done + 1], done, seconds) }
+
     if @take_turn(seat, seconds, edit rng) is some(adult) { flown.push(adult) }
+    spec moments += [self]
   }
 
+  prove is_round(old self, moments, self, seconds)
   flown
 }
 

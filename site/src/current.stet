@@ -39,6 +39,7 @@ pub fn Loose.lift(edit self) { @afloat = 4.5 + quirk(@piece) * 4.0 }
 
 pub fn Loose.drift(edit self, seconds: F64) {
   claim @piece == old @piece
+  claim if old @is_settled() { identical(self, old self) }
 
   if @is_settled() { return }
   @afloat = max(@afloat - seconds, 0.0)
@@ -51,4 +52,11 @@ pub fn Loose.drift(edit self, seconds: F64) {
   angle = @position.angle() + travel / max(radius, 25.0)
   @position = Point.polar((radius + pull).clamp(4.0, floor_radius), angle)
   @spin = (@spin + travel * (quirk(@piece) - 0.5) * 8.0).floor_mod(360.0)
+}
+
+// This is for claims, which can't make a call that edits.
+pub fn Loose.drifted(self, seconds: F64) -> Loose {
+  var loose = copy self
+  loose.drift(seconds)
+  loose
 }

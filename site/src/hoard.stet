@@ -75,7 +75,16 @@ pub fn Hoard.scatter(edit self, material: Material, position: Point, edit rng: R
   @scattered += 1
 }
 
+pub spec fn has_drifted(before: Hoard, after: Hoard, seconds: F64) -> Bool {
+  after.cases == before.cases
+    and after.necklace == before.necklace
+    and after.basin.size == before.basin.size
+    and every index, loose in before.basin { identical(after.basin[index], loose.drifted(seconds)) }
+}
+
 pub fn Hoard.drift(edit self, seconds: F64) {
+  claim has_drifted(old self, self, seconds)
+
   for index in 0..@basin.size { @basin[index].drift(seconds) }
 }
 

@@ -4,10 +4,25 @@ import ./case { is_trimmed, offcuts }
 import ./courtyard { Courtyard, seconds_to_pupate, seconds_to_trim, seconds_to_try_a_piece }
 import ./current { Loose }
 import ./fitting { Fit }
-import ./hoard { Jewel, is_best_choice, keeps_other_cases }
+import ./hoard { Jewel, has_drifted, is_best_choice, keeps_other_cases }
 import ./larva { Jeweler, Seat, body_length, larva_count }
 import ./piece { Piece }
 import ./taste { differences }
+
+// The current moves the loose pieces, and then each larva has one turn, in the order of the seats.
+// `moments` has the courtyard before each turn, and after the last.
+pub spec fn is_round(
+  before: Courtyard,
+  moments: [Courtyard],
+  after: Courtyard,
+  seconds: F64,
+) -> Bool {
+  moments.size == larva_count + 1
+    and has_drifted(before.hoard, moments[0].hoard, seconds)
+    and identical(moments[0].larvae, before.larvae)
+    and (every seat in 0..larva_count { is_turn(moments[seat], moments[seat + 1], seat, seconds) })
+    and identical(moments[larva_count], after)
+}
 
 // One larva's turn. She touches no other larva or case, and leaves the hoard alone unless she has
 // just finished measuring, trimming or pupating.
