@@ -3,13 +3,13 @@ import json { Json }
 import math { tau }
 import random { Rng }
 import ./foraging
-import ./hoard { Hoard, has_same_pieces }
+import ./hoard { Hoard, has_same_pieces, is_restrung }
 import ./larva { Jeweler, Larva, Seat, body_length, full_growth, larva_count, reach }
 import ./names
 import ./piece { Material, Piece }
 import ./point { Point }
 import ./rim { Gap }
-import ./turns { is_round, is_turn }
+import ./turns { is_round, is_turn, keeps_her_place }
 
 // Scattering stops at this many loose pieces, since more would bury the larvae.
 pub const capacity = 500
@@ -24,6 +24,11 @@ pub type Courtyard { pub readonly hoard: Hoard, pub readonly larvae: List<Larva>
   claim @larvae.size == larva_count
   // Only scattering adds pieces, and nothing removes one or changes its material or its size.
   claim every method except [scatter] { has_same_pieces(old @hoard, @hoard) }
+  // Nothing that the keeper does touches a larva or her case.
+  claim every pub method except [advance] {
+    @hoard.cases == old @hoard.cases and identical(@larvae, old @larvae)
+  }
+  claim every pub method except [advance, restring] { @hoard.necklace == old @hoard.necklace }
 
 pub Courtyard is Json
 
@@ -48,7 +53,6 @@ pub fn Courtyard.scatter(
   claim @hoard.basin.size == max(before.size, min(before.size + count, capacity))
   claim identical(@hoard.basin[..before.size], before[..])
   claim every loose in @hoard.basin[before.size..] { loose.piece.material == material }
-  claim @hoard.cases == old @hoard.cases and @hoard.necklace == old @hoard.necklace
 
   for _ in 0..min(count, @room()) {
     offset = Point.polar(rng.float().sqrt() * 16.0, rng.float() * tau)
@@ -58,7 +62,11 @@ pub fn Courtyard.scatter(
 
 pub fn Courtyard.stir(edit self) { @hoard.lift(_ => true) }
 
-pub fn Courtyard.restring(edit self, from: Size, to: Size) { @hoard.restring(from, to) }
+pub fn Courtyard.restring(edit self, from: Size, to: Size) {
+  claim is_restrung(old @hoard.necklace, @hoard.necklace, from, to)
+
+  @hoard.restring(from, to)
+}
 
 pub fn Courtyard.gaps(self, seat: Seat) -> List<Gap> {
   rim.gaps(@hoard.cases[seat], @larvae[seat].leeway())
@@ -67,6 +75,15 @@ pub fn Courtyard.gaps(self, seat: Seat) -> List<Gap> {
 // Moves everything on by a fraction of a second, and returns those who flew away meanwhile.
 pub fn Courtyard.advance(edit self, seconds: F64, edit rng: Rng) -> List<Larva> {
   claim any moments: List<Courtyard> { is_round(old self, moments, self, seconds) }
+
+  // Whatever the turns allow, the keeper never loses a case, and gains one for each who flew.
+  spec strung = old @hoard.necklace.size
+  claim @hoard.necklace.size == strung + result.size
+    and @hoard.necklace[..strung] == old @hoard.necklace
+  claim every index, adult in result { @hoard.necklace[strung + index].maker == adult.jeweler }
+
+  // And no larva has her rim set back, or loses her seat to anyone but her daughter.
+  claim every seat in 0..larva_count { keeps_her_place(old self, self, seat) }
 
   @hoard.drift(seconds)
   spec start = self
@@ -77,6 +94,14 @@ pub fn Courtyard.advance(edit self, seconds: F64, edit rng: Rng) -> List<Larva> 
       and identical(moments[0], start)
       and identical(moments[seat], self)
     invariant every done in 0..seat { is_turn(moments[done], moments[done + 1], done, seconds) }
+    invariant @hoard.necklace.size == strung + flown.size
+      and @hoard.necklace[..strung] == old @hoard.necklace
+    invariant every index, adult in flown { @hoard.necklace[strung + index].maker == adult.jeweler }
+    invariant every done in 0..seat { keeps_her_place(old self, self, done) }
+    invariant every later in seat..larva_count {
+      @hoard.cases[later] == old @hoard.cases[later]
+        and @larvae[later].jeweler == old @larvae[later].jeweler
+    }
 
     if @take_turn(seat, seconds, edit rng) is some(adult) { flown.push(adult) }
     spec moments += [self]

@@ -178,19 +178,19 @@ pub fn Hoard.string(edit self, seat: Seat, take maker: Jeweler) {
   @necklace.push(Jewel { maker, case: replace(edit @cases[seat], Case()) })
 }
 
-spec fn without(necklace: [Jewel], place: Size) -> [Jewel] {
-  require place < necklace.size
-
-  necklace[..place] + necklace[place + 1..]
+// The case that was at `from` is now at `to`, and the others have kept their order.
+pub spec fn is_restrung(before: [Jewel], after: [Jewel], from: Size, to: Size) -> Bool {
+  from < before.size
+    and to < after.size
+    and after[to] == before[from]
+    and after[..to] + after[to + 1..] == before[..from] + before[from + 1..]
 }
 
 // Takes a case off the necklace, and puts it back with `to` others before it.
 pub fn Hoard.restring(edit self, from: Size, to: Size) {
   require from < @necklace.size and to < @necklace.size
 
-  // That case ends up there, and the others keep their order.
-  claim @necklace.size == old @necklace.size and @necklace[to] == old @necklace[from]
-  claim without(@necklace, to) == without(old @necklace, from)
+  claim is_restrung(old @necklace, @necklace, from, to)
 
   // No case is lost, doubled or altered.
   claim is_permutation(@necklace, old @necklace)

@@ -82,3 +82,15 @@ pub spec fn is_daughter(daughter: Jeweler, mother: Jeweler) -> Bool {
     and daughter.generation == mother.generation + 1
     and differences(mother.taste, daughter.taste) <= 1
 }
+
+// She's still there, and has built at least as far. Or else her daughter is, and her case is
+// strung.
+pub spec fn keeps_her_place(before: Courtyard, after: Courtyard, seat: Seat) -> Bool {
+  (jeweler, case) = (before.larvae[seat].jeweler, before.hoard.cases[seat])
+  if after.larvae[seat].jeweler == jeweler {
+    after.hoard.cases[seat].front() >= case.front()
+  } else {
+    is_daughter(after.larvae[seat].jeweler, jeweler)
+      and after.hoard.necklace.has(Jewel { maker: jeweler, case })
+  }
+}
