@@ -9,6 +9,10 @@ import ./views/dishes { Dishes }
 import ./views/necklace { Necklace }
 import ./views/workbench { Workbench }
 
+// Once the page is open, the courtyard is only started afresh if the keeper agrees.
+claim before session.start_over() { dialog.confirm returned true }
+claim never uses session.first_courtyard except [session.start_over, session.opening_courtyard]
+
 view Page() {
   <main class="light">
     <svg class="definitions" aria-hidden="true"><stones.Definitions/></svg>

@@ -18,15 +18,27 @@ pub spec fn on_necklace(necklace: [Jewel], id: Size) -> Int {
 pub data Census { basin: List<Loose>, cases: List<Case>, necklace: List<Jewel> }
 pub Census is Json
 
+pub spec fn has_each_once(census: Census, count: Size) -> Bool {
+  every id: Size {
+    in_basin(census.basin, id) + in_cases(census.cases, id) + on_necklace(census.necklace, id)
+      == Int(id < count)
+  }
+}
+
 // How many pieces there are, or none if one is missing or appears twice.
 pub fn Census.piece_count(self) -> Size? {
-  claim if result is some(count) {
-    every id: Size {
-      in_basin(@basin, id) + in_cases(@cases, id) + on_necklace(@necklace, id) == Int(id < count)
-    }
-  }
+  // It accepts every census that's sound, and no other.
+  claim every count: Size { (result == count) == has_each_once(self, count) }
 
   ids = @ids().sorted()
+  prove every count: Size {
+    if has_each_once(self, count) {
+      ids.size == count and every index, id in ids { id == index }
+    }
+  } by {
+    sorted_ids_count_up(ids, count)
+  }
+
   for index, found in ids {
     if found != index { return none }
   }
@@ -56,4 +68,23 @@ fn ids_in(cases: [Case]) -> List<Size> {
   }
 
   ids
+}
+
+proof fn sorted_ids_count_up(ids: [Size], count: Size) {
+  require every later in 0..ids.size {
+    every earlier in 0..later { ids[earlier] <= ids[later] }
+  }
+
+  require every id: Size { ids.count(other => other == id) == Int(id < count) }
+
+  claim ids.size == count and every index, id in ids { id == index }
+
+  if ids.last() is some(last) {
+    prove ids.count(other => other == last) > 0
+    prove ids.count(other => other == count - 1) > 0
+    prove last == count - 1
+    sorted_ids_count_up(ids[..ids.size - 1], last)
+  } else {
+    prove ids.count(other => other == 0) == 0
+  }
 }

@@ -2,7 +2,7 @@
 import json { Json }
 import random { Rng }
 import ./case { Case, Tile, is_trimmed, offcuts }
-import ./census { Census, in_basin, in_cases, in_tiles, on_necklace }
+import ./census { Census, has_each_once, in_basin, in_cases, in_tiles, on_necklace }
 import ./current { Loose }
 import ./fitting { Fit, best_fit, is_unbeaten }
 import ./larva { Jeweler, Larva, Seat, larva_count }
@@ -36,6 +36,15 @@ pub Hoard is StandIn {
   fn stand_in(self) -> Census { Census { basin: @basin, cases: @cases, necklace: @necklace } }
 
   fn from_stand_in(take census: Census) -> Hoard? {
+    // A sound save is accepted, and what's accepted is just what was saved.
+    claim every count: Size {
+      if old census.cases.size == larva_count and has_each_once(old census, count) {
+        result is not none
+      }
+    }
+
+    claim if result is some(hoard) { identical(hoard.stand_in(), old census) }
+
     if census.cases.size != larva_count { return none }
     scattered = try census.piece_count()
     Census { basin, cases, necklace } = take census

@@ -49,7 +49,22 @@ pub data Larva {
 
 pub Larva is Json
 
-pub fn Larva.can_reach(self, position: Point) -> Bool { @mouth.distance_to(position) <= reach }
+pub fn Larva.can_reach(self, position: Point) -> Bool {
+  spec x = position.x - @mouth.x
+  spec y = position.y - @mouth.y
+
+  // Her reach is a circle round her mouth, give or take some rounding. The bounds are wider than
+  // the basin.
+  claim if x.abs() <= 1000.0 and y.abs() <= 1000.0 {
+    if result {
+      x * x + y * y <= reach * reach + 0.001
+    } else {
+      x * x + y * y >= reach * reach - 0.001
+    }
+  }
+
+  @mouth.distance_to(position) <= reach
+}
 
 // The more often she has missed, the shallower the gaps that she'll settle for.
 pub fn Larva.leeway(self) -> Size { 1 + @misses * 2 }

@@ -17,7 +17,7 @@ var rng = random.new(Random.below(1 << 30))
 
 live saved = storage.slot<Courtyard?>("courtyard", none, on.outside_change: follow_other_tab())
 
-pub var courtyard = @saved.value else first_courtyard()
+pub var courtyard = opening_courtyard()
 var has_unsaved_changes = false
 pub var is_tended_elsewhere = false
 
@@ -32,6 +32,8 @@ pub var flying = List<Larva>()
 pub live stock = Material.all.map(
   material => @courtyard.hoard.basin.count(loose => loose.piece.material == material)
 )
+
+fn opening_courtyard() -> Courtyard { @saved.value else first_courtyard() }
 
 fn first_courtyard() -> Courtyard {
   var founding_rng = random.new(Random.below(1 << 30))
