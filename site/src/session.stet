@@ -1,4 +1,5 @@
 // The page's state, and the clock that drives it.
+import json
 import random
 import storage
 import widgets/toasts
@@ -15,7 +16,14 @@ pub const hurried_pace = 4
 
 var rng = random.new(Random.below(1 << 30))
 
-live saved = storage.slot<Courtyard?>("courtyard", none, on.outside_change: follow_other_tab())
+const save_key = "courtyard"
+
+live saved = storage.slot<Courtyard?>(save_key, none, on.outside_change: follow_other_tab())
+
+// A slot stops hearing other tabs once a save has failed. So this listens too, for any text but the
+// one that was stored then.
+live other_tabs = storage.watch(save_key, on.outside_change: follow_after_failure())
+var stored_at_failure: Text? = none
 
 pub var courtyard = opening_courtyard()
 var has_unsaved_changes = false
@@ -109,16 +117,28 @@ fn note_change() {
   }
 }
 
-fn follow_other_tab() {
-  @courtyard = @saved.value else return
+fn follow_other_tab() { follow(@saved.value) }
+
+fn follow_after_failure() {
+  if not @saved.has_failed { return }
+  stored = Storage.get(:local, save_key) else return
+  if stored != @stored_at_failure { follow(json.try_decode<Courtyard>(stored)) }
+}
+
+fn follow(take theirs: Courtyard?) {
+  @courtyard = theirs else return
   @has_unsaved_changes = false
   @is_tended_elsewhere = true
   @is_paused = true
 }
 
 fn save() {
-  if @has_unsaved_changes { @saved.set(@courtyard) }
-  @has_unsaved_changes = false
+  if not @has_unsaved_changes { return }
+  @saved.set(@courtyard)
+
+  // If storage is full, there may be room the next time.
+  @has_unsaved_changes = @saved.has_failed
+  if @saved.has_failed { @stored_at_failure = Storage.get(:local, save_key) }
 }
 
 task save_often {
@@ -128,7 +148,9 @@ task save_often {
 
   loop {
     await sleep(3s)
-    save()
+
+    // A tab that's out of sight doesn't try again, since the keeper may have gone on in another.
+    if Window.is_visible() or not @saved.has_failed { save() }
   }
 }
 

@@ -78,3 +78,97 @@ test "stirring sets the pieces drifting, and the larvae wait for them" {
   expect tab.count(css(".loose use[transform='{before}']")) == 0
   expect tab.count(css(".basin .resting")) >= 4
 }
+
+const unsaved_notice = "Your changes couldn't be saved on this device."
+
+fn says_it_is_unsaved(tab: BrowserTab) -> Bool { tab.has_text(css("body"), unsaved_notice) }
+
+// A paused tab that has saved its courtyard, and can't save any more.
+fn open_with_storage_full() -> BrowserTab {
+  tab = open_paused()
+  tab.click("Stir")
+  wait(4s)
+  tab.set_storage_full(true)
+  tab
+}
+
+test "when storage is full the page says so and goes on, and the last save is still good" {
+  tab = open_with_storage_full()
+  last_save = (stock(tab), positions(tab))
+  expect not says_it_is_unsaved(tab)
+
+  tab.click("Scatter a handful")
+  expect stock(tab).sum() == last_save.0.sum() + 20
+  tab.click("Resume")
+  wait(4s)
+  expect says_it_is_unsaved(tab)
+  before = positions(tab)
+  wait(4s)
+  expect positions(tab) != before
+
+  tab.reload()
+  expect (stock(tab), positions(tab)) == last_save
+}
+
+test "what couldn't be saved is saved once there's room, though nothing more has changed" {
+  tab = open_with_storage_full()
+  tab.click("Scatter a handful")
+  wait(7s)
+  expect says_it_is_unsaved(tab)
+  unsaved = stock(tab)
+
+  tab.set_storage_full(false)
+  leaves_at_once = each(true, false)
+  if not leaves_at_once {
+    wait(4s)
+    expect not says_it_is_unsaved(tab)
+  }
+
+  tab.reload()
+  expect stock(tab) == unsaved
+}
+
+test "a tab that couldn't save doesn't try again over another tab's save" {
+  first = open_with_storage_full()
+  second = open_paused()
+  first.click("Scatter gold")
+  wait(4s)
+  expect says_it_is_unsaved(first)
+
+  first.set_storage_full(false)
+  second.click("Scatter a handful")
+  newest = stock(second)
+  second.reload()
+  second.click("Pause")
+  wait(7s)
+  expect stock(first) == newest and stock(second) == newest
+  expect first.is_visible("Another tab has the basin.")
+    and not second.is_visible("Another tab has the basin.")
+}
+
+test "when two tabs couldn't save, the one that's out of sight doesn't undo the other's work" {
+  left = open_with_storage_full()
+  left.click("Scatter gold")
+  left.hide()
+  kept = open_paused()
+  kept.click("Scatter a handful")
+  newest = stock(kept)
+
+  // Either tab's timer may be the first to find room.
+  wait(each(3500ms, 4500ms, 5500ms))
+  kept.set_storage_full(false)
+  wait(7s)
+  expect stock(kept) == newest
+  left.show()
+  expect stock(left) == newest
+}
+
+test "a tab that couldn't save isn't set back to its own last save by a write to another key" {
+  tab = open_with_storage_full()
+  tab.click("Scatter a handful")
+  wait(4s)
+  unsaved = stock(tab)
+  tab.set_storage_full(false)
+  tab.store(:local, "courtyard.unread", "\{}")
+  expect stock(tab) == unsaved
+}
