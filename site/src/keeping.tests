@@ -1,10 +1,15 @@
 // A simulated keeper, for tests that need a courtyard with some history.
 import math { tau }
 import random { Rng }
+import ./census { Census }
 import ./courtyard { Courtyard }
 import ./founders
+import ./hoard { Hoard, Jewel }
+import ./larva { Jeweler }
+import ./names
 import ./piece { Material }
 import ./point { Point }
+import ./samples { case_of }
 
 pub const step = 0.1
 
@@ -26,4 +31,28 @@ pub fn tended(materials: [Material], seconds: Int) -> Courtyard {
   }
 
   courtyard
+}
+
+// A basin with room for one more handful, and a necklace that would take hours to grow. Each of its
+// cases is a copy, in new pieces, of the one that has the most pieces after eight minutes.
+pub fn with_long_necklace(case_count: Size) -> Courtyard {
+  var rng = random.new(1)
+  var first = founders.courtyard(edit rng)
+  first.scatter(:amethyst, Point {}, first.room() - 20, edit rng)
+
+  finished = tended(Material.all, 480).hoard.necklace
+  model = finished.max_by(jewel => jewel.case.tiles.size) else panic("nobody finished")
+  necklace = List.filled_by(case_count, place => {
+    var tiles = copy model.case.tiles
+    for index in 0..tiles.size {
+      tiles[index].piece.id = first.hoard.scattered + place * tiles.size + index
+    }
+
+    Jewel { maker: Jeweler { ..model.maker, name: names.nth(place) }, case: case_of(tiles) }
+  })
+
+  var larvae = copy first.larvae
+  for seat in 0..larvae.size { larvae[seat].jeweler.name = names.nth(case_count + seat) }
+  census = Census { basin: first.hoard.basin, cases: first.hoard.cases, necklace }
+  Courtyard(Hoard.from_stand_in(census) else panic("a piece is lost or doubled"), larvae)
 }

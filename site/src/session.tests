@@ -1,5 +1,6 @@
-import test_tabs { BrowserTab, css, open_tab, wait }
-import ./visits { open_paused, stock }
+import test_tabs { BrowserTab, becomes_true, css, open_tab, wait }
+import ./keeping { with_long_necklace }
+import ./visits { open_paused, open_saved, stock }
 
 with test_tabs
 
@@ -171,4 +172,54 @@ test "a tab that couldn't save isn't set back to its own last save by a write to
   tab.set_storage_full(false)
   tab.store(:local, "courtyard.unread", "\{}")
   expect stock(tab) == unsaved
+}
+
+// Asking about layout moves a test to Chromium, whose storage has a real limit.
+fn open_in_chromium(start: Courtyard) -> BrowserTab {
+  tab = open_saved(start)
+  expect not tab.overflows_horizontally(css("html"))
+  tab.set_frame_rate(10)
+  tab
+}
+
+fn stored_courtyard(tab: BrowserTab) -> Courtyard {
+  text = tab.stored(:local, "courtyard") else panic("nothing is saved")
+  json.try_decode<Courtyard>(text) else panic("the save can't be read")
+}
+
+test "a necklace of 500 cases is read, added to and saved whole" {
+  set_time_limit(180s)
+  start = with_long_necklace(500)
+  tab = open_in_chromium(start)
+  expect tab.is_visible("500 cases on 39 strands") and stock(tab).sum() == 480
+
+  tab.click("Hurry ×4")
+  tab.click("Resume")
+  expect becomes_true(30s, () => tab.is_visible("501 cases on 39 strands"))
+  expect not says_it_is_unsaved(tab)
+  tab.reload()
+  expect tab.is_visible("501 cases on 39 strands") and tab.count(css(".pendant")) == 7
+  expect stored_courtyard(tab).hoard.necklace[..500] == start.hoard.necklace
+}
+
+test "a courtyard that outgrows the browser's limit keeps its last save, and can be started over" {
+  set_time_limit(180s)
+  start = with_long_necklace(500)
+  tab = open_in_chromium(start)
+  wait(4s)
+
+  // Chromium has room for 5 MiB. This leaves too little of it for another handful.
+  size = tab.stored(:local, "courtyard")?.size else panic("nothing is saved")
+  tab.store(:local, "ballast", "x".repeat(5 * 1024 * 1024 - size - 500))
+  tab.click("Scatter a handful")
+  wait(4s)
+  expect says_it_is_unsaved(tab)
+  kept = stored_courtyard(tab).hoard
+  expect kept.scattered == start.hoard.scattered and kept.necklace == start.hoard.necklace
+
+  tab.click("About")
+  tab.click("Start over")
+  tab.click("Empty the basin")
+  wait(4s)
+  expect not says_it_is_unsaved(tab) and stored_courtyard(tab).hoard.necklace.is_empty()
 }
