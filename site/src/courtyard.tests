@@ -3,6 +3,7 @@ import ./case { Case, girth }
 import ./current { basin_radius }
 import ./founders
 import ./keeping { step, tended, top_up }
+import ./samples { larva_at }
 
 fn percent_covered(case: Case) -> Int {
   case.tiles.sum(tile => tile.width() * tile.length()) * 100 / (girth * case.length())
@@ -81,4 +82,35 @@ test "all five keep the rules at every step, while someone scatters and stirs" {
   }
 
   expect not courtyard.hoard.necklace.is_empty()
+}
+
+// Five larvae at these places, who have all just finished measuring the same three pieces at the
+// middle of the basin.
+fn rivals(places: [F64], edit rng: Rng) -> Courtyard {
+  var hoard = Hoard()
+  for material in [Material.grit, :lapis, :lapis] { hoard.scatter(material, Point {}, edit rng) }
+  tried = hoard.basin.map(loose => loose.piece)
+  Courtyard(hoard, places.map(x => Larva {
+    ..larva_at(x, 0.0),
+    activity: :measuring(tried),
+    seconds: 1.5,
+  }))
+}
+
+test "when all five choose at once, each who's near enough gets the best that's left" {
+  var rng = random.new(1)
+  var courtyard = rivals([10.0, 60.0, -10.0, 5.0, 0.0], edit rng)
+  _ = courtyard.advance(0.01, edit rng)
+  expect courtyard.hoard.cases.map(
+    case => case.tiles.map(tile => tile.piece.material.name).join(" ")
+  ) == ["lapis", "", "lapis", "grit", ""]
+  expect courtyard.hoard.basin.is_empty()
+  expect courtyard.larvae.map(larva => larva.misses) == [0, 1, 0, 0, 1]
+}
+
+test "a piece that the current has just carried out of reach isn't taken" {
+  var rng = random.new(1)
+  var courtyard = rivals([-23.0; 5], edit rng)
+  _ = courtyard.advance(step, edit rng)
+  expect courtyard.hoard.basin.size == 3 and courtyard.larvae.all(larva => larva.misses == 1)
 }
