@@ -80,8 +80,6 @@ proof fn sorted_ids_count_up(ids: [Size], count: Size) {
   claim ids.size == count and every index, id in ids { id == index }
 
   if ids.last() is some(last) {
-    prove ids.count(other => other == last) > 0
-    prove ids.count(other => other == count - 1) > 0
     prove last == count - 1
     sorted_ids_count_up(ids[..ids.size - 1], last)
   } else {
