@@ -99,6 +99,11 @@ pub fn Hoard.drift(edit self, seconds: F64) {
 
 // Gives the chosen pieces back to the current.
 pub fn Hoard.lift(edit self, is_chosen: pure fn(Piece) -> Bool) {
+  claim @basin.size == old @basin.size
+  claim every index, loose in old @basin {
+    @basin[index].piece == loose.piece and identical(@basin[index].position, loose.position)
+  }
+
   for index in 0..@basin.size {
     if is_chosen(@basin[index].piece) { @basin[index].lift() }
   }

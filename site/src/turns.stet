@@ -50,7 +50,13 @@ pub spec fn leaves_others_alone(before: Courtyard, after: Courtyard, seat: Seat)
 // By her own reach and taste, and the gaps in her own rim, she adds the best fit if there's any.
 pub spec fn has_chosen(before: Courtyard, after: Courtyard, seat: Seat, tried: [Piece]) -> Bool {
   (was, now) = (before.hoard.cases[seat], after.hoard.cases[seat])
-  any chosen: Fit? {
+
+  // She doesn't push what's left into another's reach, or out of it.
+  leaves_the_rest = every loose in after.hoard.basin {
+    any earlier in before.hoard.basin { earlier.piece == loose.piece and identical(earlier.position, loose.position) }
+  }
+
+  leaves_the_rest and any chosen: Fit? {
     is_best_choice(chosen, before.hoard, seat, before.larvae[seat], tried, before.gaps(seat))
       and if chosen is some(fit) { now.tiles == was.tiles + [fit.tile()] } else { now == was }
   }
