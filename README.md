@@ -17,17 +17,32 @@ It's written in Stet, whose pages are experimental, and it has only been tried i
 
 ## The rules that it keeps
 
+The page moves time on by calling `Courtyard.advance`. That's proved to be one drift of the current
+and then one turn for each larva, and turns.stet says what a turn may do.
+
 | Rule | Proved | Only tested |
 |-|-|-|
-| A larva picks only from pieces within reach. | The piece that she adds was in the basin, and passed her test of reach at that moment. | That this test measures a circle round her mouth, and that each case is built by its own larva. |
+| A larva picks only from pieces within reach. | The piece that she adds was in the basin, and within her own reach at that moment. At any distance that the basin allows, her reach is a circle round her mouth, give or take rounding. | Where she walks, and where the current takes a piece. |
 | She rejects any piece that would overlap her case. | No spot on any case, worn or strung, lies under two pieces. A piece counts as its whole rectangle. | That the drawing of the tube keeps neighbors apart. |
-| Every piece is in the basin, in a case or on the necklace. | Each piece's number is in exactly one of those places, and there are no others. That holds for a save that's read back, too. | That a good save is accepted, and that the totals on the page are right. |
-| Trimming removes the oldest end first. | An older piece is never further from the tail than a newer one. Trimming takes just those that stick out behind, which are the oldest, and leaves the rest as they were. | Measuring the case, when she trims, and to what length. |
-| She adds the best fit. | Of the pieces that she tried and can still reach, none scores better in any gap that she considered, either way round. If one fits, she adds one. | Finding the gaps, choosing up to three pieces to try, and the score itself. |
-| The current sorts by weight. | A heavier piece's ring is nearer the middle. | That pieces settle on their rings, and stay in the basin. |
-| There are five larvae, with inherited tastes. | There are always five. A taste that's passed on changes in at most one of its four likings. | That each hatchling gets her own mother's taste. |
+| Every piece is in the basin, in a case or on the necklace. | Each piece is in exactly one of those places, and keeps its material and size. Only scattering adds pieces: as many as were asked for and have room, of that material. | That the totals on the page are right. |
+| Trimming removes the oldest end first. | An older piece is never further from the tail than a newer one. She takes off just those that stick out behind her body, which are the oldest, and just those land in the basin. The rest stay as they were, and her rim is never set back. | How long her body is, when she decides to trim, and where the pieces land. |
+| She adds the best fit. | Of the pieces that she tried and can still reach, none scores better by her own taste in any gap that was found in her rim, either way round. If one fits when she has finished measuring, she adds one. | Finding the gaps, choosing up to three pieces to try, where in a gap a piece is held, and the score itself. |
+| Each larva builds her own case. | A worn case changes only in its own larva's turn. Scattering, stirring and restringing touch no larva and no worn case. | Setting up the half-built cases of a first visit. |
+| Empty cases become your necklace. | When she has finished pupating, her case goes on the end, whole and under her name. Restringing moves one case to the place that's given, and keeps the others in order. No strung case is lost or altered. | When she starts to pupate, and which places a drag means. |
+| The current sorts by weight. | A heavier piece's ring is nearer the middle, and a settled piece doesn't drift. | That pieces settle on their rings, and stay in the basin. |
+| There are five larvae, with inherited tastes. | There are always five. Each is replaced only by her own daughter, whose taste differs from hers in at most one of its four likings. | That tastes do change over the generations. |
 
-The controls, the drawings and saving are only tested, by page tests.
+Those proofs are about one courtyard. The page replaces it whole in two ways:
+
+- **Starting over** is proved to happen only after a yes in a dialog that asks.
+- **Reading a save,** its own or another tab's. The check of a save's pieces is proved to pass just
+  when there are five worn cases and each piece is in one place, and to change nothing. Writing and
+  reading the text are only tested.
+
+The controls, the drawings and storage are only tested, by page tests. Those try two tabs, storage
+that's full, and in Chromium a necklace of 500 cases and the browser's real limit. Two things are
+checked as the page runs: that a new courtyard is given five larvae, and that restringing is given
+places on the necklace. The proofs say nothing about a call that panics.
 
 ## What the brief left open
 
@@ -36,8 +51,11 @@ The controls, the drawings and saving are only tested, by page tests.
 - A first visit finds the five at different ages, so the first case comes within a minute or so.
 - The necklace has 13 cases to a strand, and as many strands as it needs. Its chain and caps are
   decoration, and aren't pieces.
-- Time passes only while the page is in sight. It's saved in the browser every few seconds, where
-  there's room for several hundred cases. If two tabs are open, one pauses and follows the other.
+- Time passes only while the page is in sight. It's saved in the browser every few seconds. If two
+  tabs are open, one pauses and follows the other, and drops whatever it hadn't saved.
+- Chromium's 5 MiB has room for about 700 ordinary cases, going by their size. 500 large ones are
+  tested. If a save doesn't fit, the page says so, goes on, and keeps the last save that did. It
+  tries again while it's in sight, and as you leave. Only starting over makes a necklace smaller.
 - "Start over", under About, replaces the whole courtyard.
 
 ## The code
@@ -45,7 +63,7 @@ The controls, the drawings and saving are only tested, by page tests.
 It's all in site/src.
 
 - **The rules** have no vars or views. Start with case.stet, then fitting.stet and hoard.stet.
-  courtyard.stet is what the larvae do from moment to moment.
+  courtyard.stet is what the larvae do from moment to moment, and turns.stet is what they may do.
 - **The state** is in session.stet, hand.stet and strands.stet.
 - **art/** has the SVG drawings, and **views/** has the panels and controls.
 
