@@ -53,7 +53,9 @@ pub spec fn has_chosen(before: Courtyard, after: Courtyard, seat: Seat, tried: [
 
   // She doesn't push what's left into another's reach, or out of it.
   leaves_the_rest = every loose in after.hoard.basin {
-    any earlier in before.hoard.basin { earlier.piece == loose.piece and identical(earlier.position, loose.position) }
+    any earlier in before.hoard.basin {
+      earlier.piece == loose.piece and identical(earlier.position, loose.position)
+    }
   }
 
   leaves_the_rest and any chosen: Fit? {
