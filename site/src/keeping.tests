@@ -9,7 +9,7 @@ import ./larva { Jeweler }
 import ./names
 import ./piece { Material }
 import ./point { Point }
-import ./samples { case_of }
+import ./samples { banded, case_of, larva_at }
 
 pub const step = 0.1
 
@@ -55,4 +55,15 @@ pub fn with_long_necklace(case_count: Size) -> Courtyard {
   for seat in 0..larvae.size { larvae[seat].jeweler.name = names.nth(case_count + seat) }
   census = Census { basin: first.hoard.basin, cases: first.hoard.cases, necklace }
   Courtyard(Hoard.from_stand_in(census) else panic("a piece is lost or doubled"), larvae)
+}
+
+// A courtyard that has no pieces, and so is quick to draw. The cases on its necklace are bare.
+pub fn with_bare_cases(case_count: Size) -> Courtyard {
+  var hoard = Hoard(), larvae = List.filled(5, larva_at(0.0, 0.0))
+  for place in 0..case_count {
+    hoard.string(0, Jeweler { name: names.nth(place), taste: banded })
+  }
+
+  for seat in 0..larvae.size { larvae[seat].jeweler.name = names.nth(case_count + seat) }
+  Courtyard(hoard, larvae)
 }

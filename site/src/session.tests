@@ -1,5 +1,5 @@
 import test_tabs { BrowserTab, becomes_true, css, open_tab, wait }
-import ./keeping { with_long_necklace }
+import ./keeping { with_bare_cases, with_long_necklace }
 import ./visits { open_paused, open_saved, stock }
 
 with test_tabs
@@ -46,6 +46,18 @@ test "of two open tabs, one tends the basin and the other follows it, until that
   wait(4s)
   expect first.is_visible("Another tab has the basin.")
     and not second.is_visible("Another tab has the basin.")
+}
+
+test "a tab that slept through another tab's saves doesn't erase them when it wakes" {
+  tab = open_saved(with_bare_cases(1))
+  tab.click("Resume")
+  wait(1s)
+  tab.hide()
+  tab.store(:local, "courtyard", json.encode(with_bare_cases(3)), is_heard: false)
+  tab.show()
+  wait(4s)
+  expect stored_courtyard(tab).hoard.necklace.size == 3
+  expect tab.is_visible("3 cases") and tab.is_visible("Another tab has the basin.")
 }
 
 test "a save that can't be read gives a new courtyard, and the page says so" {
