@@ -1,6 +1,6 @@
 import test_tabs { BrowserTab, becomes_true, css, open_tab, wait }
 import ./keeping { with_bare_cases, with_long_necklace }
-import ./visits { open_paused, open_saved, stock }
+import ./visits { open_paused, open_saved, stock, stored_courtyard }
 
 with test_tabs
 
@@ -192,11 +192,6 @@ fn open_in_chromium(start: Courtyard) -> BrowserTab {
   expect not tab.overflows_horizontally(css("html"))
   tab.set_frame_rate(10)
   tab
-}
-
-fn stored_courtyard(tab: BrowserTab) -> Courtyard {
-  text = tab.stored(:local, "courtyard") else panic("nothing is saved")
-  json.try_decode<Courtyard>(text) else panic("the save can't be read")
 }
 
 test "a necklace of 500 cases is read, added to and saved whole" {

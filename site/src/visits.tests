@@ -24,3 +24,8 @@ pub fn open_saved(courtyard: Courtyard) -> BrowserTab {
 pub fn stock(tab: BrowserTab) -> List<Int> {
   tab.texts(css(".dish small")).map(text => text.to_int() else panic("a dish has no number"))
 }
+
+pub fn stored_courtyard(tab: BrowserTab) -> Courtyard {
+  text = tab.stored(:local, "courtyard") else panic("nothing is saved")
+  json.try_decode<Courtyard>(text) else panic("the save can't be read")
+}
