@@ -18,12 +18,13 @@ var rng = random.new(Random.below(1 << 30))
 
 const save_key = "courtyard"
 
-live saved = storage.slot<Courtyard?>(save_key, none, on.outside_change: follow_other_tab())
+live saved = storage.slot<Courtyard?>(save_key, none)
 
-// A slot stops hearing other tabs once a save has failed. So this listens too, for any text but the
-// one that was stored then.
-live other_tabs = storage.watch(save_key, on.outside_change: follow_after_failure())
-var stored_at_failure: Text? = none
+// This listens in place of the slot, which stops hearing other tabs once a save has failed.
+live other_tabs = storage.watch(save_key, on.outside_change: follow_other_tab())
+
+// What was stored when this tab last looked. Any other text there is another tab's work.
+var last_seen = Storage.get(:local, save_key)
 
 pub var courtyard = opening_courtyard()
 var has_unsaved_changes = false
@@ -117,28 +118,25 @@ fn note_change() {
   }
 }
 
-fn follow_other_tab() { follow(@saved.value) }
-
-fn follow_after_failure() {
-  if not @saved.has_failed { return }
+fn follow_other_tab() {
   stored = Storage.get(:local, save_key) else return
-  if stored != @stored_at_failure { follow(json.try_decode<Courtyard>(stored)) }
-}
-
-fn follow(take theirs: Courtyard?) {
-  @courtyard = theirs else return
+  if stored == @last_seen { return }
+  @last_seen = stored
+  @courtyard = json.try_decode<Courtyard>(stored) else return
   @has_unsaved_changes = false
   @is_tended_elsewhere = true
   @is_paused = true
 }
 
 fn save() {
+  // A tab that was frozen, or in the back/forward cache, hasn't heard what was saved meanwhile.
+  follow_other_tab()
   if not @has_unsaved_changes { return }
   @saved.set(@courtyard)
+  @last_seen = Storage.get(:local, save_key)
 
   // If storage is full, there may be room the next time.
   @has_unsaved_changes = @saved.has_failed
-  if @saved.has_failed { @stored_at_failure = Storage.get(:local, save_key) }
 }
 
 task save_often {
