@@ -60,6 +60,16 @@ test "a tab that slept through another tab's saves doesn't erase them when it wa
   expect tab.is_visible("3 cases") and tab.is_visible("Another tab has the basin.")
 }
 
+test "a handful that's scattered in a new tab isn't undone by the old tab's next save" {
+  first = open_saved(with_bare_cases(0))
+  first.click("Resume")
+  wait(1s)
+  second = open_paused()
+  second.click("Scatter a handful")
+  wait(4s)
+  expect stock(second).sum() == 20 and stock(first).sum() == 20
+}
+
 test "a save that can't be read gives a new courtyard, and the page says so" {
   tab = open_paused()
   wait(4s)
