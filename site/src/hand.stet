@@ -22,19 +22,26 @@ pub fn choose(chosen: Material) { @material = chosen }
 pub fn press(position: Point) {
   @held_at = position
   drop(@material, position, pinch)
+  session.save()
 }
 
 pub fn move(position: Point) {
   if @held_at is not none { @held_at = position }
 }
 
-pub fn release() { @held_at = none }
+pub fn release() {
+  if @held_at is none { return }
+  @held_at = none
+  session.save()
+}
 
 // Drops a few pinches round the basin, for someone who isn't aiming.
 pub fn throw_handful(thrown: Material) {
   for _ in 0..handful / pinch {
     drop(thrown, Point.polar(basin_radius * 0.6, F64(Random.below(360)) * tau / 360.0), pinch)
   }
+
+  session.save()
 }
 
 fn drop(dropped: Material, position: Point, count: Size) {

@@ -49,6 +49,7 @@ fn first_courtyard() -> Courtyard {
   founders.courtyard(edit founding_rng)
 }
 
+// One gesture scatters many times, so it's for the hand to save.
 pub fn scatter(material: Material, position: Point, count: Size) {
   @courtyard.scatter(material, position, count, edit @rng)
   note_change()
@@ -57,17 +58,20 @@ pub fn scatter(material: Material, position: Point, count: Size) {
 pub fn stir() {
   @courtyard.stir()
   note_change()
+  save()
 }
 
 pub fn restring(from: Size, to: Size) {
   @courtyard.restring(from, to)
   note_change()
+  save()
 }
 
 pub fn start_over() {
   @courtyard = first_courtyard()
   @is_paused = false
   note_change()
+  save()
 }
 
 pub fn watch(seat: Seat) { @watched = seat }
@@ -128,7 +132,8 @@ fn follow_other_tab() {
   @is_paused = true
 }
 
-fn save() {
+// What the keeper does is saved at once, since another tab's save replaces whatever isn't.
+pub fn save() {
   // A tab that was frozen, or in the back/forward cache, hasn't heard what was saved meanwhile.
   follow_other_tab()
   if not @has_unsaved_changes { return }
