@@ -1,5 +1,6 @@
-// Generated visits, in which tabs share one save.
+// Visits in which tabs share one save. Opening a page is slow, so they're few and long.
 import json
+import random
 import test_tabs { BrowserTab, css, wait }
 import ./keeping { with_bare_cases }
 import ./visits { open_paused, open_saved, stored_courtyard }
@@ -17,17 +18,27 @@ data Encounter {
 }
 
 type Sequel = waits | stirs | reloads
-type Encounters = List<Encounter> where 1 <= it.size <= 4
+
+fn every_encounter() -> List<Encounter> {
+  Sequel.all.flat_map(next => List.filled_by(32, bits => Encounter {
+    is_running: bits & 1 != 0,
+    has_scattered: bits & 2 != 0,
+    had_no_room: bits & 4 != 0,
+    is_hidden: bits & 8 != 0,
+    is_heard: bits & 16 != 0,
+    next,
+  }))
+}
 
 fn set_running(tab: BrowserTab, is_running: Bool) {
   button = if is_running { "Resume" } else { "Pause" }
   if tab.is_visible(button) { tab.click(button) }
 }
 
-test "whatever a tab is doing, it keeps and shows the cases that another tab has saved" (
-  encounters: Encounters,
-) {
-  set_time_limit(180s)
+test "whatever a tab is doing, it keeps and shows the cases that another tab has saved" {
+  set_time_limit(300s)
+  var encounters = every_encounter(), rng = random.new(1)
+  rng.shuffle(edit encounters)
   tab = open_saved(with_bare_cases(0))
   tab.set_frame_rate(2)
   for earlier, encounter in encounters {
@@ -50,22 +61,22 @@ test "whatever a tab is doing, it keeps and shows the cases that another tab has
 
     wait(4s)
     expect stored_courtyard(tab).hoard.necklace == theirs.hoard.necklace
-    expect tab.count(css(".pendant")) == earlier + 1
+    expect tab.texts(css(".necklace h2 small"))[0].starts_with("{earlier + 1} case")
   }
 }
 
 type Deed = scatters | gives_a_favorite | pauses | resumes | reloads | watches
-data Turn { is_in_first_tab: Bool, deed: Deed }
-type Turns = List<Turn> where 1 <= it.size <= 6
 
-test "whichever tab the keeper scatters in, both end up with all of the pieces" (turns: Turns) {
+test "whichever tab the keeper scatters in, both end up with all of the pieces" {
   set_time_limit(180s)
+  var rng = random.new(each(0..4))
   tabs = [open_saved(with_bare_cases(0)), open_paused()]
   for tab in tabs { tab.set_frame_rate(1) }
   var scattered = 0
-  for turn in turns {
-    tab = if turn.is_in_first_tab { tabs[0] } else { tabs[1] }
-    match turn.deed {
+  for _ in 0..24 {
+    tab = tabs[rng.below(tabs.size)]
+    deed = Deed.all[rng.below(Deed.all.size)]
+    match deed {
       :scatters => tab.click("Scatter a handful")
       :gives_a_favorite => tab.click("Scatter gold")
       :pauses => set_running(tab, false)
@@ -74,7 +85,7 @@ test "whichever tab the keeper scatters in, both end up with all of the pieces" 
       :watches => wait(2s)
     }
 
-    if turn.deed is :scatters | :gives_a_favorite { scattered += 20 }
+    if deed is :scatters | :gives_a_favorite { scattered += 20 }
   }
 
   wait(4s)
