@@ -4,6 +4,7 @@ import ./current { basin_radius }
 import ./founders
 import ./keeping { step, tended, top_up }
 import ./samples { larva_at }
+import ./trials
 
 fn percent_covered(case: Case) -> Int {
   case.tiles.sum(tile => tile.width() * tile.length()) * 100 / (girth * case.length())
@@ -113,4 +114,25 @@ test "a piece that the current has just carried out of reach isn't taken" {
   var courtyard = rivals([-23.0; 5], edit rng)
   _ = courtyard.advance(step, edit rng)
   expect courtyard.hoard.basin.size == 3 and courtyard.larvae.all(larva => larva.misses == 1)
+}
+
+test "she isn't seen holding a piece that another has just set in her own case" {
+  var rng = random.new(1)
+  start = rivals([0.0; 5], edit rng)
+  var larvae = copy start.larvae
+  for seat in 1..larva_count { larvae[seat].seconds = 1.2 }
+  var courtyard = Courtyard(start.hoard, larvae)
+  _ = courtyard.advance(0.01, edit rng)
+
+  taken = courtyard.hoard.cases[0].tiles[0].piece.id
+  expect trials.so_far(courtyard, 1).map(trial => trial.fit.piece.id)
+    == [0, 1, 2].filter(id => id != taken)
+}
+
+test "she doesn't toss away a piece that has left her reach" {
+  var rng = random.new(1)
+  var courtyard = rivals([-23.0; 5], edit rng)
+  untouched = courtyard.hoard.basin.map(loose => loose.drifted(step))
+  _ = courtyard.advance(step, edit rng)
+  expect courtyard.hoard.basin == untouched
 }
