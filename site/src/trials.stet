@@ -18,6 +18,13 @@ pub data Trial { fit: Fit, verdict: Verdict }
 
 // The pieces that she has held up so far. She's holding the last one now.
 pub fn so_far(courtyard: Courtyard, seat: Seat) -> List<Trial> {
+  // She's only seen with pieces that are still in the basin, and within her reach.
+  claim every shown in result {
+    any loose in courtyard.hoard.basin {
+      loose.piece == shown.fit.piece and courtyard.larvae[seat].can_reach(loose.position)
+    }
+  }
+
   larva = courtyard.larvae[seat]
   :measuring(pieces) = larva.activity else return []
   count =

@@ -51,10 +51,13 @@ pub spec fn leaves_others_alone(before: Courtyard, after: Courtyard, seat: Seat)
 pub spec fn has_chosen(before: Courtyard, after: Courtyard, seat: Seat, tried: [Piece]) -> Bool {
   (was, now) = (before.hoard.cases[seat], after.hoard.cases[seat])
 
-  // She doesn't push what's left into another's reach, or out of it.
+  // She doesn't push what's left into another's reach, or out of it, and what's beyond her own
+  // reach she doesn't touch at all.
   leaves_the_rest = every loose in after.hoard.basin {
     any earlier in before.hoard.basin {
-      earlier.piece == loose.piece and identical(earlier.position, loose.position)
+      earlier.piece == loose.piece
+        and identical(earlier.position, loose.position)
+        and (before.larvae[seat].can_reach(earlier.position) or identical(earlier, loose))
     }
   }
 
