@@ -182,7 +182,8 @@ fn Courtyard.choose(edit self, seat: Seat, tried: [Piece]) {
   gaps = @gaps(seat)
   if @hoard.build(seat, @larvae[seat], tried, gaps) is none {
     // Tossing the rejects to the current keeps her from trying the same ones again.
-    @hoard.lift(piece => tried.has(piece))
+    tosser = @larvae[seat]
+    @hoard.lift(loose => tried.has(loose.piece) and tosser.can_reach(loose.position))
     @larvae[seat].misses += 1
     @decide(seat)
   } else {

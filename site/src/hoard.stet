@@ -98,14 +98,16 @@ pub fn Hoard.drift(edit self, seconds: F64) {
 }
 
 // Gives the chosen pieces back to the current.
-pub fn Hoard.lift(edit self, is_chosen: pure fn(Piece) -> Bool) {
+pub fn Hoard.lift(edit self, is_chosen: pure fn(Loose) -> Bool) {
   claim @basin.size == old @basin.size
   claim every index, loose in old @basin {
     @basin[index].piece == loose.piece and identical(@basin[index].position, loose.position)
   }
 
+  claim every index, loose in old @basin { is_chosen(loose) or identical(@basin[index], loose) }
+
   for index in 0..@basin.size {
-    if is_chosen(@basin[index].piece) { @basin[index].lift() }
+    if is_chosen(@basin[index]) { @basin[index].lift() }
   }
 }
 

@@ -16,7 +16,8 @@ pub table Verdict | label: Str {
 
 pub data Trial { fit: Fit, verdict: Verdict }
 
-// The pieces that she has held up so far. She's holding the last one now.
+// The pieces that she has held up so far, less any that a rival or the current has since taken.
+// She's holding the last one now.
 pub fn so_far(courtyard: Courtyard, seat: Seat) -> List<Trial> {
   // She's only seen with pieces that are still in the basin, and within her reach.
   claim every shown in result {
@@ -30,7 +31,9 @@ pub fn so_far(courtyard: Courtyard, seat: Seat) -> List<Trial> {
   count =
     min((larva.seconds / seconds_to_try_a_piece).to_int_clamped(0, pieces.size) + 1, pieces.size)
   gaps = courtyard.gaps(seat)
-  pieces[..count].map(piece => trial(piece, courtyard.hoard.cases[seat], larva.jeweler.taste, gaps))
+  in_reach = courtyard.hoard.basin.filter(loose => larva.can_reach(loose.position))
+  held = pieces[..count].filter(piece => in_reach.any(loose => loose.piece == piece))
+  held.map(piece => trial(piece, courtyard.hoard.cases[seat], larva.jeweler.taste, gaps))
 }
 
 fn trial(piece: Piece, case: Case, taste: Taste, gaps: [Gap]) -> Trial {
