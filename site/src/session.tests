@@ -133,6 +133,18 @@ test "when storage is full the page says so and goes on, and the last save is st
   expect (stock(tab), positions(tab)) == last_save
 }
 
+test "the notice that storage is full covers no part of the courtyard" {
+  set_time_limit(120s)
+  tab = open_with_storage_full()
+  tab.click("Scatter a handful")
+  for (width, height) in [(1280, 800), (1024, 768), (1920, 1080), (390, 800)] {
+    tab.resize(width, height)
+    notice = tab.bounding_box(css("[role=alert], [role=status]", showing: unsaved_notice))
+    parts = tab.bounding_boxes(css("main > header > .row, .courtyard, .panels"))
+    expect not parts.any(part => part.overlaps(notice))
+  }
+}
+
 test "what couldn't be saved is saved once there's room, though nothing more has changed" {
   tab = open_with_storage_full()
   tab.click("Scatter a handful")
