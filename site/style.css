@@ -57,6 +57,9 @@ main .row > button[aria-pressed="true"] { color: var(--primary-foreground); back
 .velvet { --faint-ink: #dcc3c8; color: #fbeedd; background: radial-gradient(at 50% 65%, #4d1f35, #22101c); }
 .definitions { position: absolute; width: 0; height: 0; }
 
+/* At the foot of the window, Stet's notices would cover the buttons under the dishes. */
+body:not(:has(dialog[open])) #notices { top: 0.4rem; bottom: auto; font-size: 0.8rem; }
+
 @media (max-width: 56rem) {
   main { grid-template-columns: minmax(0, 1fr); padding: 1rem 0.75rem; }
   h1 { font-size: 1.7rem; }
