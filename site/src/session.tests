@@ -1,4 +1,4 @@
-import test_tabs { BrowserTab, becomes_true, css, open_tab, wait }
+import test_tabs { BrowserTab, becomes_true, css, open_blank_tab, open_tab, wait }
 import ./keeping { with_bare_cases, with_long_necklace }
 import ./visits { open_paused, open_saved, stock, stored_courtyard }
 
@@ -77,6 +77,16 @@ test "a save that can't be read gives a new courtyard, and the page says so" {
   tab.reload()
   expect tab.is_visible("Your saved basin couldn’t be read, so this is a new one.")
   expect tab.count(css(".basin .larva")) == 5
+}
+
+test "the warning about a save that can't be read waits for someone who's in another tab" {
+  tab = open_blank_tab()
+  tab.store(:local, "courtyard", "\{}")
+  tab.visit("/")
+  tab.hide()
+  wait(10m)
+  tab.show()
+  expect tab.is_visible("Your saved basin couldn’t be read, so this is a new one.")
 }
 
 test "hurrying turns a pupa's eight seconds into two" {
