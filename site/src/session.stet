@@ -146,7 +146,11 @@ pub fn save() {
 
 task save_often {
   if @saved.is_unreadable {
-    toasts.show("Your saved basin couldn’t be read, so this is a new one.", kind: :warning)
+    toasts.show(
+      "Your saved basin couldn’t be read, so this is a new one.",
+      kind: :warning,
+      duration: 0s,
+    )
   }
 
   loop {
