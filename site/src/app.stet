@@ -2,6 +2,7 @@ import icons { Icon }
 import widgets/dialog
 import widgets/toasts
 import ./art/stones
+import ./courtyard { Courtyard }
 import ./session
 import ./views/about { About }
 import ./views/basin { Basin }
@@ -11,7 +12,11 @@ import ./views/workbench { Workbench }
 
 // Once the page is open, the courtyard is only started afresh if the keeper agrees.
 claim before session.start_over() { dialog.confirm returned true }
-claim never uses session.first_courtyard except [session.start_over, session.opening_courtyard]
+claim never uses Courtyard.new except [session.start_over, session.opening_courtyard]
+
+// Nothing is stored without first looking for another tab's save.
+claim never uses Storage.set except [session.save]
+claim before Storage.set(_, _, _) { session.follow_other_tab() called }
 
 view Page() {
   <main class="light">

@@ -11,6 +11,13 @@ pub fn Fit.tile(self) -> Tile {
   Tile { piece: @piece, around: @gap.start, along: @gap.floor, is_turned: @is_turned }
 }
 
+// The claims about overlaps and the best fit go by these sides, so they can't vouch for them.
+pub proof fn a_tile_is_its_piece_as_held(fit: Fit) {
+  spec piece = fit.piece
+  claim (fit.tile().width(), fit.tile().length())
+    == if fit.is_turned { (piece.length, piece.width) } else { (piece.width, piece.length) }
+}
+
 // How much of the gap's width the piece leaves. It's negative for a piece that's too wide.
 pub fn Fit.spare(self) -> Int { @gap.width - @tile().width() }
 
