@@ -33,3 +33,11 @@ test "an empty case has nothing to trim" {
   var case = Case()
   expect case.trim(0).is_empty() and case.length() == 0
 }
+
+test "a saved case is refused if its pieces overlap, or an older one is further forward" {
+  case = case_of([tile(0, 0, 1), tile(1, 5, 2)])
+  saved = json.encode(case)
+  expect json.try_decode<Case>(saved) == case
+  expect json.try_decode<Case>(saved.replace(`"around":5`, `"around":4`)) is none
+  expect json.try_decode<Case>(saved.replace(`"along":2`, `"along":0`)) is none
+}

@@ -136,3 +136,12 @@ test "she doesn't toss away a piece that has left her reach" {
   _ = courtyard.advance(step, edit rng)
   expect courtyard.hoard.basin == untouched
 }
+
+test "a courtyard reads back as it was saved, whatever its larvae are doing" {
+  var rng = random.new(each(0..3))
+  var courtyard = founders.courtyard(edit rng)
+  while courtyard.hoard.necklace.is_empty() {
+    for _ in 0..8 { _ = courtyard.advance(step, edit rng) }
+    expect json.try_decode<Courtyard>(json.encode(courtyard)) == courtyard
+  }
+}
