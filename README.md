@@ -15,6 +15,28 @@ It's written in Stet, whose pages are experimental, and it has only been tried i
     stet prove --thorough
     stet test --thorough --scripts     # some tests need Chromium
 
+## Questions for the owner
+
+The brief doesn't settle these. The first three can cost a keeper cases, so settle them before a
+release.
+
+1. **Should the necklace outgrow 5 MiB?** Saving stops at about 700 cases, which is some nine hours
+   of tending, or a little over two if hurried. A browser that's killed can also lose its last minute
+   of saves. A record for each case, in `storage.records`, would mend both, but old saves would have
+   to be moved.
+2. **Which tab wins when one couldn't save?** Today it's the first to save, even one that has only
+   just been opened, and the other drops its unsaved cases. The page could ask which to keep.
+3. **What should follow a save that can't be read?** Today the page warns and starts a new basin,
+   without asking. The old text is kept under "courtyard.unread", which the page gives no way to get
+   at. If there's no room for that copy, nothing can be saved, even after "Start over". The page
+   could offer to download the text, and then erase it.
+4. **Should a taste for small or large pieces show more?** She only weighs size among the three
+   pieces that she tries, so a large-piece case's pieces are only 4% to 12% bigger in area. She could
+   also walk further for the right size.
+5. **Should a case be able to move to another strand?** Today it only moves along its own.
+6. **Should the keyboard aim?** A pointer drops five pieces at a chosen spot, and the buttons drop
+   twenty at random ones. They end up on the same ring either way.
+
 ## The rules that it keeps
 
 The page moves time on by calling `Courtyard.advance`. That's proved to be one drift of the current
@@ -22,8 +44,8 @@ and then one turn for each larva, and turns.stet says what a turn may do.
 
 | Rule | Proved | Only tested |
 |-|-|-|
-| A larva picks only from pieces within reach. | The piece that she adds was in the basin, and within her own reach at that moment. At any distance that the basin allows, her reach is a circle round her mouth, give or take rounding. | Where she walks, and where the current takes a piece. |
-| She rejects any piece that would overlap her case. | No spot on any case, worn or strung, lies under two pieces. A piece counts as its whole rectangle. | That the drawing of the tube keeps neighbors apart. |
+| A larva picks only from pieces within reach. | The piece that she adds was in the basin, and within her own reach at that moment. So is any that she tosses to the current, or that the close-up is given to show her trying. At any distance that the basin allows, her reach is a circle round her mouth, give or take rounding. | Where she walks, and where the current takes a piece. |
+| She rejects any piece that would overlap her case. | No spot on any case, worn or strung, lies under two pieces. A piece counts as its whole rectangle. | That the drawing of the tube keeps level neighbors apart. Staggered ones can lap by a hair, since it's drawn tapered. |
 | Every piece is in the basin, in a case or on the necklace. | Each piece is in exactly one of those places, and keeps its material and size. Only scattering adds pieces: as many as were asked for and have room, of that material. | That the totals on the page are right. |
 | Trimming removes the oldest end first. | An older piece is never further from the tail than a newer one. She takes off just those that stick out behind her body, which are the oldest, and just those land in the basin. The rest stay as they were, and her rim is never set back. | How long her body is, when she decides to trim, and where the pieces land. |
 | She adds the best fit. | Of the pieces that she tried and can still reach, none scores better by her own taste in any gap that was found in her rim, either way round. If one fits when she has finished measuring, she adds one. | Finding the gaps, choosing up to three pieces to try, where in a gap a piece is held, and the score itself. |
@@ -34,15 +56,20 @@ and then one turn for each larva, and turns.stet says what a turn may do.
 
 Those proofs are about one courtyard. The page replaces it whole in two ways:
 
-- **Starting over** is proved to happen only after a yes in a dialog that asks.
+- **Starting over** is proved to happen only after a yes in a dialog. That it's the right dialog is
+  only tested. The one other way to a new courtyard is the page's opening, if there's no save that
+  it can read.
 - **Reading a save,** its own or another tab's. The check of a save's pieces is proved to pass just
-  when there are five worn cases and each piece is in one place, and to change nothing. Writing and
-  reading the text are only tested.
+  when there are five worn cases and each piece is in one place, and to change nothing. It counts
+  the pieces from the save itself, so it can't tell if the newest ones have been cut out. Writing
+  and reading the text are only tested.
 
-The controls, the drawings and storage are only tested, by page tests. Those try two tabs, storage
-that's full, and in Chromium a necklace of 500 cases and the browser's real limit. Two things are
-checked as the page runs: that a new courtyard is given five larvae, and that restringing is given
-places on the necklace. The proofs say nothing about a call that panics.
+It's proved that the page looks for another tab's save before it stores anything. What it does about
+one, the rest of storage, the controls and the drawings are only tested, by page tests. Those try two
+tabs, one that missed the other's saves, storage that's full, and in Chromium a necklace of 500 cases
+and the browser's real limit. Three things are checked as the page runs: that a new or saved
+courtyard has five larvae, that a saved case's pieces are in order and apart, and that restringing is
+given places on the necklace. The proofs say nothing about a call that panics.
 
 ## What the brief left open
 
@@ -51,8 +78,9 @@ places on the necklace. The proofs say nothing about a call that panics.
 - A first visit finds the five at different ages, so the first case comes within a minute or so.
 - The necklace has 13 cases to a strand, and as many strands as it needs. Its chain and caps are
   decoration, and aren't pieces.
-- Time passes only while the page is in sight. It's saved in the browser every few seconds. If two
-  tabs are open, one pauses and follows the other, and drops whatever it hadn't saved.
+- Time passes only while the page is in sight. It's saved in the browser every few seconds. What you
+  do is saved at once, and a pour as it starts and ends. If two tabs are open, one pauses and follows
+  the other, and drops the moments that it hadn't saved.
 - Chromium's 5 MiB has room for about 700 ordinary cases, going by their size. 500 large ones are
   tested. If a save doesn't fit, the page says so, goes on, and keeps the last save that did. It
   tries again while it's in sight, and as you leave. Only starting over makes a necklace smaller.

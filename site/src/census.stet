@@ -25,7 +25,7 @@ pub spec fn has_each_once(census: Census, count: Size) -> Bool {
   }
 }
 
-// How many pieces there are, or none if one is missing or appears twice.
+// How many pieces there are, or none if a number is skipped or appears twice.
 pub fn Census.piece_count(self) -> Size? {
   // It accepts every census that's sound, and no other.
   claim every count: Size { (result == count) == has_each_once(self, count) }
