@@ -10,8 +10,8 @@ import ./views/dishes { Dishes }
 import ./views/necklace { Necklace }
 import ./views/workbench { Workbench }
 
-// Once the page is open, the courtyard is only started afresh if the keeper agrees.
-claim before session.start_over() { dialog.confirm returned true }
+// Once the page is open, only a yes to this one question starts the courtyard afresh.
+claim before session.start_over() { dialog.confirm("Start over?") returned true }
 claim never uses Courtyard.new except [session.start_over, session.opening_courtyard]
 
 // Nothing is stored without first looking for another tab's save.
