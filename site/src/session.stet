@@ -26,6 +26,7 @@ live other_tabs = storage.watch(save_key, on.outside_change: follow_other_tab())
 // What was stored when this tab last looked. Any other text there is another tab's work.
 var last_seen = Storage.get(:local, save_key)
 
+var has_opened = false
 pub var courtyard = opening_courtyard()
 var has_unsaved_changes = false
 pub var is_tended_elsewhere = false
@@ -42,7 +43,11 @@ pub live stock = Material.all.map(
   material => @courtyard.hoard.basin.count(loose => loose.piece.material == material)
 )
 
-fn opening_courtyard() -> Courtyard { @saved.value else first_courtyard() }
+// The claims in app.stet let this make a new courtyard unasked, but can't say when it's called.
+fn opening_courtyard() -> Courtyard {
+  if @has_opened { panic("the page is already open") }
+  @saved.value else first_courtyard()
+}
 
 fn first_courtyard() -> Courtyard {
   var founding_rng = random.new(Random.below(1 << 30))
@@ -145,6 +150,7 @@ pub fn save() {
 }
 
 task save_often {
+  @has_opened = true
   if @saved.is_unreadable {
     toasts.show(
       "Your saved basin couldn’t be read, so this is a new one.",
