@@ -1,5 +1,6 @@
 import test_tabs { BrowserTab, css, wait }
-import ./visits { open_paused, stock }
+import ./keeping { with_bare_cases }
+import ./visits { open_paused, open_saved, stock }
 
 with test_tabs
 
@@ -73,4 +74,33 @@ test "a full basin says so and takes no more" {
   tab.click(css(".basin"))
   expect stock(tab).sum() == 500
     and tab.is_visible("The basin is full. Let the larvae use some up.")
+}
+
+// Puts a finger down, at this share of the way across the basin's middle.
+fn touch(tab: BrowserTab, finger: Int, across: F64) {
+  box = tab.bounding_box(css(".basin"))
+  tab.finger_down(css(".basin"), box.width * across, box.height / 2.0, finger: finger)
+}
+
+// The basin's picture is 472 wide, and a piece falls within 16 of the finger.
+fn is_newest_under(tab: BrowserTab, across: F64) -> Bool {
+  newest_position(tab).distance_to(Point { x: (across - 0.5) * 472.0 }) < 18.0
+}
+
+fn poured_in(tab: BrowserTab, time: Duration) -> Int {
+  before = stock(tab).sum()
+  wait(time)
+  stock(tab).sum() - before
+}
+
+test "when either of two fingers lifts, the pour goes on under the other until that lifts too" {
+  (lifted, kept, across) = each((2, 1, 0.3), (1, 2, 0.7))
+  tab = open_saved(with_bare_cases(0))
+  touch(tab, 1, 0.3)
+  wait(1s)
+  touch(tab, 2, 0.7)
+  tab.finger_up(finger: lifted)
+  expect poured_in(tab, 2s) == 40 and is_newest_under(tab, across)
+  tab.finger_up(finger: kept)
+  expect poured_in(tab, 2s) == 0
 }
