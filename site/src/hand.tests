@@ -1,3 +1,4 @@
+import random
 import test_tabs { BrowserTab, css, wait }
 import ./keeping { with_bare_cases }
 import ./visits { open_paused, open_saved, stock }
@@ -103,4 +104,32 @@ test "when either of two fingers lifts, the pour goes on under the other until t
   expect poured_in(tab, 2s) == 40 and is_newest_under(tab, across)
   tab.finger_up(finger: kept)
   expect poured_in(tab, 2s) == 0
+}
+
+test "however fingers land, slide and lift, it pours just while one is on the water, and under it" {
+  set_time_limit(120s)
+  var rng = random.new(each(0..4)), fingers = Map<Int, F64>()
+  tab = open_saved(with_bare_cases(0))
+  off_the_basin = 1.05
+  for _ in 0..24 {
+    finger = 1 + rng.below(3)
+    across = 0.2 + rng.float() * 0.6
+    if not fingers.has(finger) {
+      fingers[finger] = across
+      touch(tab, finger, across)
+    } else if rng.chance(0.5) {
+      to = if rng.chance(0.5) { off_the_basin } else { across }
+      fingers[finger] = to
+      box = tab.bounding_box(css(".basin"))
+      tab.finger_move(css(".basin"), box.width * to, box.height / 2.0, finger: finger)
+    } else {
+      _ = fingers.swap_remove(finger)
+      tab.finger_up(finger: finger)
+    }
+
+    wait(300ms)
+    on_the_water = fingers.values().filter(place => place != off_the_basin)
+    expect poured_in(tab, 300ms) == if on_the_water.is_empty() { 0 } else { 6 }
+    expect on_the_water.is_empty() or on_the_water.any(place => is_newest_under(tab, place))
+  }
 }
