@@ -74,6 +74,8 @@ given places on the necklace. The proofs say nothing about a call that panics.
 ## What the brief left open
 
 - Scattering stops at 500 loose pieces. Trimmed pieces always fall back in, even beyond that.
+- Each finger drops a pinch as it lands, but there's only one pour. It falls under the latest finger
+  that's on the water, until the last one lifts.
 - A daughter hatches as her mother leaves. Nobody starves: with nothing to use, a larva waits.
 - A first visit finds the five at different ages, so the first case comes within a minute or so.
 - The necklace has 13 cases to a strand, and as many strands as it needs. Its chain and caps are

@@ -14,25 +14,29 @@ pub var material = Material.glass
 pub var splashes = List<Splash>()
 var splash_count = 0
 
-// Where the pointer is, for as long as it's held down.
-var held_at: Point? = none
+// Where each finger or other pointer is, by its id, for as long as it's held down.
+var held = Map<Int, Point>()
 
 pub fn choose(chosen: Material) { @material = chosen }
 
-pub fn press(position: Point) {
-  @held_at = position
+pub fn press(pointer: Int, position: Point) {
+  @held[pointer] = position
   drop(@material, position, pinch)
   session.save()
 }
 
-pub fn move(position: Point) {
-  if @held_at is not none { @held_at = position }
+pub fn move(pointer: Int, position: Point) {
+  if @held.has(pointer) { @held[pointer] = position }
 }
 
-pub fn release() {
-  if @held_at is none { return }
-  @held_at = none
-  session.save()
+pub fn release(pointer: Int) {
+  if not @held.has(pointer) { return }
+  @held.retain((other, _) => other != pointer)
+  if @held.is_empty() { session.save() }
+}
+
+fn release_all() {
+  for pointer in @held.keys() { release(pointer) }
 }
 
 // Drops a few pinches round the basin, for someone who isn't aiming.
@@ -44,8 +48,10 @@ pub fn throw_handful(thrown: Material) {
   session.save()
 }
 
+fn is_on_water(position: Point) -> Bool { position.length() <= basin_radius }
+
 fn drop(dropped: Material, position: Point, count: Size) {
-  if position.length() > basin_radius or session.courtyard.room() == 0 { return }
+  if not is_on_water(position) or session.courtyard.room() == 0 { return }
   session.scatter(dropped, position, count)
   splash(position)
 }
@@ -60,13 +66,14 @@ action splash(position: Point) {
   @splashes.retain(other => other.id != id)
 }
 
+// There's one stream, however many fingers are down. It falls under the latest that's on the water.
 task pour {
-  run while @held_at is not none
+  run while not @held.is_empty()
 
   // An ordinary click is over before this starts.
   await sleep(250ms)
-  while @held_at is some(position) {
-    drop(@material, position, 2)
+  loop {
+    if @held.values().last_where(is_on_water) is some(position) { drop(@material, position, 2) }
     await sleep(100ms)
   }
 }
@@ -75,6 +82,6 @@ task pour {
 task release_on_leaving {
   loop {
     await Window.wait_for(["blur"])
-    release()
+    release_all()
   }
 }

@@ -133,3 +133,11 @@ test "however fingers land, slide and lift, it pours just while one is on the wa
     expect on_the_water.is_empty() or on_the_water.any(place => is_newest_under(tab, place))
   }
 }
+
+test "a finger that lifts behind a dialog stops pouring" {
+  tab = open_saved(with_bare_cases(0))
+  touch(tab, 1, 0.3)
+  tab.press_in("About", "enter")
+  tab.finger_up()
+  expect poured_in(tab, 1s) == 0
+}

@@ -17,10 +17,10 @@ pub view Basin() {
     class.paused={session.is_paused}
     role="img"
     aria-label="The basin"
-    on.pointerdown={if event.button == 0 { hand.press(place_of(event)) }}
-    on.pointermove={hand.move(place_of(event))}
-    on.pointerup={hand.release()}
-    on.pointercancel={hand.release()}
+    on.pointerdown={if event.button == 0 { hand.press(event.id, place_of(event)) }}
+    on.pointermove={hand.move(event.id, place_of(event))}
+    on.pointerup={hand.release(event.id)}
+    on.pointercancel={hand.release(event.id)}
     on.contextmenu.prevent={}
   >
     <Floor/>
