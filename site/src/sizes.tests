@@ -1,0 +1,63 @@
+// What a taste for small or large pieces does to whole cases.
+import math { tau }
+import random { Rng }
+import ./courtyard { Courtyard }
+import ./hoard { Hoard, Jewel }
+import ./keeping { step, top_up }
+import ./larva { Jeweler, Larva }
+import ./names
+import ./point { Point }
+import ./samples { banded }
+import ./taste { Taste }
+
+// The case that a hatchling leaves, while the other four are kept busy with shell and grit.
+fn finished_case(taste: Taste, hoard: Hoard, edit rng: Rng) -> Jewel {
+  others = Taste { ..banded, ground: :shell, accent: :grit }
+  var courtyard = Courtyard(hoard, List.filled_by(5, seat => Larva {
+    jeweler: Jeweler { name: names.nth(seat), taste: if seat == 0 { taste } else { others } },
+    mouth: Point.polar(100.0, F64(seat)),
+  }))
+
+  for _ in 0..600 {
+    top_up(edit courtyard, [:shell, :grit], edit rng)
+    for _ in 0..10 { _ = courtyard.advance(step, edit rng) }
+    hers = courtyard.hoard.necklace.first_where(jewel => jewel.maker.name == names.nth(0))
+    if hers is some(jewel) { return jewel }
+  }
+
+  panic("she hasn't flown after ten minutes")
+}
+
+// Each is built from 100 freshly scattered pieces of each of her two favorites.
+fn ten_cases(taste: Taste) -> List<Jewel> {
+  List.filled_by(10, seed => {
+    var rng = random.new(seed), hoard = Hoard()
+    for material in [taste.ground, taste.accent] {
+      for _ in 0..100 {
+        hoard.scatter(material, Point.polar(120.0, rng.float() * tau), edit rng)
+      }
+    }
+
+    finished_case(taste, hoard, edit rng)
+  })
+}
+
+fn average_area(jewels: [Jewel]) -> F64 {
+  pieces = jewels.flat_map(jewel => jewel.case.tiles.map(tile => tile.piece))
+  F64(pieces.sum(piece => piece.width * piece.length)) / F64(pieces.size)
+}
+
+fn check_that_size_shows(taste: Taste) {
+  small = ten_cases(Taste { ..taste, grain: :fine })
+  large = ten_cases(Taste { ..taste, grain: :bold })
+  expect average_area(large) / average_area(small) >= 1.4
+  for jewels in [small, large] {
+    percents = jewels.filter_map(jewel => jewel.maker.taste.percent_met(jewel.case))
+    expect percents.sum() >= 90 * jewels.size
+  }
+}
+
+test "with plenty of lapis and gold, a taste for large pieces makes them 40% larger" {
+  set_time_limit(120s)
+  check_that_size_shows(banded)
+}
