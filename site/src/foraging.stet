@@ -20,6 +20,21 @@ fn detour(piece: Piece, taste: Taste, gaps: [Gap]) -> Int {
   detours.min() else 0
 }
 
+// Of two pieces that fit a gap in the right color, she'll walk further for the one nearer her size.
+pub proof fn size_is_worth_a_walk(taste: Taste, gap: Gap, small: Piece, large: Piece) {
+  require small.width * small.length < large.width * large.length
+  require is_right_for(gap, small, taste) and is_right_for(gap, large, taste)
+
+  claim match taste.grain {
+    :fine => detour(small, taste, [gap]) < detour(large, taste, [gap])
+    :bold => detour(large, taste, [gap]) < detour(small, taste, [gap])
+  }
+}
+
+spec fn is_right_for(gap: Gap, piece: Piece, taste: Taste) -> Bool {
+  piece.width <= gap.width and taste.likes(Fit { piece, gap, is_turned: false }.tile())
+}
+
 // The piece to walk to next. She leaves alone what the current is still carrying.
 pub fn next_goal(larva: Larva, basin: [Loose], gaps: [Gap]) -> Piece? {
   settled = basin.filter(loose => loose.is_settled())

@@ -6,9 +6,10 @@ import ./hoard { Hoard, Jewel }
 import ./keeping { step, top_up }
 import ./larva { Jeweler, Larva }
 import ./names
+import ./piece { Material }
 import ./point { Point }
 import ./samples { banded }
-import ./taste { Taste }
+import ./taste { Pattern, Taste }
 
 // The case that a hatchling leaves, while the other four are kept busy with shell and grit.
 fn finished_case(taste: Taste, hoard: Hoard, edit rng: Rng) -> Jewel {
@@ -60,4 +61,15 @@ fn check_that_size_shows(taste: Taste) {
 test "with plenty of lapis and gold, a taste for large pieces makes them 40% larger" {
   set_time_limit(120s)
   check_that_size_shows(banded)
+}
+
+test "size shows in every pattern and material, though beads come in fewer sizes" {
+  set_time_limit(120s)
+  index = each(0..Material.all.size)
+  check_that_size_shows(Taste {
+    ground: Material.all[index],
+    accent: Material.all[(index + 1) % Material.all.size],
+    pattern: Pattern.all[index % Pattern.all.size],
+    grain: :fine,
+  })
 }
