@@ -30,11 +30,8 @@ release.
    without asking. The old text is kept under "courtyard.unread", which the page gives no way to get
    at. If there's no room for that copy, nothing can be saved, even after "Start over". The page
    could offer to download the text, and then erase it.
-4. **Should a taste for small or large pieces show more?** She only weighs size among the three
-   pieces that she tries, so a large-piece case's pieces are only 4% to 12% bigger in area. She could
-   also walk further for the right size.
-5. **Should a case be able to move to another strand?** Today it only moves along its own.
-6. **Should the keyboard aim?** A pointer drops five pieces at a chosen spot, and the buttons drop
+4. **Should a case be able to move to another strand?** Today it only moves along its own.
+5. **Should the keyboard aim?** A pointer drops five pieces at a chosen spot, and the buttons drop
    twenty at random ones. They end up on the same ring either way.
 
 ## The rules that it keeps
@@ -49,6 +46,7 @@ and then one turn for each larva, and turns.stet says what a turn may do.
 | Every piece is in the basin, in a case or on the necklace. | Each piece is in exactly one of those places, and keeps its material and size. Only scattering adds pieces: as many as were asked for and have room, of that material. | That the totals on the page are right. |
 | Trimming removes the oldest end first. | An older piece is never further from the tail than a newer one. She takes off just those that stick out behind her body, which are the oldest, and just those land in the basin. The rest stay as they were, and her rim is never set back. | How long her body is, when she decides to trim, and where the pieces land. |
 | She adds the best fit. | Of the pieces that she tried and can still reach, none scores better by her own taste in any gap that was found in her rim, either way round. If one fits when she has finished measuring, she adds one. | Finding the gaps, choosing up to three pieces to try, where in a gap a piece is held, and the score itself. |
+| She walks further for the size that she likes, but color matters more. | For any one gap: of two pieces that fit it in the right color, she rates the one nearer her size as worth a longer walk. One that fits in the right color is worth crossing the basin for, and scores better than one that fits in the wrong color, whatever their sizes. She finds a piece to walk to whenever any has settled. | How she weighs one gap against another. That with 100 of each favorite, large-piece cases have pieces at least 40% bigger in area (about 75% in lapis and gold), and are at least 90% to her taste. That the walking costs a well-stocked basin at most a quarter of its cases (about a sixth). |
 | Each larva builds her own case. | A worn case changes only in its own larva's turn. Scattering, stirring and restringing touch no larva and no worn case. | Setting up the half-built cases of a first visit. |
 | Empty cases become your necklace. | When she has finished pupating, her case goes on the end, whole and under her name. Restringing moves one case to the place that's given, and keeps the others in order. No strung case is lost or altered. | When she starts to pupate, and which places a drag means. |
 | The current sorts by weight. | A heavier piece's ring is nearer the middle, and a settled piece doesn't drift. | That pieces settle on their rings, and stay in the basin. |

@@ -20,9 +20,14 @@ test "well supplied larvae leave close-set cases that follow their tastes" {
 }
 
 test "larvae that get nothing but grit still finish, in grit" {
+  set_time_limit(120s)
   last = tended([:grit], 600).hoard.necklace.last() else panic("nobody finished")
   expect last.maker.generation > 1
-    and last.case.tiles.count(tile => tile.piece.material != :grit) < 5
+
+  // The first visit's other pieces are trimmed off and used again, until they've all been strung.
+  later =
+    tended([:grit], 1800, seed: each(0..8)).hoard.necklace.last() else panic("nobody finished")
+  expect later.case.tiles.count(tile => tile.piece.material != :grit) < 5
 }
 
 test "with nothing scattered they use up the basin and wait, and go on when there's more" {

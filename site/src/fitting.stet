@@ -1,6 +1,6 @@
 // How a larva measures pieces against the gaps in its rim, and chooses among them.
 import ./case { Case, Tile }
-import ./piece { Piece, longest_side, shortest_side }
+import ./piece { Piece, shortest_side }
 import ./rim { Gap }
 import ./taste { Taste }
 
@@ -25,13 +25,19 @@ pub fn Fit.spare(self) -> Int { @gap.width - @tile().width() }
 pub fn Fit.flaws(self, taste: Taste) -> Int {
   claim never panics
 
-  area = @piece.width * @piece.length
   for_material = if taste.likes(@tile()) { 0 } else { 40 }
-  for_size = if taste.grain == :fine { area / 6 } else { (longest_side * longest_side - area) / 6 }
+  for_size = taste.size_error(@piece) / 3
 
   // A sliver that no piece can fill is worse than room for a neighbor.
   for_slack = if @spare() >= shortest_side { 3 } else { @spare() * 3 }
   for_material + for_size + for_slack + @gap.rise * 6
+}
+
+pub proof fn color_beats_size_in_a_gap(taste: Taste, right: Fit, wrong: Fit) {
+  require right.gap == wrong.gap and right.spare() >= 0 and wrong.spare() >= 0
+  require taste.likes(right.tile()) and not taste.likes(wrong.tile())
+
+  claim right.flaws(taste) < wrong.flaws(taste)
 }
 
 pub fn ways_to_hold(piece: Piece, gaps: [Gap]) -> List<Fit> {

@@ -22,8 +22,8 @@ pub fn top_up(edit courtyard: Courtyard, materials: [Material], edit rng: Rng) {
 }
 
 // The courtyard after someone has kept it stocked with these materials for a while.
-pub fn tended(materials: [Material], seconds: Int) -> Courtyard {
-  var rng = random.new(7)
+pub fn tended(materials: [Material], seconds: Int, seed: Int = 7) -> Courtyard {
+  var rng = random.new(seed)
   var courtyard = founders.courtyard(edit rng)
   for _ in 0..seconds {
     top_up(edit courtyard, materials, edit rng)

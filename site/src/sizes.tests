@@ -1,12 +1,14 @@
 // What a taste for small or large pieces does to whole cases.
 import math { tau }
 import random { Rng }
+import ./census { Census }
 import ./courtyard { Courtyard }
+import ./current { Loose }
 import ./hoard { Hoard, Jewel }
-import ./keeping { step, top_up }
+import ./keeping { step, tended, top_up }
 import ./larva { Jeweler, Larva }
 import ./names
-import ./piece { Material }
+import ./piece { Material, Piece }
 import ./point { Point }
 import ./samples { banded }
 import ./taste { Pattern, Taste }
@@ -72,4 +74,26 @@ test "size shows in every pattern and material, though beads come in fewer sizes
     pattern: Pattern.all[index % Pattern.all.size],
     grain: :fine,
   })
+}
+
+test "a larva who likes small pieces makes do with large ones, and keeps to her colors" {
+  var rng = random.new(each(0..3))
+  basin = List.filled_by(
+    200,
+    id => Loose.dropped(
+      Piece { id, material: if id < 100 { :lapis } else { :gold }, width: 7, length: 7 + id % 3 },
+      Point.polar(120.0, rng.float() * tau),
+    ),
+  )
+  hoard = Hoard.from_stand_in(Census { basin, cases: Hoard().cases, necklace: [] })
+    else panic("a piece is lost or doubled")
+  jewel = finished_case(Taste { ..banded, grain: :fine }, hoard, edit rng)
+  expect (jewel.maker.taste.percent_met(jewel.case) else 0) >= 90
+}
+
+// The same eight basins gave 208 cases when no larva walked any further for a size.
+test "walking for the right size costs a well-stocked basin at most a quarter of its cases" {
+  set_time_limit(120s)
+  counts = List.filled_by(8, seed => tended(Material.all, 1200, seed: seed).hoard.necklace.size)
+  expect counts.sum() >= 208 * 3 / 4
 }

@@ -2,7 +2,7 @@
 import json { Json }
 import random { Rng }
 import ./case { Case, Tile, girth }
-import ./piece { Material }
+import ./piece { Material, Piece, longest_side, shortest_side }
 
 pub type Pattern = bands | spiral | stripes | chevrons | tips
 pub Pattern is Json
@@ -34,6 +34,16 @@ pub fn Taste.wants(self, around: Int, along: Int) -> Material {
 // A tile is judged by the spot under its middle.
 pub fn Taste.likes(self, tile: Tile) -> Bool {
   tile.piece.material == @wants(tile.around + tile.width() / 2, tile.along + tile.length() / 2)
+}
+
+const least_area = shortest_side * shortest_side
+const most_area = longest_side * longest_side
+pub const worst_size_error = most_area - least_area
+
+// How far a piece's area is from the one that it likes best.
+pub fn Taste.size_error(self, piece: Piece) -> Int {
+  area = piece.width * piece.length
+  if @grain == :fine { area - least_area } else { most_area - area }
 }
 
 // The percentage of a case's pieces that are what it wanted there, rounded down.

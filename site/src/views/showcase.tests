@@ -7,7 +7,7 @@ with test_tabs
 
 // A tab with the showcase open on two strands, and the necklace that it was given.
 fn open_showcase() -> (BrowserTab, List<Jewel>) {
-  courtyard = tended(Material.all, 720)
+  courtyard = tended(Material.all, 900)
   tab = open_saved(courtyard)
   tab.click("Look closer")
   (tab, courtyard.hoard.necklace)

@@ -1,6 +1,6 @@
 import test_tabs { becomes_true, css, role, wait }
 import ../keeping { tended }
-import ../visits { open_paused, open_saved, stock }
+import ../visits { open_paused, open_saved, stock, stored_courtyard }
 
 with test_tabs
 
@@ -45,8 +45,11 @@ test "neglected larvae ask for their favorites, and then for anything" {
 
 test "each larva's figures and drawings come from her own case" {
   // On a diet of two materials, no case is quite to its wearer's taste.
-  courtyard = tended([:gold, :glass], 200)
-  tab = open_saved(courtyard)
+  tab = open_saved(tended([:gold, :glass], 200))
+
+  // A frame may pass before the pause, so go by what the page has saved since.
+  wait(4s)
+  courtyard = stored_courtyard(tab)
   for seat, larva in courtyard.larvae {
     tiles = courtyard.hoard.cases[seat].tiles
     front = tiles.map(tile => tile.along + tile.length()).max() else panic("she has no case")
