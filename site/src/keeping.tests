@@ -2,7 +2,7 @@
 import math { tau }
 import random { Rng }
 import ./census { Census }
-import ./courtyard { Courtyard }
+import ./courtyard { Courtyard, seconds_to_pupate }
 import ./founders
 import ./hoard { Hoard, Jewel }
 import ./larva { Jeweler }
@@ -66,4 +66,16 @@ pub fn with_bare_cases(case_count: Size) -> Courtyard {
 
   for seat in 0..larvae.size { larvae[seat].jeweler.name = names.nth(case_count + seat) }
   Courtyard(hoard, larvae)
+}
+
+// The same, but three of its larvae are about to fly: after half a second, and then one a second.
+pub fn with_three_pupae(case_count: Size) -> Courtyard {
+  start = with_bare_cases(case_count)
+  var larvae = copy start.larvae
+  for seat in 0..3 {
+    larvae[seat].activity = :pupating
+    larvae[seat].seconds = seconds_to_pupate - 0.5 - F64(seat)
+  }
+
+  Courtyard(start.hoard, larvae)
 }

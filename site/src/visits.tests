@@ -29,3 +29,8 @@ pub fn stored_courtyard(tab: BrowserTab) -> Courtyard {
   text = tab.stored(:local, "courtyard") else panic("nothing is saved")
   json.try_decode<Courtyard>(text) else panic("the save can't be read")
 }
+
+// The number in the necklace's heading.
+pub fn cases_shown(tab: BrowserTab) -> Int {
+  tab.texts(css(".necklace h2 small"))[0].cut(' ').0.to_int() else panic("it has no number")
+}
