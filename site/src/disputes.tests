@@ -1,7 +1,9 @@
 // Visits in which another tab saves, while this one has cases that it couldn't.
+import json
+import random
 import test_tabs { BrowserTab, css, wait }
-import ./keeping { with_three_pupae }
-import ./visits { cases_shown, open_paused, open_saved }
+import ./keeping { with_bare_cases, with_three_pupae }
+import ./visits { cases_shown, open_paused, open_saved, stored_courtyard }
 
 with test_tabs
 
@@ -39,4 +41,38 @@ test "a tab keeps the cases that it couldn't save, and asks which courtyard to k
   expect sides(first).is_empty() and sides(second).is_empty()
   first.reload()
   expect cases_shown(first) == kept
+}
+
+type Event = other_saves | storage_fills | room_is_made | hides | resumes | scatters | stirs
+
+test "until the keeper answers, nothing costs either tab a case" {
+  set_time_limit(180s)
+  bits = each(0..8)
+  var rng = random.new(bits), theirs = with_bare_cases(bits)
+  tab = open_with_three_unsaved_cases()
+  if bits & 1 != 0 { tab.click("Pause") }
+  if bits & 2 != 0 { tab.hide() }
+  tab.store(:local, "courtyard", json.encode(theirs), is_heard: bits & 4 != 0)
+  tab.set_storage_full(false)
+  tab.show()
+
+  for _ in 0..30 {
+    if not sides(tab).is_empty() { tab.press("escape") }
+    match Event.all[rng.below(Event.all.size)] {
+      :other_saves => {
+        theirs = with_bare_cases(rng.below(8))
+        tab.store(:local, "courtyard", json.encode(theirs), is_heard: rng.chance(0.5))
+      }
+      :storage_fills => tab.set_storage_full(true)
+      :room_is_made => tab.set_storage_full(false)
+      :hides => tab.hide()
+      :resumes => if tab.is_visible("Resume") { tab.click("Resume") }
+      :scatters => tab.click("Scatter a handful")
+      :stirs => tab.click("Stir")
+    }
+
+    if rng.chance(0.5) { wait(4s) }
+    tab.show()
+    expect cases_shown(tab) == 3 and stored_courtyard(tab) == theirs
+  }
 }
