@@ -17,21 +17,19 @@ It's written in Stet, whose pages are experimental, and it has only been tried i
 
 ## Questions for the owner
 
-The brief doesn't settle these. The first three can cost a keeper cases, so settle them before a
+The brief doesn't settle these. The first two can cost a keeper cases, so settle them before a
 release.
 
 1. **Should the necklace outgrow 5 MiB?** Saving stops at about 700 cases, which is some nine hours
    of tending, or a little over two if hurried. A browser that's killed can also lose its last minute
    of saves. A record for each case, in `storage.records`, would mend both, but old saves would have
    to be moved.
-2. **Which tab wins when one couldn't save?** Today it's the first to save, even one that has only
-   just been opened, and the other drops its unsaved cases. The page could ask which to keep.
-3. **What should follow a save that can't be read?** Today the page warns and starts a new basin,
+2. **What should follow a save that can't be read?** Today the page warns and starts a new basin,
    without asking. The old text is kept under "courtyard.unread", which the page gives no way to get
    at. If there's no room for that copy, nothing can be saved, even after "Start over". The page
    could offer to download the text, and then erase it.
-4. **Should a case be able to move to another strand?** Today it only moves along its own.
-5. **Should the keyboard aim?** A pointer drops five pieces at a chosen spot, and the buttons drop
+3. **Should a case be able to move to another strand?** Today it only moves along its own.
+4. **Should the keyboard aim?** A pointer drops five pieces at a chosen spot, and the buttons drop
    twenty at random ones. They end up on the same ring either way.
 
 ## The rules that it keeps
@@ -81,6 +79,10 @@ given places on the necklace. The proofs say nothing about a call that panics.
 - Time passes only while the page is in sight. It's saved in the browser every few seconds. What you
   do is saved at once, and a pour as it starts and ends. If two tabs are open, one pauses and follows
   the other, and drops the moments that it hadn't saved.
+- A tab that has cases which it failed to save doesn't follow. It pauses and asks which courtyard to
+  keep, with each side's current number of cases. Until there's an answer it saves nothing, and
+  resuming, scattering, stirring, restringing or starting over only asks again. If there's no room
+  for "Keep this one", the question says so and stays open. Either answer leaves the tab paused.
 - Chromium's 5 MiB has room for about 700 ordinary cases, going by their size. 500 large ones are
   tested. If a save doesn't fit, the page says so, goes on, and keeps the last save that did. It
   tries again while it's in sight, and as you leave. Only starting over makes a necklace smaller.

@@ -7,6 +7,7 @@ import ./session
 import ./views/about { About }
 import ./views/basin { Basin }
 import ./views/dishes { Dishes }
+import ./views/dispute { Dispute }
 import ./views/necklace { Necklace }
 import ./views/workbench { Workbench }
 
@@ -15,8 +16,8 @@ claim before session.start_over() { dialog.confirm("Start over?") returned true 
 claim never uses Courtyard.new except [session.start_over, session.opening_courtyard]
 
 // Nothing is stored without first looking for another tab's save.
-claim never uses Storage.set except [session.save]
-claim before Storage.set(_, _, _) { session.follow_other_tab() called }
+claim never uses Storage.set except [session.write]
+claim before Storage.set(_, _, _) { session.look_at_storage() called }
 
 view Page() {
   <main class="light">
@@ -32,6 +33,7 @@ view Page() {
     </header>
     <section class="courtyard" aria-label="Courtyard"><Basin/><Dishes/></section>
     <div class="panels"><Workbench/><Necklace/></div>
+    <Dispute/>
     <toasts.ToastList/>
     <dialog.ConfirmDialog/>
   </main>
@@ -40,6 +42,7 @@ view Page() {
 view Controls() {
   <div class="row">
     if session.is_tended_elsewhere { <p>"Another tab has the basin."</p> }
+    if session.rival is not none { <p>"Not saved yet."</p> }
     <button on.click={session.toggle_pause()}>
       <Icon name={if session.is_paused { icons.play } else { icons.pause }}/>
       if session.is_paused { "Resume" } else { "Pause" }

@@ -1,7 +1,7 @@
 // Visits in which another tab saves, while this one has cases that it couldn't.
 import json
 import random
-import test_tabs { BrowserTab, css, wait }
+import test_tabs { BrowserTab, becomes_true, css, wait }
 import ./keeping { with_bare_cases, with_three_pupae }
 import ./visits { cases_shown, open_paused, open_saved, stored_courtyard }
 
@@ -75,4 +75,108 @@ test "until the keeper answers, nothing costs either tab a case" {
     tab.show()
     expect cases_shown(tab) == 3 and stored_courtyard(tab) == theirs
   }
+}
+
+test "closing the question decides nothing, and resuming asks again with the new numbers" {
+  (first, second) = open_in_dispute()
+  theirs = stored_courtyard(second)
+  first.press(each("escape", "enter"))
+  wait(10s)
+  expect sides(first).is_empty() and cases_shown(first) == 3 and stored_courtyard(first) == theirs
+  expect first.is_visible("Not saved yet.")
+
+  string_one_case(second)
+  expect sides(first).is_empty()
+  first.click("Resume")
+  expect sides(first) == ["This tab 3 cases", "The other tab 1 case"]
+  string_one_case(second)
+  expect sides(first) == ["This tab 3 cases", "The other tab 2 cases"]
+
+  first.store(:local, "courtyard", json.encode(with_bare_cases(5)), is_heard: false)
+  first.click("Take the other")
+  expect cases_shown(first) == 5 and first.is_visible("Another tab has the basin.")
+}
+
+fn string_one_case(tab: BrowserTab) {
+  tab.click("Resume")
+  wait(1s)
+  tab.click("Pause")
+  wait(4s)
+}
+
+test "each way of changing the courtyard asks again, and changes nothing" {
+  set_time_limit(120s)
+  (tab, _) = open_in_dispute()
+  tab.click("Decide later")
+  match each("Scatter a handful", "Scatter gold", "Stir", "tap", "restring", "start over") {
+    "tap" => tab.click(css(".basin"))
+    "restring" => {
+      tab.click("Look closer")
+      tab.press_in(css(".labels li:first-child button"), "space")
+      for key in ["right", "space"] { tab.press(key) }
+    }
+    "start over" => for button in ["About", "Start over"] { tab.click(button) }
+    button => tab.click(button)
+  }
+
+  expect sides(tab) == ["This tab 3 cases", "The other tab 0 cases"]
+  tab.click("Keep this one")
+  kept = stored_courtyard(tab).hoard
+  expect kept.scattered == 0
+    and kept.necklace.map(jewel => jewel.maker.name) == ["Ondine", "Mirel", "Saffi"]
+}
+
+test "a tap on the water doesn't answer the question that it brings up under the finger" {
+  set_time_limit(120s)
+  (tab, _) = open_in_dispute()
+  tab.resize(800, 900)
+  (button, basin) = (tab.bounding_box("Take the other"), tab.bounding_box(css(".basin")))
+  tab.click("Decide later")
+  tab.finger_down(css(".basin"), button.x + 10.0 - basin.x, button.y + 10.0 - basin.y)
+  wait(100ms)
+  tab.finger_up()
+  expect sides(tab) == ["This tab 3 cases", "The other tab 0 cases"]
+}
+
+test "if there's still no room to keep this one, it says so and can be tried again" {
+  (first, second) = open_in_dispute()
+  no_room = "There’s still no room to save this one."
+  expect not first.has_text(css(".dispute"), no_room)
+  first.set_storage_full(true)
+  first.click("Keep this one")
+  expect first.has_text(css(".dispute"), no_room) and cases_shown(first) == 3
+
+  first.set_storage_full(false)
+  string_one_case(second)
+  expect sides(first) == ["This tab 3 cases", "The other tab 1 case"]
+  first.click("Keep this one")
+  first.click("Resume")
+  expect cases_shown(second) == 3 and first.is_visible("Pause")
+}
+
+test "a tab with no case that it failed to save follows without asking" {
+  set_time_limit(120s)
+  tab = open_with_three_unsaved_cases()
+  if each("saved", "given up") == "saved" {
+    tab.set_storage_full(false)
+    wait(4s)
+    tab.set_storage_full(true)
+  } else {
+    for button in ["About", "Start over", "Empty the basin"] { tab.click(button) }
+  }
+
+  tab.click("Scatter a handful")
+  tab.store(:local, "courtyard", json.encode(with_bare_cases(1)))
+  expect sides(tab).is_empty() and cases_shown(tab) == 1
+}
+
+test "cases that were strung after starting over count, though the last save had more" {
+  set_time_limit(120s)
+  tab = open_saved(with_bare_cases(5))
+  tab.set_frame_rate(10)
+  tab.set_storage_full(true)
+  for button in ["Hurry ×4", "About", "Start over", "Empty the basin"] { tab.click(button) }
+  expect becomes_true(60s, () => cases_shown(tab) == 1)
+  tab.store(:local, "courtyard", json.encode(with_bare_cases(6)))
+  expect sides(tab) == ["This tab 1 case", "The other tab 6 cases"]
 }

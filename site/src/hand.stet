@@ -52,8 +52,7 @@ fn is_on_water(position: Point) -> Bool { position.length() <= basin_radius }
 
 fn drop(dropped: Material, position: Point, count: Size) {
   if not is_on_water(position) or session.courtyard.room() == 0 { return }
-  session.scatter(dropped, position, count)
-  splash(position)
+  if session.scatter(dropped, position, count) { splash(position) }
 }
 
 action splash(position: Point) {

@@ -21,7 +21,7 @@ const save_key = "courtyard"
 live saved = storage.slot<Courtyard?>(save_key, none)
 
 // This listens in place of the slot, which stops hearing other tabs once a save has failed.
-live other_tabs = storage.watch(save_key, on.outside_change: follow_other_tab())
+live other_tabs = storage.watch(save_key, on.outside_change: look_at_storage())
 
 // What was stored when this tab last looked. Any other text there is another tab's work.
 var last_seen = Storage.get(:local, save_key)
@@ -29,7 +29,18 @@ var last_seen = Storage.get(:local, save_key)
 var has_opened = false
 pub var courtyard = opening_courtyard()
 var has_unsaved_changes = false
+var has_unsaved_cases = false
 pub var is_tended_elsewhere = false
+
+// Another tab's latest save, if following it would lose cases that this tab failed to save. Until
+// the keeper chooses between the two, this tab changes nothing and saves nothing.
+pub var rival: Courtyard? = none
+
+// The question of which to keep. `had_no_room` is open too, after "Keep this one" has failed.
+pub type Question = closed | open | had_no_room
+pub var question = Question.closed
+
+tested claim if @rival is none { @question == :closed } else { @is_paused and @has_unsaved_cases }
 
 pub var is_paused = false
 pub var is_hurried = false
@@ -54,37 +65,58 @@ fn first_courtyard() -> Courtyard {
   founders.courtyard(edit founding_rng)
 }
 
-// One gesture scatters many times, so it's for the hand to save.
-pub fn scatter(material: Material, position: Point, count: Size) {
+// If the keeper has yet to choose between two courtyards, this asks again.
+pub fn may_change() -> Bool {
+  if @rival is none { return true }
+  look_at_storage()
+  @question = :open
+  false
+}
+
+// Returns false if it's refused. One gesture scatters many times, so it's for the hand to save.
+pub fn scatter(material: Material, position: Point, count: Size) -> Bool {
+  if not may_change() { return false }
   @courtyard.scatter(material, position, count, edit @rng)
   note_change()
+  true
 }
 
 pub fn stir() {
+  if not may_change() { return }
   @courtyard.stir()
   note_change()
   save()
 }
 
 pub fn restring(from: Size, to: Size) {
+  if not may_change() { return }
   @courtyard.restring(from, to)
   note_change()
   save()
 }
 
 pub fn start_over() {
+  if not may_change() { return }
   @courtyard = first_courtyard()
+  @has_unsaved_cases = false
   @is_paused = false
   note_change()
   save()
 }
 
 pub fn watch(seat: Seat) { @watched = seat }
-pub fn toggle_pause() { @is_paused = not @is_paused }
 pub fn toggle_hurry() { @is_hurried = not @is_hurried }
 
+pub fn toggle_pause() {
+  if may_change() { @is_paused = not @is_paused }
+}
+
 fn advance(seconds: F64) {
-  for adult in @courtyard.advance(seconds, edit @rng) { see_off(adult) }
+  for adult in @courtyard.advance(seconds, edit @rng) {
+    @has_unsaved_cases = true
+    see_off(adult)
+  }
+
   note_change()
 }
 
@@ -127,26 +159,61 @@ fn note_change() {
   }
 }
 
-fn follow_other_tab() {
+fn look_at_storage() {
   stored = Storage.get(:local, save_key) else return
   if stored == @last_seen { return }
   @last_seen = stored
-  @courtyard = json.try_decode<Courtyard>(stored) else return
-  @has_unsaved_changes = false
-  @is_tended_elsewhere = true
+  theirs = json.try_decode<Courtyard>(stored) else return
   @is_paused = true
+  if @has_unsaved_cases and @saved.has_failed {
+    if @rival is none { @question = :open }
+    @rival = theirs
+  } else {
+    follow(theirs)
+  }
+}
+
+fn follow(take theirs: Courtyard) {
+  @courtyard = theirs
+  @is_tended_elsewhere = true
+  note_saved()
+}
+
+pub fn close_question() { @question = :closed }
+
+pub fn take_the_other() {
+  look_at_storage()
+  if @rival.take() is some(theirs) { follow(theirs) }
+}
+
+pub fn keep_this_one() {
+  look_at_storage()
+  write()
+  if @saved.has_failed { @question = :had_no_room }
 }
 
 // What the keeper does is saved at once, since another tab's save replaces whatever isn't.
 pub fn save() {
   // A tab that was frozen, or in the back/forward cache, hasn't heard what was saved meanwhile.
-  follow_other_tab()
-  if not @has_unsaved_changes { return }
+  look_at_storage()
+  if @has_unsaved_changes and @rival is none { write() }
+}
+
+fn write() {
   @saved.set(@courtyard)
-  @last_seen = Storage.get(:local, save_key)
 
   // If storage is full, there may be room the next time.
-  @has_unsaved_changes = @saved.has_failed
+  if @saved.has_failed { return }
+  @last_seen = Storage.get(:local, save_key)
+  note_saved()
+}
+
+// The courtyard on show is now the one that's stored.
+fn note_saved() {
+  @has_unsaved_changes = false
+  @has_unsaved_cases = false
+  @rival = none
+  @question = :closed
 }
 
 task save_often {

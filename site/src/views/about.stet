@@ -9,6 +9,7 @@ pub view About() {
   action start_over() {
     skip if running
 
+    if not session.may_change() { return }
     is_sure = await dialog.confirm(
       "Start over?",
       detail: "Your larvae and your necklace will be gone for good.",

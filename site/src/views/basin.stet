@@ -10,7 +10,8 @@ import ../larva { Larva, body_length, reach }
 import ../point { Point }
 import ../session
 
-// It has no context menu, since a finger that's held down to pour would open one.
+// It has no context menu, since a finger that's held down to pour would open one. Nor does a tap
+// end in a click, which would answer any question that the tap had just brought up under it.
 pub view Basin() {
   <div
     class="basin"
@@ -22,6 +23,7 @@ pub view Basin() {
     on.pointerup={hand.release(event.id)}
     on.pointercancel={hand.release(event.id)}
     on.contextmenu.prevent={}
+    on.touchend.prevent={}
   >
     <Floor/>
     <Layer class="loose">
