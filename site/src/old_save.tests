@@ -54,3 +54,25 @@ test "an old save that prevents saving can be downloaded and erased, and then sa
   tab.reload()
   expect stock(tab) == scattered and not tab.is_visible(warning) and offers_under_about(tab) == 0
 }
+
+fn is_saving(tab: BrowserTab) -> Bool {
+  before = tab.stored(:local, "courtyard")
+  tab.click("Scatter a handful")
+  tab.stored(:local, "courtyard") != before
+}
+
+// Chromium has room for 5 MiB, so a copy stops fitting at half of that.
+test "whatever its size, an old save is kept until it's erased, and never stops saving in silence" {
+  set_time_limit(180s)
+  stored = "x".repeat(each(0, 2_600_000, 2_700_000, 5 * 1024 * 1024 - "courtyard".size))
+  tab = open_in_chromium(stored)
+  expect tab.is_visible(warning) and is_saving(tab) != tab.is_visible(blame)
+
+  for button in ["About", "Start over", "Empty the basin"] { tab.click(button) }
+  tab.reload()
+  tab.click("About")
+  expect downloads_as(tab, stored)
+  erase_it(tab)
+  tab.click("Back to the basin")
+  expect tab.stored_keys(:local) == ["courtyard"] and is_saving(tab)
+}
