@@ -87,6 +87,10 @@ given places on the necklace. The proofs say nothing about a call that panics.
   tested. If a save doesn't fit, the page says so, goes on, and keeps the last save that did. It
   tries again while it's in sight, and as you leave. Only starting over makes a necklace smaller.
 - "Start over", under About, replaces the whole courtyard.
+- If the save can't be read, the page warns and starts a new basin. The latest such text is kept
+  until you erase it, even if you start over. The warning and About both offer to download or erase
+  it, and say so if a save that failed would have fitted without it. Erasing saves the courtyard at
+  once, unless the tab is still waiting to hear which courtyard to keep.
 
 ## The code
 
@@ -94,9 +98,10 @@ It's all in site/src.
 
 - **The rules** have no vars or views. Start with case.stet, then fitting.stet and hoard.stet.
   courtyard.stet is what the larvae do from moment to moment, and turns.stet is what they may do.
-- **The state** is in session.stet, hand.stet and strands.stet.
+- **The state** is in session.stet, old_save.stet, hand.stet and strands.stet.
 - **art/** has the SVG drawings, and **views/** has the panels and controls.
 
 It uses Stet's look, icons, tabs, dialog, toasts, sortable and zoomable. It leaves out tooltips,
 since the controls have words or familiar icons, and shortcuts, since the few commands are all
-ordinary buttons. The basin isn't zoomable, because dragging there pours.
+ordinary buttons. The basin isn't zoomable, because dragging there pours. The warning about an old
+save isn't a toast, because it needs two buttons.

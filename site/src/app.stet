@@ -3,20 +3,26 @@ import widgets/dialog
 import widgets/toasts
 import ./art/stones
 import ./courtyard { Courtyard }
+import ./old_save
 import ./session
 import ./views/about { About }
 import ./views/basin { Basin }
 import ./views/dishes { Dishes }
 import ./views/dispute { Dispute }
 import ./views/necklace { Necklace }
+import ./views/salvage { SalvageWarning }
 import ./views/workbench { Workbench }
 
 // Once the page is open, only a yes to this one question starts the courtyard afresh.
 claim before session.start_over() { dialog.confirm("Start over?") returned true }
 claim never uses Courtyard.new except [session.start_over, session.opening_courtyard]
 
+// Erasing the old save has a question of its own.
+claim before session.erase_old_save() { dialog.confirm("Erase the old save?") returned true }
+claim never uses old_save.erase except [session.erase_old_save]
+
 // Nothing is stored without first looking for another tab's save.
-claim never uses Storage.set except [session.write]
+claim never uses Storage.set except [session.write, session.erase_old_save]
 claim before Storage.set(_, _, _) { session.look_at_storage() called }
 
 view Page() {
@@ -31,6 +37,7 @@ view Page() {
       </hgroup>
       <Controls/>
     </header>
+    if old_save.is_kept { <SalvageWarning/> }
     <section class="courtyard" aria-label="Courtyard"><Basin/><Dishes/></section>
     <div class="panels"><Workbench/><Necklace/></div>
     <Dispute/>

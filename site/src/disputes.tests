@@ -180,3 +180,12 @@ test "cases that were strung after starting over count, though the last save had
   tab.store(:local, "courtyard", json.encode(with_bare_cases(6)))
   expect sides(tab) == ["This tab 1 case", "The other tab 6 cases"]
 }
+
+test "erasing an old save doesn't answer the question" {
+  (first, second) = open_in_dispute()
+  theirs = stored_courtyard(second)
+  first.store(:local, "courtyard.unread", "\{}")
+  for button in ["Decide later", "About", "Erase the old save", "Erase it"] { first.click(button) }
+  expect first.stored_keys(:local) == ["courtyard"] and stored_courtyard(first) == theirs
+  expect cases_shown(first) == 3
+}

@@ -1,5 +1,7 @@
-import test_tabs { BrowserTab, css, open_blank_tab, wait }
-import ./visits { stock }
+import json
+import test_tabs { BrowserTab, becomes_true, css, open_blank_tab, wait }
+import ./keeping { with_bare_cases }
+import ./visits { cases_shown, open_paused, open_saved, stock, stored_courtyard }
 
 with test_tabs
 
@@ -75,4 +77,116 @@ test "whatever its size, an old save is kept until it's erased, and never stops 
   erase_it(tab)
   tab.click("Back to the basin")
   expect tab.stored_keys(:local) == ["courtyard"] and is_saving(tab)
+}
+
+test "erasing the old save asks first, and leaves the courtyard as it is" {
+  set_time_limit(180s)
+  tab = open_with("\{}")
+  for button in ["Hurry ×4", "Resume"] { tab.click(button) }
+  expect becomes_true(120s, () => cases_shown(tab) == 2)
+  tab.reload()
+  tab.click("Pause")
+  wait(4s)
+  before = (stored_courtyard(tab), tab.screen())
+  tab.click("About")
+  for button in ["Erase the old save", "Cancel"] { tab.click(button) }
+  expect downloads_as(tab, "\{}") and stored_courtyard(tab) == before.0
+
+  erase_it(tab)
+  tab.click("Back to the basin")
+  expect (stored_courtyard(tab), tab.screen()) == before and cases_shown(tab) == 2
+  expect tab.stored_keys(:local) == ["courtyard"] and offers_under_about(tab) == 0
+}
+
+test "the old save is blamed just when erasing it would make room" {
+  set_time_limit(180s)
+
+  // A handful takes between 2,000 and 4,000 characters.
+  (size, free, is_to_blame) = each((9000, 100, true), (1900, 1900, true), (900, 900, false))
+  tab = open_in_chromium(json.encode(with_bare_cases(0)))
+  tab.store(:local, "courtyard.unread", "x".repeat(size))
+  used = (tab.stored(:local, "courtyard")?.size else panic("nothing is saved")) + size
+  tab.store(:local, "ballast", "x".repeat(5 * 1024 * 1024 - used - free))
+  expect not is_saving(tab) and tab.is_visible(blame) == is_to_blame
+  expect tab.stored_keys(:local) == ["ballast", "courtyard", "courtyard.unread"]
+
+  tab.click("About")
+  erase_it(tab)
+  expect (stored_courtyard(tab).hoard.scattered == 20) == is_to_blame
+}
+
+test "an old save isn't lost when there's room for its copy, but none for the courtyard" {
+  set_time_limit(120s)
+  tab = open_blank_tab()
+  tab.store(:local, "courtyard", "\{}")
+  tab.store(:local, "ballast", "x".repeat(5 * 1024 * 1024 - 1000))
+  tab.visit("/")
+  tab.click("Pause")
+  expect not tab.overflows_horizontally(css("html"))
+  wait(7s)
+  expect not is_saving(tab) and not tab.is_visible(blame) and downloads_as(tab, "\{}")
+  tab.store(:local, "ballast", none)
+  expect is_saving(tab) and downloads_as(tab, "\{}")
+}
+
+test "of several unreadable saves, the latest is the one that's offered" {
+  tab = open_saved(with_bare_cases(1))
+  tab.store(:local, "courtyard.unread", "copy 1")
+  for number in 2..=10 {
+    tab.store(:local, "courtyard.unread.{number}", "copy {number}")
+  }
+
+  tab.click("About")
+  expect downloads_as(tab, "copy 10")
+  tab.click("Back to the basin")
+
+  tab.store(:local, "courtyard", "copy 3", is_heard: each(true, false))
+
+  // Stirring an empty basin changes nothing, so only the handful is saved over it.
+  for button in ["Stir", "Scatter a handful"] {
+    tab.click(button)
+    tab.click("About")
+    expect downloads_as(tab, "copy 3")
+    tab.click("Back to the basin")
+  }
+
+  expect stored_courtyard(tab).hoard.necklace.size == 1
+  expect tab.stored_keys(:local) == ["courtyard", "courtyard.unread"]
+}
+
+test "erasing spares a good save that another tab has just put in the old one's place" {
+  tab = open_blank_tab()
+  tab.store(:local, "courtyard", "\{}")
+  tab.set_storage_full(true)
+  tab.visit("/")
+  tab.click("Erase the old save")
+  tab.store(:local, "courtyard", json.encode(with_bare_cases(2)), is_heard: false)
+  tab.click("Erase it")
+  expect cases_shown(tab) == 2 and stored_courtyard(tab).hoard.necklace.size == 2
+}
+
+test "the warning goes when it's dismissed, or when another tab erases the old save" {
+  first = open_with("\{}")
+  expect first.is_visible(warning)
+  is_erased = each(true, false)
+  if is_erased {
+    second = open_paused()
+    second.click("About")
+    erase_it(second)
+  } else {
+    first.click("Dismiss the warning")
+  }
+
+  expect not first.is_visible(warning)
+    and offers_under_about(first) == if is_erased { 0 } else { 2 }
+}
+
+test "erasing text that replaced a paused tab's save puts that save back at once" {
+  tab = open_saved(with_bare_cases(2))
+  tab.click("Stir")
+  tab.store(:local, "courtyard", "\{}", is_heard: each(true, false))
+  wait(4s)
+  tab.click("About")
+  erase_it(tab)
+  expect stored_courtyard(tab).hoard.necklace.size == 2 and tab.stored_keys(:local) == ["courtyard"]
 }

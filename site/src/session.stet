@@ -6,6 +6,7 @@ import widgets/toasts
 import ./courtyard { Courtyard }
 import ./founders
 import ./larva { Larva, Seat }
+import ./old_save
 import ./piece { Material }
 import ./point { Point }
 
@@ -16,7 +17,7 @@ pub const hurried_pace = 4
 
 var rng = random.new(Random.below(1 << 30))
 
-const save_key = "courtyard"
+pub const save_key = "courtyard"
 
 live saved = storage.slot<Courtyard?>(save_key, none)
 
@@ -25,6 +26,9 @@ live other_tabs = storage.watch(save_key, on.outside_change: look_at_storage())
 
 // What was stored when this tab last looked. Any other text there is another tab's work.
 var last_seen = Storage.get(:local, save_key)
+
+// Whether the page opened with a new courtyard, in place of a save that it couldn't read.
+pub var is_standing_in = @saved.is_unreadable
 
 var has_opened = false
 pub var courtyard = opening_courtyard()
@@ -160,10 +164,13 @@ fn note_change() {
 }
 
 fn look_at_storage() {
-  stored = Storage.get(:local, save_key) else return
+  old_save.look()
+  stored = Storage.get(:local, save_key)
   if stored == @last_seen { return }
   @last_seen = stored
-  theirs = json.try_decode<Courtyard>(stored) else return
+  decoded = json.try_decode<Courtyard?>(stored else "null")
+  old_save.note_in_place(decoded is none)
+  some(some(theirs)) = decoded else return
   @is_paused = true
   if @has_unsaved_cases and @saved.has_failed {
     if @rival is none { @question = :open }
@@ -199,13 +206,19 @@ pub fn save() {
   if @has_unsaved_changes and @rival is none { write() }
 }
 
+// If storage is full, the changes stay marked as unsaved, since there may be room the next time.
 fn write() {
+  old_save.drop_earlier()
   @saved.set(@courtyard)
-
-  // If storage is full, there may be room the next time.
-  if @saved.has_failed { return }
-  @last_seen = Storage.get(:local, save_key)
-  note_saved()
+  if not @saved.has_failed {
+    // The slot skips a value that it saved before, even if unreadable text has since replaced it.
+    stored = Storage.get(:local, save_key)
+    if stored != @last_seen { old_save.note_in_place(false) }
+    @last_seen = stored
+    note_saved()
+  } else if old_save.is_kept {
+    old_save.note_failure(json.encode(@courtyard).size)
+  }
 }
 
 // The courtyard on show is now the one that's stored.
@@ -214,18 +227,29 @@ fn note_saved() {
   @has_unsaved_cases = false
   @rival = none
   @question = :closed
+  old_save.note_saved()
+}
+
+pub fn erase_old_save() {
+  look_at_storage()
+  if old_save.is_in_place { @has_unsaved_changes = true }
+  old_save.erase()
+  @is_standing_in = false
+  save()
+}
+
+task open {
+  @has_opened = true
+  old_save.note_in_place(@is_standing_in)
+
+  // The warning has to say from the start whether the old save is in the way.
+  if @is_standing_in {
+    note_change()
+    save()
+  }
 }
 
 task save_often {
-  @has_opened = true
-  if @saved.is_unreadable {
-    toasts.show(
-      "Your saved basin couldn’t be read, so this is a new one.",
-      kind: :warning,
-      duration: 0s,
-    )
-  }
-
   loop {
     await sleep(3s)
 

@@ -1,7 +1,9 @@
 // What's going on in the basin, and the way to start it afresh.
 import icons { Icon }
 import widgets/dialog
+import ../old_save
 import ../session
+import ./salvage { Salvage }
 
 pub view About() {
   var is_open = false
@@ -28,6 +30,10 @@ pub view About() {
     <dialog.Dialog aria-label="About the jewelers" on.close={@is_open = false}>
       <div class="stack">
         <Explanation/>
+        if old_save.is_kept {
+          <p><b>"An old save couldn’t be read. "</b>"It’s kept until you erase it."</p>
+          <Salvage/>
+        }
         <div class="row">
           <button on.click={start_over()}>"Start over"</button>
           <button class="primary end" autofocus on.click={@is_open = false}>
