@@ -189,3 +189,24 @@ test "erasing an old save doesn't answer the question" {
   expect first.stored_keys(:local) == ["courtyard"] and stored_courtyard(first) == theirs
   expect cases_shown(first) == 3
 }
+
+test "unsaved cases outlast a save that's cleared, or spoiled and erased, before another tab's" {
+  set_time_limit(120s)
+  tab = open_with_three_unsaved_cases()
+  has_put_it_off = each(true, false)
+  if has_put_it_off {
+    tab.store(:local, "courtyard", json.encode(with_bare_cases(1)))
+    tab.click("Decide later")
+  }
+
+  spoiled: Text? = each(none, "\{}")
+  tab.store(:local, "courtyard", spoiled)
+  if spoiled is not none {
+    for button in ["About", "Erase the old save", "Erase it"] { tab.click(button) }
+    tab.click("Back to the basin")
+  }
+
+  tab.store(:local, "courtyard", json.encode(with_bare_cases(2)))
+  if has_put_it_off { tab.click("Resume") }
+  expect sides(tab) == ["This tab 3 cases", "The other tab 2 cases"]
+}

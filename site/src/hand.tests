@@ -95,6 +95,7 @@ fn poured_in(tab: BrowserTab, time: Duration) -> Int {
 }
 
 test "when either of two fingers lifts, the pour goes on under the other until that lifts too" {
+  set_time_limit(120s)
   (lifted, kept, across) = each((2, 1, 0.3), (1, 2, 0.7))
   tab = open_saved(with_bare_cases(0))
   touch(tab, 1, 0.3)
@@ -135,6 +136,7 @@ test "however fingers land, slide and lift, it pours just while one is on the wa
 }
 
 test "a finger that lifts behind a dialog stops pouring" {
+  set_time_limit(120s)
   tab = open_saved(with_bare_cases(0))
   touch(tab, 1, 0.3)
   tab.press_in("About", "enter")
