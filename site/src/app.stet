@@ -22,7 +22,7 @@ claim before session.erase_old_save() { dialog.confirm("Erase the old save?") re
 claim never uses old_save.erase except [session.erase_old_save]
 
 // Nothing is stored without first looking for another tab's save.
-claim never uses Storage.set except [session.write, session.erase_old_save]
+claim never uses Storage.set except [session.save, session.keep_this_one, session.erase_old_save]
 claim before Storage.set(_, _, _) { session.look_at_storage() called }
 
 view Page() {
