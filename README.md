@@ -15,22 +15,16 @@ It's written in Stet, whose pages are experimental, and it has only been tried i
     stet prove --thorough
     stet test --thorough --scripts     # some tests need Chromium
 
-## Questions for the owner
+## Limits
 
-The brief doesn't settle these. The first two can cost a keeper cases, so settle them before a
-release.
-
-1. **Should the necklace outgrow 5 MiB?** Saving stops at about 700 cases, which is some nine hours
-   of tending, or a little over two if hurried. A browser that's killed can also lose its last minute
-   of saves. A record for each case, in `storage.records`, would mend both, but old saves would have
-   to be moved.
-2. **What should follow a save that can't be read?** Today the page warns and starts a new basin,
-   without asking. The old text is kept under "courtyard.unread", which the page gives no way to get
-   at. If there's no room for that copy, nothing can be saved, even after "Start over". The page
-   could offer to download the text, and then erase it.
-3. **Should a case be able to move to another strand?** Today it only moves along its own.
-4. **Should the keyboard aim?** A pointer drops five pieces at a chosen spot, and the buttons drop
-   twenty at random ones. They end up on the same ring either way.
+- Saving stops at about 700 cases, with a notice. That's some ten hours of tending, or under three
+  if hurried. Cases of small pieces take more room, and those of large ones less.
+- A browser that's killed may lose its last minute of saves.
+- A case moves only along its own strand.
+- The keyboard doesn't aim. A pointer drops five pieces at a chosen spot, and the buttons drop twenty
+  at random ones. They end up on the same ring either way.
+- A save whose newest pieces have been cut out by hand may pass as sound.
+- Staggered neighbors on a case may be drawn lapping by a hair.
 
 ## The rules that it keeps
 
@@ -52,20 +46,22 @@ and then one turn for each larva, and turns.stet says what a turn may do.
 
 Those proofs are about one courtyard. The page replaces it whole in two ways:
 
-- **Starting over** is proved to happen only after a yes in a dialog. That it's the right dialog is
-  only tested. The one other way to a new courtyard is the page's opening, if there's no save that
-  it can read.
+- **Starting over** is proved to happen only after a yes to "Start over?". The one other way to a
+  new courtyard is the page's opening, if there's no save that it can read. That this isn't used
+  again once the page is open is checked on every call.
 - **Reading a save,** its own or another tab's. The check of a save's pieces is proved to pass just
   when there are five worn cases and each piece is in one place, and to change nothing. It counts
   the pieces from the save itself, so it can't tell if the newest ones have been cut out. Writing
   and reading the text are only tested.
 
-It's proved that the page looks for another tab's save before it stores anything. What it does about
-one, the rest of storage, the controls and the drawings are only tested, by page tests. Those try two
-tabs, one that missed the other's saves, storage that's full, and in Chromium a necklace of 500 cases
-and the browser's real limit. Three things are checked as the page runs: that a new or saved
-courtyard has five larvae, that a saved case's pieces are in order and apart, and that restringing is
-given places on the necklace. The proofs say nothing about a call that panics.
+It's proved that the page looks for another tab's save before it stores anything, and that it
+carries out "Erase the old save" only after a yes to that question. What it does about another tab's
+save is only tested, and that includes keeping unsaved cases until you give them up. So are the rest
+of storage, the controls and the drawings. The page tests try two tabs, one that missed the other's
+saves, storage that's full, and in Chromium a necklace of 500 cases and the browser's real limit.
+Three things are checked as the page runs: that a new or saved courtyard has five larvae, that a
+saved case's pieces are in order and apart, and that restringing is given places on the necklace.
+The proofs say nothing about a call that panics.
 
 ## What the brief left open
 
