@@ -26,6 +26,21 @@ It's written in Stet, whose pages are experimental, and it has only been tried i
 - A save whose newest pieces have been cut out by hand may pass as sound.
 - Staggered neighbors on a case may be drawn lapping by a hair.
 
+## Breeding and commissions
+
+- **Eggs.** A larva hatches with four, which never change. The first has her taste. The others each
+  differ from it in one of its four likings (ground, accent, pattern, size), and no two are alike.
+- **Choosing.** You may choose an egg or a cross, and change or clear that until she flies. Her
+  daughter has exactly the taste last chosen, or else that of a random egg. A choice is saved at once.
+- **Crossing.** The partner is another living larva, or the maker of any strung case. Each liking
+  comes from one of the two, and at least one from the partner. Ground and accent have to differ.
+- **Commissions.** Three are always open. A new one is exactly two likings from some living larva's
+  taste, and is no living larva's and no other commission's. It's met when a case is strung whose
+  maker has that taste, if it's at least 90% to her taste. That case alone is sealed, for good.
+- **Her line** goes back from any larva or case to the first of that line.
+- Breeding and commissions never move a piece, or change a living larva's taste.
+- A save from before there were eggs opens whole, and gains eggs and commissions.
+
 ## The rules that it keeps
 
 The page moves time on by calling `Courtyard.advance`. That's proved to be one drift of the current
