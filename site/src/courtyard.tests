@@ -30,6 +30,23 @@ test "larvae that get nothing but grit still finish, in grit" {
   expect later.case.tiles.count(tile => tile.piece.material != :grit) < 5
 }
 
+test "five hatchlings that get only grit each leave a case of it within ten minutes" {
+  set_time_limit(120s)
+  var rng = random.new(each(0..12))
+  hatchlings = founders.courtyard(edit rng).larvae
+  var courtyard = Courtyard(Hoard(), hatchlings)
+  for _ in 0..600 {
+    top_up(edit courtyard, [:grit], edit rng)
+    for _ in 0..10 { _ = courtyard.advance(step, edit rng) }
+  }
+
+  for hatchling in hatchlings {
+    hers = courtyard.hoard.necklace.first_where(jewel => jewel.maker == hatchling.jeweler)
+    case = hers?.case else panic("she hasn't flown")
+    expect case.front() >= 80 and case.tiles.all(tile => tile.piece.material == :grit)
+  }
+}
+
 test "with nothing scattered they use up the basin and wait, and go on when there's more" {
   var courtyard = tended([], 420), rng = random.new(1)
   expect courtyard.hoard.basin.is_empty()
