@@ -1,6 +1,10 @@
-svg { display: block; width: 100%; will-change: transform; }
+.closeup { display: grid; grid-template-columns: minmax(0, 1fr) 7rem; }
+.closeup > svg { display: block; width: 100%; will-change: transform; }
 rect, .cut { fill: none; stroke: currentColor; stroke-width: 0.45; }
-text { fill: currentColor; font-size: 3px; }
+
+ul { display: grid; grid-template-rows: repeat(3, 1fr); min-height: 4.2rem; margin: 0; padding: 0; }
+.trial { display: flex; align-items: center; gap: 0.25rem; margin: 0; font-size: 0.85rem; white-space: nowrap; }
+.trial svg { flex: none; width: 1.4rem; height: 1.4rem; }
 
 .overlaps { color: #ff9d8f; }
 .unwanted { color: #d9d3c0; }

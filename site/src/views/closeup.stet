@@ -29,27 +29,37 @@ pub view Closeup(seat: Seat) {
     }
   }
 
-  <svg viewBox="-76 -16 124 32" role="img" aria-label="{@larva.jeweler.name} and her case">
-    <Grub length={body_length(@case)} activity={@larva.activity} is_still={session.is_paused}/>
-    <Tube case={@case} facing={@facing}>
-      if @tried.last() is some(trial) {
-        <Held key={trial.fit.piece.id} trial={trial} facing={@facing}/>
-      }
-      if @larva.activity == :gluing and @case.tiles.last() is some(tile) {
-        <g class="glued"><Outline tile={tile} facing={@facing}/></g>
-      }
-      if @larva.activity == :trimming {
-        <path class="cut" d="M{@case.front() - body_length(@case)} -12V12"/>
-      }
-    </Tube>
-    for row, trial in @tried key trial.fit.piece.id {
-      piece = trial.fit.piece
-      <g class="trial {trial.verdict.name}" transform="translate(23 {row * 10 - 10})">
-        <Stone piece={piece} transform="scale({F64(piece.length) / 2.0} {F64(piece.width) / 2.0})"/>
-        <text x="6" y="1">{trial.verdict.label}</text>
-      </g>
-    }
-  </svg>
+  <div class="closeup">
+    <svg viewBox="-76 -16 94 32" role="img" aria-label="{@larva.jeweler.name} and her case">
+      <Grub length={body_length(@case)} activity={@larva.activity} is_still={session.is_paused}/>
+      <Tube case={@case} facing={@facing}>
+        if @tried.last() is some(trial) {
+          <Held key={trial.fit.piece.id} trial={trial} facing={@facing}/>
+        }
+        if @larva.activity == :gluing and @case.tiles.last() is some(tile) {
+          <g class="glued"><Outline tile={tile} facing={@facing}/></g>
+        }
+        if @larva.activity == :trimming {
+          <path class="cut" d="M{@case.front() - body_length(@case)} -12V12"/>
+        }
+      </Tube>
+    </svg>
+    <ul>
+      for trial in @tried key trial.fit.piece.id { <Verdict trial={trial}/> }
+    </ul>
+  </div>
+}
+
+// The words aren't part of the drawing, so that they don't shrink with it.
+view Verdict(trial: Trial) {
+  live piece = trial.fit.piece
+
+  <li class="trial {trial.verdict.name}">
+    <svg viewBox="-4.5 -4.5 9 9" aria-hidden="true">
+      <Stone piece={@piece} transform="scale({F64(@piece.length) / 2.0} {F64(@piece.width) / 2.0})"/>
+    </svg>
+    <span>{trial.verdict.label}</span>
+  </li>
 }
 
 fn shortest_roll(from: F64, to: F64) -> F64 {

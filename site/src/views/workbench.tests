@@ -32,6 +32,18 @@ test "she's seen to fetch, to hold pieces to her rim, and to bind one" {
   expect becomes_true(20s, () => tab.has_text(css("figcaption"), "Fetching a"))
 }
 
+test "her verdicts are large enough to read on a phone, and aren't cut off" {
+  set_time_limit(120s)
+  tab = open_paused()
+  tab.resize(340, 700)
+  tab.click("Resume")
+  expect becomes_true(20s, () => tab.count(css(".trial")) >= 2)
+  figure = tab.bounding_box(css("figure"))
+  for verdict in tab.bounding_boxes(css(".trial span")) {
+    expect verdict.height >= 15.0 and verdict.x + verdict.width <= figure.x + figure.width
+  }
+}
+
 test "neglected larvae ask for their favorites, and then for anything" {
   set_time_limit(120s)
   tab = open_paused()
