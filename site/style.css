@@ -45,7 +45,8 @@ main > header {
 h1 { font-size: 2rem; font-weight: 500; line-height: 1.1; letter-spacing: 0; }
 h2 { margin: 0; font: 500 1.4rem var(--font-heading); letter-spacing: 0; }
 h2 small { margin-left: 0.3rem; color: var(--faint-ink); font: 0.8rem var(--font-sans); }
-main > header p { color: var(--faint-ink); }
+main > header > :is(hgroup, .row) > p { color: var(--faint-ink); }
+main > header > .unsaved { flex: 1 1 12rem; max-width: max-content; }
 
 main p { margin: 0; }
 main :is(.row, .actions) > button:where(:not(.primary)) { background: #fffcf4; box-shadow: inset 0 0 0 1px #cdb892; }
@@ -57,7 +58,7 @@ main .row > button[aria-pressed="true"] { color: var(--primary-foreground); back
 .velvet { --faint-ink: #dcc3c8; color: #fbeedd; background: radial-gradient(at 50% 65%, #4d1f35, #22101c); }
 .definitions { position: absolute; width: 0; height: 0; }
 
-/* At the foot of the window, Stet's notices would cover the buttons under the dishes. */
+/* At the foot of the window, Stet's own notices would cover the buttons under the dishes. */
 body:not(:has(dialog[open])) #notices { top: 0.4rem; bottom: auto; font-size: 0.8rem; }
 
 @media (max-width: 56rem) {

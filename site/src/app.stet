@@ -11,6 +11,7 @@ import ./views/dishes { Dishes }
 import ./views/dispute { Dispute }
 import ./views/necklace { Necklace }
 import ./views/salvage { SalvageWarning }
+import ./views/unsaved { UnsavedNotice }
 import ./views/workbench { Workbench }
 
 // Once the page is open, only a yes to this one question starts the courtyard afresh.
@@ -35,6 +36,7 @@ view Page() {
           "Five stream larvae build their cases from whatever you scatter. When they fly, the cases are yours."
         </p>
       </hgroup>
+      <UnsavedNotice/>
       <Controls/>
     </header>
     if old_save.is_kept { <SalvageWarning/> }

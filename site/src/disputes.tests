@@ -36,7 +36,9 @@ test "a tab keeps the cases that it couldn't save, and asks which courtyard to k
   expect sides(first) == ["This tab 3 cases", "The other tab 0 cases"] and sides(second).is_empty()
 
   (answer, kept) = each(("Keep this one", 3), ("Take the other", 0))
+  expect first.count(css(".unsaved")) == 1
   first.click(answer)
+  expect not first.has_text(css("body"), "couldn't be saved")
   expect cases_shown(first) == kept and cases_shown(second) == kept
   expect sides(first).is_empty() and sides(second).is_empty()
   first.reload()

@@ -19,7 +19,7 @@ var rng = random.new(Random.below(1 << 30))
 
 pub const save_key = "courtyard"
 
-live saved = storage.slot<Courtyard?>(save_key, none)
+live saved = storage.slot<Courtyard?>(save_key, none, shows_notice: false)
 
 // This listens in place of the slot, which stops hearing other tabs once a save has failed.
 live other_tabs = storage.watch(save_key, on.outside_change: look_at_storage())
@@ -35,6 +35,10 @@ pub var courtyard = opening_courtyard()
 var has_unsaved_changes = false
 var has_unsaved_cases = false
 pub var is_tended_elsewhere = false
+
+// Whether a save of the courtyard on show has failed. The slot's `has_failed` outlasts that, if the
+// tab has since taken another's courtyard.
+pub var is_unsaved = false
 
 // Another tab's latest save, if following it would lose cases that this tab failed to save. Until
 // the keeper chooses between the two, this tab changes nothing and saves nothing.
@@ -210,6 +214,7 @@ pub fn save() {
 fn write() {
   old_save.drop_earlier()
   @saved.set(@courtyard)
+  @is_unsaved = @saved.has_failed
   if not @saved.has_failed {
     // The slot skips a value that it saved before, even if unreadable text has since replaced it.
     stored = Storage.get(:local, save_key)
@@ -225,6 +230,7 @@ fn write() {
 fn note_saved() {
   @has_unsaved_changes = false
   @has_unsaved_cases = false
+  @is_unsaved = false
   @rival = none
   @question = :closed
   old_save.note_saved()

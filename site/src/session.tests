@@ -155,6 +155,22 @@ test "the notice that storage is full covers no part of the courtyard" {
   }
 }
 
+test "on a phone that notice covers no button, on the page or in About" {
+  set_time_limit(120s)
+  tab = open_with_storage_full()
+  tab.resize(390, 700)
+  tab.click("Scatter a handful")
+  notice = tab.bounding_box(css(".unsaved"))
+  expect not tab.bounding_boxes(css("main button")).any(button => button.overlaps(notice))
+
+  tab.click("About")
+  wait(1s)
+  over_about = css("dialog .unsaved")
+  expect tab.texts(over_about) == [unsaved_notice]
+  expect not tab.bounding_boxes(css("dialog button"))
+    .any(button => button.overlaps(tab.bounding_box(over_about)))
+}
+
 test "what couldn't be saved is saved once there's room, though nothing more has changed" {
   tab = open_with_storage_full()
   tab.click("Scatter a handful")
@@ -186,7 +202,7 @@ test "a tab that couldn't save doesn't try again over another tab's save" {
   second.reload()
   second.click("Pause")
   wait(7s)
-  expect stock(first) == newest and stock(second) == newest
+  expect stock(first) == newest and stock(second) == newest and not says_it_is_unsaved(first)
   expect first.is_visible("Another tab has the basin.")
     and not second.is_visible("Another tab has the basin.")
 }

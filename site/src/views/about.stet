@@ -4,6 +4,7 @@ import widgets/dialog
 import ../old_save
 import ../session
 import ./salvage { Salvage }
+import ./unsaved { UnsavedNotice }
 
 pub view About() {
   var is_open = false
@@ -30,6 +31,7 @@ pub view About() {
     <dialog.Dialog aria-label="About the jewelers" on.close={@is_open = false}>
       <div class="stack">
         <Explanation/>
+        <UnsavedNotice/>
         if old_save.is_kept {
           <p><b>"An old save couldn’t be read. "</b>"It’s kept until you erase it."</p>
           <Salvage/>

@@ -13,7 +13,7 @@ header {
 }
 
 h2 { margin-right: auto; }
-p { color: var(--faint-ink); text-align: center; }
+.hint { color: var(--faint-ink); text-align: center; }
 .close { position: absolute; top: 0; right: 0; }
 .strands { display: flex; align-items: center; }
 .large { display: block; width: 100%; max-height: 62dvh; }

@@ -9,6 +9,7 @@ import ../hoard { Jewel }
 import ../picture
 import ../strands
 import ../words
+import ./unsaved { UnsavedNotice }
 
 pub view Showcase(on.close) {
   <dialog.Dialog class="showcase velvet dark" aria-label="The showcase" on.close={on.close()}>
@@ -22,10 +23,11 @@ pub view Showcase(on.close) {
         <Icon name={icons.x}/>
       </button>
     </header>
+    <UnsavedNotice/>
     <Zoomable label="The necklace" most={6.0}>
       <Strand class="large" jewels={strands.jewels}/>
     </Zoomable>
-    <p>"Drag these cards to change the order of the cases."</p>
+    <p class="hint">"Drag these cards to change the order of the cases."</p>
     <Sortable
       class="labels"
       items={strands.jewels}
