@@ -2,6 +2,7 @@
 import json { Json }
 import math { tau }
 import random { Rng }
+import ./clutch { Clutch }
 import ./foraging
 import ./hoard { Hoard, has_same_pieces, is_restrung }
 import ./larva { Jeweler, Larva, Seat, body_length, full_growth, larva_count, reach }
@@ -20,8 +21,14 @@ const seconds_to_look_round = 0.4
 pub const seconds_to_trim = 1.0
 pub const seconds_to_pupate = 8.0
 
-pub type Courtyard { pub readonly hoard: Hoard, pub readonly larvae: List<Larva> }
+// There's a larva and a clutch for each seat.
+pub type Courtyard {
+  pub readonly hoard: Hoard,
+  pub readonly larvae: List<Larva>,
+  pub readonly clutches: List<Clutch>,
+}
   claim @larvae.size == larva_count
+  claim are_their_own(@clutches, @larvae)
   // Only scattering adds pieces, and nothing removes one or changes its material or its size.
   claim every method except [scatter] { has_same_pieces(old @hoard, @hoard) }
   // Nothing that the keeper does touches a larva or her case.
@@ -29,13 +36,56 @@ pub type Courtyard { pub readonly hoard: Hoard, pub readonly larvae: List<Larva>
     @hoard.cases == old @hoard.cases and identical(@larvae, old @larvae)
   }
   claim every pub method except [advance, restring] { @hoard.necklace == old @hoard.necklace }
+  claim every pub method except [advance] { @clutches == old @clutches }
 
-pub Courtyard is Json
+// A courtyard as it's saved. One from before there was breeding has no clutches.
+pub data Save { hoard: Hoard, larvae: List<Larva>, clutches: List<Clutch>? = none }
+pub Save is Json
 
-pub fn Courtyard.new(take hoard: Hoard, take larvae: List<Larva>) -> Courtyard {
+pub Courtyard is StandIn {
+  fn stand_in(self) -> Save { Save { hoard: @hoard, larvae: @larvae, clutches: @clutches } }
+
+  fn from_stand_in(take save: Save) -> Courtyard? {
+    // An earlier save is accepted, and nothing that was saved is changed.
+    claim if old save.larvae.size == larva_count and old save.clutches is none {
+      result is not none
+    }
+
+    claim if result is some(read) {
+      identical(read.hoard, old save.hoard)
+        and identical(read.larvae, old save.larvae)
+        and (old save.clutches is none or old save.clutches == read.clutches)
+    }
+
+    if save.larvae.size != larva_count { return none }
+
+    // What an earlier save gains is the same in every tab, however often it's read.
+    var rng = random.new(save.hoard.scattered)
+    clutches = save.clutches else clutches_for(save.larvae, edit rng)
+    if not are_their_own(clutches, save.larvae) { return none }
+    Courtyard { hoard: take save.hoard, larvae: take save.larvae, clutches }
+  }
+}
+
+pub fn Courtyard.new(take hoard: Hoard, take larvae: List<Larva>, edit rng: Rng) -> Courtyard {
   require larvae.size == larva_count
 
-  Courtyard { hoard, larvae }
+  clutches = clutches_for(larvae, edit rng)
+  Courtyard { hoard, larvae, clutches }
+}
+
+fn clutches_for(larvae: [Larva], edit rng: Rng) -> List<Clutch> {
+  claim are_their_own(result, larvae)
+
+  var clutches = List<Clutch>()
+  for larva in larvae { clutches.push(Clutch(larva.jeweler.taste, edit rng)) }
+  clutches
+}
+
+// Whether each larva has a clutch, whose first egg has her taste.
+fn are_their_own(clutches: [Clutch], larvae: [Larva]) -> Bool {
+  clutches.size == larvae.size
+    and every seat in 0..larvae.size { clutches[seat].eggs[0] == larvae[seat].jeweler.taste }
 }
 
 pub fn Courtyard.room(self) -> Size { max(capacity - @hoard.basin.size, 0) }
@@ -101,6 +151,7 @@ pub fn Courtyard.advance(edit self, seconds: F64, edit rng: Rng) -> List<Larva> 
     invariant every later in seat..larva_count {
       @hoard.cases[later] == old @hoard.cases[later]
         and @larvae[later].jeweler == old @larvae[later].jeweler
+        and @clutches[later] == old @clutches[later]
     }
 
     if @take_turn(seat, seconds, edit rng) is some(adult) { flown.push(adult) }
@@ -205,10 +256,11 @@ fn Courtyard.emerge(edit self, seat: Seat, edit rng: Rng) -> Larva {
     name: names.nth(larva_count + @hoard.necklace.size),
     mother: mother.jeweler.name,
     generation: mother.jeweler.generation + 1,
-    taste: mother.jeweler.taste.passed_on(edit rng),
+    taste: @clutches[seat].hatch(edit rng),
   }
 
   @hoard.string(seat, mother.jeweler)
+  @clutches[seat] = Clutch(daughter.taste, edit rng)
   @larvae[seat] = Larva { jeweler: daughter, mouth: mother.mouth, heading: mother.heading }
   mother
 }

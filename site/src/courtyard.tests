@@ -2,7 +2,7 @@ import random
 import ./case { Case, girth }
 import ./current { basin_radius }
 import ./founders
-import ./keeping { step, tended, top_up }
+import ./keeping { courtyard_of, step, tended, top_up }
 import ./samples { larva_at }
 import ./trials
 
@@ -34,10 +34,12 @@ test "five hatchlings that get only grit each leave a case of it within ten minu
   set_time_limit(120s)
   var rng = random.new(each(0..12))
   hatchlings = founders.courtyard(edit rng).larvae
-  var courtyard = Courtyard(Hoard(), hatchlings)
+  var courtyard = Courtyard(Hoard(), hatchlings, edit rng)
   for _ in 0..600 {
     top_up(edit courtyard, [:grit], edit rng)
+    clutches = copy courtyard.clutches
     for _ in 0..10 { _ = courtyard.advance(step, edit rng) }
+    for seat, larva in courtyard.larvae { expect clutches[seat].eggs.has(larva.jeweler.taste) }
   }
 
   for hatchling in hatchlings {
@@ -79,7 +81,7 @@ fn check_step(before: Courtyard, after: Courtyard, seat: Seat) {
       mothers.pattern == hers.pattern,
       mothers.grain == hers.grain,
     ]
-    expect kept.count(is_kept => is_kept) >= 3
+    expect kept.count(is_kept => is_kept) >= 3 and before.clutches[seat].eggs.has(hers)
   } else if now.size > was.size {
     expect now[..now.size - 1] == was
     source = before.hoard.basin.first_where(loose => loose.piece == now[was.size].piece)
@@ -113,7 +115,7 @@ fn rivals(places: [F64], edit rng: Rng) -> Courtyard {
   var hoard = Hoard()
   for material in [Material.grit, :lapis, :lapis] { hoard.scatter(material, Point {}, edit rng) }
   tried = hoard.basin.map(loose => loose.piece)
-  Courtyard(hoard, places.map(x => Larva {
+  courtyard_of(hoard, places.map(x => Larva {
     ..larva_at(x, 0.0),
     activity: :measuring(tried),
     seconds: 1.5,
@@ -143,7 +145,7 @@ test "she isn't seen holding a piece that another has just set in her own case" 
   start = rivals([0.0; 5], edit rng)
   var larvae = copy start.larvae
   for seat in 1..larva_count { larvae[seat].seconds = 1.2 }
-  var courtyard = Courtyard(start.hoard, larvae)
+  var courtyard = courtyard_of(start.hoard, larvae)
   _ = courtyard.advance(0.01, edit rng)
 
   taken = courtyard.hoard.cases[0].tiles[0].piece.id
@@ -166,4 +168,16 @@ test "a courtyard reads back as it was saved, whatever its larvae are doing" {
     for _ in 0..8 { _ = courtyard.advance(step, edit rng) }
     expect json.try_decode<Courtyard>(json.encode(courtyard)) == courtyard
   }
+}
+
+test "a save isn't read if a larva is missing, or has another's eggs" {
+  var rng = random.new(1)
+  var save = founders.courtyard(edit rng).stand_in()
+  match each("larva", "clutch", "swap") {
+    "larva" => save = Save { hoard: save.hoard, larvae: save.larvae[..4] }
+    "clutch" => save.clutches = save.clutches.map(clutches => clutches[..4])
+    else => save.clutches = save.clutches.map(clutches => clutches.reversed())
+  }
+
+  expect json.try_decode<Courtyard>(json.encode(save)) is none
 }

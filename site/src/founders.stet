@@ -45,7 +45,7 @@ pub fn courtyard(edit rng: Rng) -> Courtyard {
 
   // The water is still turning a little when the visitor arrives.
   for _ in 0..20 { hoard.drift(0.25) }
-  Courtyard(hoard, larvae)
+  Courtyard(hoard, larvae, edit rng)
 }
 
 // Builds a case by the usual rules, with a few of whatever she wants always dropped at her mouth.

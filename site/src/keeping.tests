@@ -5,13 +5,19 @@ import ./census { Census }
 import ./courtyard { Courtyard, seconds_to_pupate }
 import ./founders
 import ./hoard { Hoard, Jewel }
-import ./larva { Jeweler }
+import ./larva { Jeweler, Larva }
 import ./names
 import ./piece { Material }
 import ./point { Point }
 import ./samples { banded, case_of, larva_at }
 
 pub const step = 0.1
+
+// Its eggs are the same on every run.
+pub fn courtyard_of(hoard: Hoard, larvae: [Larva]) -> Courtyard {
+  var rng = random.new(1)
+  Courtyard(hoard, larvae, edit rng)
+}
 
 pub fn top_up(edit courtyard: Courtyard, materials: [Material], edit rng: Rng) {
   for material in materials {
@@ -54,7 +60,7 @@ pub fn with_long_necklace(case_count: Size) -> Courtyard {
   var larvae = copy first.larvae
   for seat in 0..larvae.size { larvae[seat].jeweler.name = names.nth(case_count + seat) }
   census = Census { basin: first.hoard.basin, cases: first.hoard.cases, necklace }
-  Courtyard(Hoard.from_stand_in(census) else panic("a piece is lost or doubled"), larvae)
+  courtyard_of(Hoard.from_stand_in(census) else panic("a piece is lost or doubled"), larvae)
 }
 
 // A courtyard that has no pieces, and so is quick to draw. The cases on its necklace are bare.
@@ -65,7 +71,7 @@ pub fn with_bare_cases(case_count: Size) -> Courtyard {
   }
 
   for seat in 0..larvae.size { larvae[seat].jeweler.name = names.nth(case_count + seat) }
-  Courtyard(hoard, larvae)
+  courtyard_of(hoard, larvae)
 }
 
 // The same, but three of its larvae are about to fly: after half a second, and then one a second.
@@ -77,5 +83,5 @@ pub fn with_three_pupae(case_count: Size) -> Courtyard {
     larvae[seat].seconds = seconds_to_pupate - 0.5 - F64(seat)
   }
 
-  Courtyard(start.hoard, larvae)
+  courtyard_of(start.hoard, larvae)
 }

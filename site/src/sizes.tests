@@ -2,10 +2,9 @@
 import math { tau }
 import random { Rng }
 import ./census { Census }
-import ./courtyard { Courtyard }
 import ./current { Loose }
 import ./hoard { Hoard, Jewel }
-import ./keeping { step, tended, top_up }
+import ./keeping { courtyard_of, step, tended, top_up }
 import ./larva { Jeweler, Larva }
 import ./names
 import ./piece { Material, Piece }
@@ -16,7 +15,7 @@ import ./taste { Pattern, Taste }
 // The case that a hatchling leaves, while the other four are kept busy with shell and grit.
 fn finished_case(taste: Taste, hoard: Hoard, edit rng: Rng) -> Jewel {
   others = Taste { ..banded, ground: :shell, accent: :grit }
-  var courtyard = Courtyard(hoard, List.filled_by(5, seat => Larva {
+  var courtyard = courtyard_of(hoard, List.filled_by(5, seat => Larva {
     jeweler: Jeweler { name: names.nth(seat), taste: if seat == 0 { taste } else { others } },
     mouth: Point.polar(100.0, F64(seat)),
   }))

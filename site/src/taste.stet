@@ -60,7 +60,7 @@ pub spec fn differences(a: Taste, b: Taste) -> Int {
 }
 
 pub fn Taste.passed_on(self, edit rng: Rng) -> Taste {
-  // A daughter differs from her mother in one liking at most.
+  // An egg differs from its mother in one liking at most.
   claim differences(self, result) <= 1
 
   material = Material.all[rng.below(Material.all.size)]

@@ -1,6 +1,7 @@
 // What may happen to the courtyard as time passes. Nothing here runs: it's what the claims in
 // courtyard.stet hold the larvae to.
 import ./case { is_trimmed, offcuts }
+import ./clutch { Clutch }
 import ./courtyard { Courtyard, seconds_to_pupate, seconds_to_trim, seconds_to_try_a_piece }
 import ./current { Loose }
 import ./fitting { Fit }
@@ -20,6 +21,7 @@ pub spec fn is_round(
   moments.size == larva_count + 1
     and has_drifted(before.hoard, moments[0].hoard, seconds)
     and identical(moments[0].larvae, before.larvae)
+    and moments[0].clutches == before.clutches
     and (every seat in 0..larva_count { is_turn(moments[seat], moments[seat + 1], seat, seconds) })
     and identical(moments[larva_count], after)
 }
@@ -29,6 +31,7 @@ pub spec fn is_round(
 pub spec fn is_turn(before: Courtyard, after: Courtyard, seat: Seat, seconds: F64) -> Bool {
   spent = before.larvae[seat].seconds + seconds
   stays = after.larvae[seat].jeweler == before.larvae[seat].jeweler
+    and after.clutches[seat] == before.clutches[seat]
     and after.hoard.necklace == before.hoard.necklace
   does_her_work = match before.larvae[seat].activity {
     :measuring(tried) if spent >= F64(tried.size) * seconds_to_try_a_piece =>
@@ -43,7 +46,9 @@ pub spec fn is_turn(before: Courtyard, after: Courtyard, seat: Seat, seconds: F6
 
 pub spec fn leaves_others_alone(before: Courtyard, after: Courtyard, seat: Seat) -> Bool {
   keeps_other_cases(before.hoard, after.hoard, seat) and every other in 0..larva_count {
-    other == seat or identical(after.larvae[other], before.larvae[other])
+    other == seat
+      or (identical(after.larvae[other], before.larvae[other])
+        and after.clutches[other] == before.clutches[other])
   }
 }
 
@@ -85,12 +90,13 @@ pub spec fn has_flown(before: Courtyard, after: Courtyard, seat: Seat) -> Bool {
       == before.hoard.necklace + [Jewel { maker: mother, case: before.hoard.cases[seat] }]
     and after.hoard.cases[seat].tiles.is_empty()
     and identical(after.hoard.basin, before.hoard.basin)
-    and is_daughter(after.larvae[seat].jeweler, mother)
+    and is_daughter(after.larvae[seat].jeweler, mother, before.clutches[seat])
 }
 
-pub spec fn is_daughter(daughter: Jeweler, mother: Jeweler) -> Bool {
+pub spec fn is_daughter(daughter: Jeweler, mother: Jeweler, clutch: Clutch) -> Bool {
   daughter.mother == mother.name
     and daughter.generation == mother.generation + 1
+    and clutch.eggs.has(daughter.taste)
     and differences(mother.taste, daughter.taste) <= 1
 }
 
@@ -100,8 +106,9 @@ pub spec fn keeps_her_place(before: Courtyard, after: Courtyard, seat: Seat) -> 
   (jeweler, case) = (before.larvae[seat].jeweler, before.hoard.cases[seat])
   if after.larvae[seat].jeweler == jeweler {
     after.hoard.cases[seat].front() >= case.front()
+      and after.clutches[seat] == before.clutches[seat]
   } else {
-    is_daughter(after.larvae[seat].jeweler, jeweler)
+    is_daughter(after.larvae[seat].jeweler, jeweler, before.clutches[seat])
       and after.hoard.necklace.has(Jewel { maker: jeweler, case })
   }
 }

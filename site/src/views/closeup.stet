@@ -56,7 +56,10 @@ view Verdict(trial: Trial) {
 
   <li class="trial {trial.verdict.name}">
     <svg viewBox="-4.5 -4.5 9 9" aria-hidden="true">
-      <Stone piece={@piece} transform="scale({F64(@piece.length) / 2.0} {F64(@piece.width) / 2.0})"/>
+      <Stone
+        piece={@piece}
+        transform="scale({F64(@piece.length) / 2.0} {F64(@piece.width) / 2.0})"
+      />
     </svg>
     <span>{trial.verdict.label}</span>
   </li>

@@ -1,0 +1,76 @@
+// Saves from before there was breeding.
+import json
+import test_tabs { BrowserTab, open_blank_tab }
+import ./census { Census }
+import ./courtyard { Courtyard }
+import ./hoard { Hoard }
+import ./keeping { courtyard_of, with_long_necklace }
+import ./larva { Jeweler }
+import ./names
+import ./samples { banded }
+import ./taste { Taste }
+import ./visits { cases_shown, stock, stored_courtyard }
+
+// What that page wrote for a basin with no pieces and one bare case, cut down by hand.
+const written = """
+  \{"hoard":\{"basin":[],"cases":[\{"tiles":[]},\{"tiles":[]},\{"tiles":[]},\{"tiles":[]},\{"tiles":[]}],
+  "necklace":[\{"maker":\{"name":"Ondine","generation":1,"taste":TASTE},"case":\{"tiles":[]}}]},
+  "larvae":[LARVA,LARVA,LARVA,LARVA,LARVA]}
+  """
+  .replace(
+    "LARVA",
+    """
+        \{"jeweler":\{"name":"Isolde","mother":"Ondine","generation":2,"taste":TASTE},
+        "mouth":\{"x":54.9,"y":3.9},"heading":0.9,"activity":"gluing","seconds":0.4,"misses":0}
+        """,
+  )
+  .replace("TASTE", `{"ground":"lapis","accent":"gold","pattern":"bands","grain":"bold"}`)
+
+test "a save in the earlier page's own words is read" {
+  read = json.decode<Courtyard>(written)
+  expect read.hoard.necklace.map(jewel => jewel.maker)
+    == [Jeweler { name: "Ondine", taste: banded }]
+  expect read.clutches.all(clutch => clutch.eggs[0] == banded)
+}
+
+// Among its ten cases are Ondine's and her daughter Isolde's, whose daughter Fenna is in the basin.
+fn ten_cases_on() -> Courtyard {
+  start = with_long_necklace(10)
+  var necklace = copy start.hoard.necklace, larvae = copy start.larvae
+  for place in 0..10 {
+    necklace[place].maker = Jeweler { name: names.nth(place), taste: banded }
+  }
+
+  tipped = Taste { ..banded, pattern: :tips }
+  necklace[5].maker = Jeweler { name: "Isolde", mother: "Ondine", generation: 2, taste: tipped }
+  larvae[0].jeweler = Jeweler { name: "Fenna", mother: "Isolde", generation: 3, taste: tipped }
+  larvae[1].jeweler.name = "Alba"
+  census = Census { basin: start.hoard.basin, cases: start.hoard.cases, necklace }
+  courtyard_of(Hoard.from_stand_in(census) else panic("a piece is lost or doubled"), larvae)
+}
+
+fn open_as_earlier(courtyard: Courtyard) -> BrowserTab {
+  tab = open_blank_tab()
+  hoard = json.encode(courtyard.hoard)
+  tab.store(:local, "courtyard", "\{\"hoard\":{hoard},\"larvae\":{json.encode(courtyard.larvae)}}")
+  tab.visit("/")
+  tab.click("Pause")
+  tab
+}
+
+test "an earlier save opens whole with no warning, and gains eggs that outlast a reload"
+    with test_tabs {
+  set_time_limit(120s)
+  start = ten_cases_on()
+  tab = open_as_earlier(start)
+  expect not tab.screen().contains("couldn’t be read") and cases_shown(tab) == 10
+  expect stock(tab).sum() == start.hoard.basin.size
+  opened = stored_courtyard(tab)
+  expect opened.hoard == start.hoard and opened.larvae == start.larvae
+
+  tab.reload()
+  tab.click("Stir")
+  expect tab.stored(:local, "courtyard")?.contains("clutches") == true
+  expect stored_courtyard(tab).clutches == opened.clutches
+  expect tab.stored_keys(:local) == ["courtyard"]
+}
