@@ -53,7 +53,7 @@ main :is(.row, .actions) > button:where(:not(.primary)) { background: #fffcf4; b
 main .row > button[aria-pressed="true"] { color: var(--primary-foreground); background: var(--primary); }
 
 .courtyard { display: grid; justify-items: center; align-content: start; gap: 0.75rem; }
-.panels { display: flex; flex-direction: column; gap: 1rem; z-index: 1; }
+.panels { display: flex; flex-direction: column; gap: 0.75rem; z-index: 1; }
 .panel { flex-shrink: 0; overflow: hidden; border-radius: 0.9rem; box-shadow: 0.3rem 0.5rem 1.2rem #4a2c1040; }
 .velvet { --faint-ink: #dcc3c8; color: #fbeedd; background: radial-gradient(at 50% 65%, #4d1f35, #22101c); }
 .definitions { position: absolute; width: 0; height: 0; }

@@ -2,7 +2,7 @@
 import json { Json }
 import math { tau }
 import random { Rng }
-import ./clutch { Clutch }
+import ./clutch { Clutch, Egg }
 import ./foraging
 import ./hoard { Hoard, has_same_pieces, is_restrung }
 import ./larva { Jeweler, Larva, Seat, body_length, full_growth, larva_count, reach }
@@ -10,7 +10,7 @@ import ./names
 import ./piece { Material, Piece }
 import ./point { Point }
 import ./rim { Gap }
-import ./turns { is_round, is_turn, keeps_her_place }
+import ./turns { has_bred, is_round, is_turn, keeps_her_place }
 
 // Scattering stops at this many loose pieces, since more would bury the larvae.
 pub const capacity = 500
@@ -36,7 +36,7 @@ pub type Courtyard {
     @hoard.cases == old @hoard.cases and identical(@larvae, old @larvae)
   }
   claim every pub method except [advance, restring] { @hoard.necklace == old @hoard.necklace }
-  claim every pub method except [advance] { @clutches == old @clutches }
+  claim every pub method except [advance, choose_egg] { @clutches == old @clutches }
 
 // A courtyard as it's saved. One from before there was breeding has no clutches.
 pub data Save { hoard: Hoard, larvae: List<Larva>, clutches: List<Clutch>? = none }
@@ -116,6 +116,13 @@ pub fn Courtyard.restring(edit self, from: Size, to: Size) {
   claim is_restrung(old @hoard.necklace, @hoard.necklace, from, to)
 
   @hoard.restring(from, to)
+}
+
+// With none, it's left to chance.
+pub fn Courtyard.choose_egg(edit self, seat: Seat, egg: Egg?) {
+  claim has_bred(old self, self, seat, egg.map(chosen => :egg(chosen)))
+
+  @clutches[seat].choose(egg.map(chosen => :egg(chosen)))
 }
 
 pub fn Courtyard.gaps(self, seat: Seat) -> List<Gap> {

@@ -3,7 +3,7 @@ import json
 import random
 import test_tabs { BrowserTab, becomes_true, css, wait }
 import ./keeping { with_bare_cases, with_three_pupae }
-import ./visits { cases_shown, open_paused, open_saved, stored_courtyard }
+import ./visits { cases_shown, choose_egg, open_eggs, open_paused, open_saved, stored_courtyard }
 
 with test_tabs
 
@@ -110,12 +110,19 @@ test "each way of changing the courtyard asks again, and changes nothing" {
   set_time_limit(120s)
   (tab, _) = open_in_dispute()
   tab.click("Decide later")
-  match each("Scatter a handful", "Scatter gold", "Stir", "tap", "restring", "start over") {
+
+  // The last larva hasn't flown, so she still likes gold.
+  tab.click(css("[role=tab]:last-child"))
+  match each("Scatter a handful", "Scatter gold", "Stir", "tap", "restring", "egg", "start over") {
     "tap" => tab.click(css(".basin"))
     "restring" => {
       tab.click("Look closer")
       tab.press_in(css(".labels li:first-child button"), "space")
       for key in ["right", "space"] { tab.press(key) }
+    }
+    "egg" => {
+      open_eggs(tab, 4)
+      choose_egg(tab, 2)
     }
     "start over" => for button in ["About", "Start over"] { tab.click(button) }
     button => tab.click(button)
@@ -123,6 +130,7 @@ test "each way of changing the courtyard asks again, and changes nothing" {
 
   expect sides(tab) == ["This tab 3 cases", "The other tab 0 cases"]
   tab.click("Keep this one")
+  expect stored_courtyard(tab).clutches.all(clutch => clutch.choice is none)
   kept = stored_courtyard(tab).hoard
   expect kept.scattered == 0
     and kept.necklace.map(jewel => jewel.maker.name) == ["Ondine", "Mirel", "Saffi"]

@@ -5,7 +5,7 @@ import ./census { Census }
 import ./courtyard { Courtyard, seconds_to_pupate }
 import ./founders
 import ./hoard { Hoard, Jewel }
-import ./larva { Jeweler, Larva }
+import ./larva { Jeweler, Larva, Seat }
 import ./names
 import ./piece { Material }
 import ./point { Point }
@@ -84,4 +84,16 @@ pub fn with_three_pupae(case_count: Size) -> Courtyard {
   }
 
   courtyard_of(start.hoard, larvae)
+}
+
+// A first visit's larvae in an empty basin. Those in these seats fly after so many seconds.
+pub fn first_visit_pupating(flights: [(Seat, F64)]) -> Courtyard {
+  var rng = random.new(1)
+  var larvae = copy founders.courtyard(edit rng).larvae
+  for (seat, seconds) in flights {
+    larvae[seat].activity = :pupating
+    larvae[seat].seconds = seconds_to_pupate - seconds
+  }
+
+  courtyard_of(Hoard(), larvae)
 }

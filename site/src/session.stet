@@ -3,6 +3,7 @@ import json
 import random
 import storage
 import widgets/toasts
+import ./clutch { Egg }
 import ./courtyard { Courtyard }
 import ./founders
 import ./larva { Larva, Seat }
@@ -99,6 +100,13 @@ pub fn stir() {
 pub fn restring(from: Size, to: Size) {
   if not may_change() { return }
   @courtyard.restring(from, to)
+  note_change()
+  save()
+}
+
+pub fn choose_egg(seat: Seat, egg: Egg?) {
+  if not may_change() { return }
+  @courtyard.choose_egg(seat, egg)
   note_change()
   save()
 }

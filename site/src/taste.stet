@@ -59,6 +59,23 @@ pub spec fn differences(a: Taste, b: Taste) -> Int {
     + Int(a.grain != b.grain)
 }
 
+pub type Liking = ground | accent | pattern | size
+
+pub fn Taste.shares(self, other: Taste, liking: Liking) -> Bool {
+  match liking {
+    :ground => @ground == other.ground
+    :accent => @accent == other.accent
+    :pattern => @pattern == other.pattern
+    :size => @grain == other.grain
+  }
+}
+
+pub fn Taste.changes_from(self, other: Taste) -> List<Liking> {
+  claim result.size == differences(self, other)
+
+  Liking.all.filter(liking => not @shares(other, liking))
+}
+
 pub fn Taste.passed_on(self, edit rng: Rng) -> Taste {
   // An egg differs from its mother in one liking at most.
   claim differences(self, result) <= 1

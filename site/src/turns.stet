@@ -1,7 +1,7 @@
 // What may happen to the courtyard as time passes. Nothing here runs: it's what the claims in
 // courtyard.stet hold the larvae to.
 import ./case { is_trimmed, offcuts }
-import ./clutch { Clutch }
+import ./clutch { Choice, Clutch }
 import ./courtyard { Courtyard, seconds_to_pupate, seconds_to_trim, seconds_to_try_a_piece }
 import ./current { Loose }
 import ./fitting { Fit }
@@ -91,12 +91,18 @@ pub spec fn has_flown(before: Courtyard, after: Courtyard, seat: Seat) -> Bool {
     and after.hoard.cases[seat].tiles.is_empty()
     and identical(after.hoard.basin, before.hoard.basin)
     and is_daughter(after.larvae[seat].jeweler, mother, before.clutches[seat])
+    and after.clutches[seat].choice is none
 }
 
 pub spec fn is_daughter(daughter: Jeweler, mother: Jeweler, clutch: Clutch) -> Bool {
+  is_as_chosen = match clutch.choice {
+    some(:egg(egg)) => daughter.taste == clutch.eggs[egg]
+    none => clutch.eggs.has(daughter.taste)
+  }
+
   daughter.mother == mother.name
     and daughter.generation == mother.generation + 1
-    and clutch.eggs.has(daughter.taste)
+    and is_as_chosen
     and differences(mother.taste, daughter.taste) <= 1
 }
 
@@ -111,4 +117,14 @@ pub spec fn keeps_her_place(before: Courtyard, after: Courtyard, seat: Seat) -> 
     is_daughter(after.larvae[seat].jeweler, jeweler, before.clutches[seat])
       and after.hoard.necklace.has(Jewel { maker: jeweler, case })
   }
+}
+
+// The choice is now this one, for that larva alone. No egg has changed, and no piece has moved.
+pub spec fn has_bred(before: Courtyard, after: Courtyard, seat: Seat, choice: Choice?) -> Bool {
+  after.clutches[seat].choice == choice
+    and after.clutches[seat].eggs == before.clutches[seat].eggs
+    and (every other in 0..larva_count {
+      other == seat or after.clutches[other] == before.clutches[other]
+    })
+    and identical(after.hoard, before.hoard)
 }

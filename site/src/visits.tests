@@ -34,3 +34,17 @@ pub fn stored_courtyard(tab: BrowserTab) -> Courtyard {
 pub fn cases_shown(tab: BrowserTab) -> Int {
   tab.texts(css(".necklace h2 small"))[0].cut(' ').0.to_int() else panic("it has no number")
 }
+
+pub fn open_eggs(tab: BrowserTab, seat: Int) {
+  tab.click(css("[role=tab]:nth-child({seat + 1})"))
+  tab.click("Choose her daughter")
+}
+
+// The eggs are numbered from 1, as they are on the page.
+pub fn choose_egg(tab: BrowserTab, number: Int) { tab.click(css(".egg:nth-child({number})")) }
+
+pub fn chosen_eggs(tab: BrowserTab) -> List<Int> {
+  [1, 2, 3, 4].filter(
+    number => tab.attribute(css(".egg:nth-child({number})"), "aria-pressed") == "true"
+  )
+}

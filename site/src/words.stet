@@ -1,7 +1,8 @@
 // The sentences that the page says about the larvae.
 import ./case { Case }
+import ./clutch { Choice }
 import ./larva { Activity, Jeweler }
-import ./taste { Pattern, Taste }
+import ./taste { Liking, Pattern, Taste }
 
 table pattern_name(pattern: Pattern) -> Str {
   :bands    => "bands"
@@ -11,9 +12,25 @@ table pattern_name(pattern: Pattern) -> Str {
   :tips     => "tips"
 }
 
+pub fn liking(taste: Taste, liking: Liking) -> Text {
+  match liking {
+    :ground => taste.ground.name
+    :accent => taste.accent.name
+    :pattern => pattern_name(taste.pattern)
+    :size => if taste.grain == :fine { "small" } else { "large" }
+  }
+}
+
 pub fn taste(taste: Taste) -> Text {
-  size = if taste.grain == :fine { "small" } else { "large" }
+  size = liking(taste, :size)
   "{pattern_name(taste.pattern)} of {taste.accent.name} on {taste.ground.name}, in {size} pieces"
+}
+
+pub fn choice(choice: Choice?) -> Text {
+  match choice {
+    some(:egg(egg)) => "Egg {egg + 1} will hatch."
+    none => "One of her eggs will hatch at random."
+  }
 }
 
 pub fn lineage(jeweler: Jeweler) -> Text {

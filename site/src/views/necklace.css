@@ -17,9 +17,9 @@ button { flex-shrink: 0; }
 
 .display p {
   position: absolute;
-  inset: 14% 30% auto;
+  inset: 8% 34% auto;
   color: var(--faint-ink);
-  font: italic 1rem/1.25 var(--font-heading);
+  font: italic 0.9rem/1.2 var(--font-heading);
   text-align: center;
 }
 

@@ -5,10 +5,10 @@
 .workbench :global([role="tab"]) {
   flex: 1 1 0;
   flex-direction: column;
-  gap: 0.25rem;
+  gap: 0;
   min-width: 0;
   height: auto;
-  padding: 0.55rem 0.25rem 0.7rem;
+  padding: 0.5rem 0.25rem 0.3rem;
   border-radius: 0;
   outline-offset: -4px;
 }
@@ -17,7 +17,10 @@
 
 .name { position: relative; font: min(1rem, 3.6vw) var(--font-heading); }
 .needy { position: absolute; top: 0; right: -0.6rem; padding: 0.22rem; border-radius: 50%; background: #e8552f; }
-.growth { width: 65%; height: 3px; border-radius: 2px; background: #9b8a6648; }
+.signs { display: flex; align-items: center; gap: 0.15rem; width: 75%; height: 0.9rem; }
+.chosen { display: flex; }
+.chosen :global(svg) { width: 0.9rem; height: 0.9rem; fill: #f7dc8e; }
+.growth { flex: 1; height: 3px; border-radius: 2px; background: #9b8a6648; }
 .growth span { display: block; height: 100%; border-radius: inherit; background: #d29a26; }
 
 figure { display: block; margin: 0; padding: 0.5rem 0; background: radial-gradient(#17707a, #0b4552 72%); }

@@ -8,6 +8,7 @@ import ../piece { Material }
 import ../session
 import ../words
 import ./closeup { Closeup }
+import ./nursery { Nursery }
 
 const seats: List<Seat> = [0, 1, 2, 3, 4]
 
@@ -17,6 +18,8 @@ const low_stock = 6
 fn is_low(material: Material) -> Bool { session.stock[Int(material)] < low_stock }
 
 pub view Workbench() {
+  var is_breeding = false
+
   <section class="workbench panel" aria-label="Larvae">
     <tabs.Tabs
       id="larvae"
@@ -27,8 +30,13 @@ pub view Workbench() {
     >
       view label(seat) { <NameTag seat={seat}/> }
     </tabs.Tabs>
-    <tabs.Panel id="larvae"><Portrait seat={session.watched}/></tabs.Panel>
+    <tabs.Panel id="larvae">
+      <Portrait seat={session.watched} on.breed={@is_breeding = true}/>
+    </tabs.Panel>
   </section>
+  if @is_breeding {
+    <Nursery seat={session.watched} on.close={@is_breeding = false}/>
+  }
 }
 
 view NameTag(seat: Seat) {
@@ -40,12 +48,24 @@ view NameTag(seat: Seat) {
       <span class="needy" role="img" aria-label="is short of a favorite"></span>
     }
   </span>
-  <span class="growth">
-    <span style.width="{percent_grown(session.courtyard.hoard.cases[seat])}%"></span>
+  <span class="signs">
+    <span class="growth">
+      <span style.width="{percent_grown(session.courtyard.hoard.cases[seat])}%"></span>
+    </span>
+    if session.courtyard.clutches[seat].choice is not none {
+      <span
+        class="chosen"
+        role="img"
+        aria-label="has her daughter chosen"
+        title="Her daughter is chosen"
+      >
+        <Icon name={icons.egg}/>
+      </span>
+    }
   </span>
 }
 
-view Portrait(seat: Seat) {
+view Portrait(seat: Seat, on.breed) {
   live jeweler = session.courtyard.larvae[seat].jeweler
   live activity = session.courtyard.larvae[seat].activity
   live case = session.courtyard.hoard.cases[seat]
@@ -61,6 +81,11 @@ view Portrait(seat: Seat) {
       <Favorite material={@jeweler.taste.accent}/>
       <Favorite material={@jeweler.taste.ground}/>
       <p class="progress">"{percent_grown(@case)}% grown · {words.workmanship(@jeweler, @case)}"</p>
+    </div>
+    <div class="row">
+      <button class="small" on.click={on.breed()}>
+        <Icon name={icons.egg}/>"Choose her daughter"
+      </button>
     </div>
   </div>
 }

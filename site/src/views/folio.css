@@ -1,0 +1,11 @@
+.folio {
+  --faint-ink: #6a5640;
+  width: min(48rem, 100vw - 1rem);
+  max-width: none;
+  padding: 0.75rem 1rem 1rem;
+  color: var(--ink);
+  background: var(--paper);
+}
+
+.folio > .stack { --gap: 0.75rem; }
+header { display: flex; align-items: center; justify-content: space-between; margin: 0; padding: 0; }

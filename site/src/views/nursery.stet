@@ -1,0 +1,75 @@
+// Where the keeper chooses a larva's daughter.
+import icons { Icon }
+import ../art/ideal { Ideal }
+import ../larva { Seat }
+import ../session
+import ../taste { Liking, Taste }
+import ../words
+import ./folio { Folio }
+import ./likings { Likings }
+
+// Time doesn't wait for it. It stays with one larva, so that a choice that comes too late isn't
+// made for her daughter.
+pub view Nursery(seat: Seat, on.close) {
+  live occupant = session.courtyard.larvae[seat].jeweler
+  var mother = copy @occupant
+
+  <Folio title="{@mother.name}’s eggs" on.close={on.close()}>
+    if @occupant == @mother {
+      <Eggs seat={seat}/>
+    } else {
+      <p role="status">
+        if @occupant.mother == @mother.name {
+          "{@mother.name} has flown. Her daughter {@occupant.name} likes {words.taste(@occupant.taste)}."
+        } else {
+          "{@mother.name} is no longer in the basin."
+        }
+      </p>
+      <div class="row">
+        <button autofocus on.click={@mother = @occupant}>"See {@occupant.name}’s eggs"</button>
+      </div>
+    }
+  </Folio>
+}
+
+view Eggs(seat: Seat) {
+  live clutch = session.courtyard.clutches[seat]
+
+  <p>"Choose which hatches when she flies. You can change your mind until then."</p>
+  <div class="eggs">
+    for egg, taste in @clutch.eggs key egg {
+      changes = taste.changes_from(@clutch.eggs[0])
+      <button
+        class="plain egg"
+        aria-pressed={@clutch.choice == :egg(egg)}
+        on.click={session.choose_egg(seat, egg)}
+      >
+        <Prospect
+          title="Egg {egg + 1}: {if changes.first() is some(change) { "new {change.name}" } else { "like her" }}"
+          taste={taste}
+          changes={changes}
+          is_chosen={@clutch.choice == :egg(egg)}
+        />
+      </button>
+    }
+  </div>
+  <div class="row">
+    <p class="choice" role="status">{words.choice(@clutch.choice)}</p>
+    <button
+      class="end"
+      aria-pressed={@clutch.choice is none}
+      on.click={session.choose_egg(seat, none)}
+    >
+      <Icon name={icons.dices}/>"Leave it to chance"
+    </button>
+  </div>
+}
+
+// A daughter that she might have.
+view Prospect(title: Str, taste: Taste, changes: [Liking], is_chosen: Bool) {
+  <Ideal taste={taste}/>
+  <span class="title">
+    <b>{title}</b>if is_chosen { <Icon name={icons.circle_check}/> }
+  </span>
+  <Likings taste={taste} marked={changes}/>
+}
