@@ -1,13 +1,14 @@
 // The eggs that a larva carries, and the keeper's choice of her daughter.
 import json { Json }
 import random { Rng }
+import ./crossing { Cross }
 import ./taste { Taste, differences }
 
 pub const egg_count = 4
 
 pub type Egg = Int where 0 <= it < egg_count
 
-pub type Choice = | egg(Egg)
+pub type Choice = egg(Egg) | cross(Cross)
 pub Choice is Json
 
 // The first egg has her own taste.
@@ -41,10 +42,15 @@ pub fn Clutch.choose(edit self, take choice: Choice?) {
   @choice = choice
 }
 
+pub fn Clutch.cross(self) -> Cross? {
+  if @choice is some(:cross(cross)) { cross } else { none }
+}
+
 // Her daughter's taste.
 pub fn Clutch.hatch(self, edit rng: Rng) -> Taste {
   match @choice {
     some(:egg(egg)) => @eggs[egg]
+    some(:cross(cross)) => cross.taste
     none => @eggs[rng.below(egg_count)]
   }
 }

@@ -3,6 +3,7 @@ import json { Json }
 import math { tau }
 import random { Rng }
 import ./clutch { Clutch, Egg }
+import ./crossing { Cross, Refusal, is_mix }
 import ./foraging
 import ./hoard { Hoard, has_same_pieces, is_restrung }
 import ./larva { Jeweler, Larva, Seat, body_length, full_growth, larva_count, reach }
@@ -10,6 +11,7 @@ import ./names
 import ./piece { Material, Piece }
 import ./point { Point }
 import ./rim { Gap }
+import ./taste { Liking, Taste }
 import ./turns { has_bred, is_round, is_turn, keeps_her_place }
 
 // Scattering stops at this many loose pieces, since more would bury the larvae.
@@ -36,7 +38,7 @@ pub type Courtyard {
     @hoard.cases == old @hoard.cases and identical(@larvae, old @larvae)
   }
   claim every pub method except [advance, restring] { @hoard.necklace == old @hoard.necklace }
-  claim every pub method except [advance, choose_egg] { @clutches == old @clutches }
+  claim every pub method except [advance, choose_egg, cross] { @clutches == old @clutches }
 
 // A courtyard as it's saved. One from before there was breeding has no clutches.
 pub data Save { hoard: Hoard, larvae: List<Larva>, clutches: List<Clutch>? = none }
@@ -123,6 +125,42 @@ pub fn Courtyard.choose_egg(edit self, seat: Seat, egg: Egg?) {
   claim has_bred(old self, self, seat, egg.map(chosen => :egg(chosen)))
 
   @clutches[seat].choose(egg.map(chosen => :egg(chosen)))
+}
+
+// Those that she may be crossed with: the other larvae, and then the makers of the strung cases.
+pub fn Courtyard.partners(self, seat: Seat) -> List<Jeweler> {
+  claim every partner: Jeweler {
+    result.has(partner)
+      == ((any other in 0..larva_count { other != seat and @larvae[other].jeweler == partner })
+        or any jewel in @hoard.necklace { jewel.maker == partner })
+  }
+
+  var partners = List<Jeweler>()
+  for other, larva in @larvae {
+    if other != seat { partners.push(larva.jeweler) }
+  }
+
+  partners + @hoard.necklace.map(jewel => jewel.maker)
+}
+
+// Her daughter is to have the partner's likings where they're `taken`, and her own for the rest.
+pub fn Courtyard.cross(edit self, seat: Seat, partner: Jeweler, taken: [Liking]) {
+  spec hers = old @larvae[seat].jeweler.taste
+  spec is_a_partner = (old self).partners(seat).has(partner)
+  claim succeeds
+    == (is_a_partner and any taste: Taste { is_mix(taste, hers, partner.taste, taken) })
+  claim if fails {
+    identical(self, old self)
+  } else {
+    @clutches[seat].choice is some(:cross(cross))
+      and cross.partner == partner.name
+      and is_mix(cross.taste, hers, partner.taste, taken)
+      and has_bred(old self, self, seat, @clutches[seat].choice)
+  }
+
+  if not @partners(seat).has(partner) { fail Refusal.not_a_partner }
+  taste = crossing.mix(@larvae[seat].jeweler.taste, partner.taste, taken)
+  @clutches[seat].choose(:cross(Cross { partner: partner.name, taste }))
 }
 
 pub fn Courtyard.gaps(self, seat: Seat) -> List<Gap> {
@@ -262,6 +300,7 @@ fn Courtyard.emerge(edit self, seat: Seat, edit rng: Rng) -> Larva {
   daughter = Jeweler {
     name: names.nth(larva_count + @hoard.necklace.size),
     mother: mother.jeweler.name,
+    partner: @clutches[seat].cross()?.partner,
     generation: mother.jeweler.generation + 1,
     taste: @clutches[seat].hatch(edit rng),
   }

@@ -23,7 +23,15 @@ const turn_speed = 3.2
 // She turns about a point that's this far behind her mouth.
 const pivot_distance = 14.0
 
-pub data Jeweler { name: Text, mother: Text? = none, generation: Size = 1, taste: Taste }
+// She has a `partner` if she came from a cross. It's the one that her mother was crossed with.
+pub data Jeweler {
+  name: Text,
+  mother: Text? = none,
+  partner: Text? = none,
+  generation: Size = 1,
+  taste: Taste,
+}
+
 pub Jeweler is Json
 
 pub type Activity =

@@ -96,14 +96,15 @@ pub spec fn has_flown(before: Courtyard, after: Courtyard, seat: Seat) -> Bool {
 
 pub spec fn is_daughter(daughter: Jeweler, mother: Jeweler, clutch: Clutch) -> Bool {
   is_as_chosen = match clutch.choice {
-    some(:egg(egg)) => daughter.taste == clutch.eggs[egg]
-    none => clutch.eggs.has(daughter.taste)
+    some(:cross(cross)) => daughter.taste == cross.taste and daughter.partner == cross.partner
+    some(:egg(egg)) => daughter.taste == clutch.eggs[egg] and daughter.partner is none
+    none => clutch.eggs.has(daughter.taste) and daughter.partner is none
   }
 
   daughter.mother == mother.name
     and daughter.generation == mother.generation + 1
     and is_as_chosen
-    and differences(mother.taste, daughter.taste) <= 1
+    and (daughter.partner is not none or differences(mother.taste, daughter.taste) <= 1)
 }
 
 // She's still there, and has built at least as far. Or else her daughter is, and her case is

@@ -29,13 +29,15 @@ pub fn taste(taste: Taste) -> Text {
 pub fn choice(choice: Choice?) -> Text {
   match choice {
     some(:egg(egg)) => "Egg {egg + 1} will hatch."
+    some(:cross(cross)) => "Her daughter will come from a cross with {cross.partner}."
     none => "One of her eggs will hatch at random."
   }
 }
 
 pub fn lineage(jeweler: Jeweler) -> Text {
   mother = jeweler.mother else return "First of her line"
-  "Daughter of {mother}, generation {jeweler.generation}"
+  crossed = jeweler.partner.map(partner => " crossed with {partner},") else ""
+  "Daughter of {mother},{crossed} generation {jeweler.generation}"
 }
 
 pub fn workmanship(jeweler: Jeweler, case: Case) -> Text {
