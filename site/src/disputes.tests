@@ -113,7 +113,16 @@ test "each way of changing the courtyard asks again, and changes nothing" {
 
   // The last larva hasn't flown, so she still likes gold.
   tab.click(css("[role=tab]:last-child"))
-  match each("Scatter a handful", "Scatter gold", "Stir", "tap", "restring", "egg", "start over") {
+  match each(
+    "Scatter a handful",
+    "Scatter gold",
+    "Stir",
+    "tap",
+    "restring",
+    "egg",
+    "cross",
+    "start over",
+  ) {
     "tap" => tab.click(css(".basin"))
     "restring" => {
       tab.click("Look closer")
@@ -123,6 +132,17 @@ test "each way of changing the courtyard asks again, and changes nothing" {
     "egg" => {
       open_eggs(tab, 4)
       choose_egg(tab, 2)
+    }
+    "cross" => {
+      open_eggs(tab, 4)
+      for button in [
+        "Cross her with a partner",
+        "Cross with Ondine",
+        "Ondine’s size: large",
+        "Choose this cross",
+      ] {
+        tab.click(button)
+      }
     }
     "start over" => for button in ["About", "Start over"] { tab.click(button) }
     button => tab.click(button)

@@ -74,7 +74,21 @@ pub fn with_bare_cases(case_count: Size) -> Courtyard {
   courtyard_of(hoard, larvae)
 }
 
-// The same, but three of its larvae are about to fly: after half a second, and then one a second.
+// The same, but each case's maker is a daughter of the one before, with a taste of her own.
+pub fn with_many_tastes(case_count: Size) -> Courtyard {
+  var hoard = Hoard(), larvae = copy with_bare_cases(case_count).larvae, rng = random.new(1)
+  var maker = Jeweler { name: names.nth(0), taste: banded }
+  for place in 1..=case_count {
+    hoard.string(0, maker)
+    taste = maker.taste.passed_on(edit rng)
+    maker = Jeweler { name: names.nth(place), mother: maker.name, generation: place + 1, taste }
+  }
+
+  larvae[0].jeweler = maker
+  courtyard_of(hoard, larvae)
+}
+
+// Its cases are bare, and three larvae are about to fly: after half a second, and then one a second.
 pub fn with_three_pupae(case_count: Size) -> Courtyard {
   start = with_bare_cases(case_count)
   var larvae = copy start.larvae

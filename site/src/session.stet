@@ -6,10 +6,12 @@ import widgets/toasts
 import ./clutch { Egg }
 import ./courtyard { Courtyard }
 import ./founders
-import ./larva { Larva, Seat }
+import ./larva { Jeweler, Larva, Seat }
 import ./old_save
 import ./piece { Material }
 import ./point { Point }
+import ./taste { Liking }
+import ./words
 
 // A longer gap between frames, as when the tab was hidden, counts as this many seconds.
 const longest_frame = 0.1
@@ -109,6 +111,19 @@ pub fn choose_egg(seat: Seat, egg: Egg?) {
   @courtyard.choose_egg(seat, egg)
   note_change()
   save()
+}
+
+// Returns false if it's refused.
+pub fn cross(seat: Seat, partner: Jeweler, taken: [Liking]) -> Bool {
+  if not may_change() { return false }
+  @courtyard.cross(seat, partner, taken) catch refusal {
+    toasts.show(words.refusal(refusal), kind: :error)
+    return false
+  }
+
+  note_change()
+  save()
+  true
 }
 
 pub fn start_over() {

@@ -59,7 +59,12 @@ pub spec fn differences(a: Taste, b: Taste) -> Int {
     + Int(a.grain != b.grain)
 }
 
-pub type Liking = ground | accent | pattern | size
+pub table Liking | label: Str {
+  ground  | "Ground"
+  accent  | "Accent"
+  pattern | "Pattern"
+  size    | "Size"
+}
 
 pub fn Taste.shares(self, other: Taste, liking: Liking) -> Bool {
   match liking {

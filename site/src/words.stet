@@ -1,6 +1,7 @@
 // The sentences that the page says about the larvae.
 import ./case { Case }
 import ./clutch { Choice }
+import ./crossing { Refusal }
 import ./larva { Activity, Jeweler }
 import ./taste { Liking, Pattern, Taste }
 
@@ -31,6 +32,15 @@ pub fn choice(choice: Choice?) -> Text {
     some(:egg(egg)) => "Egg {egg + 1} will hatch."
     some(:cross(cross)) => "Her daughter will come from a cross with {cross.partner}."
     none => "One of her eggs will hatch at random."
+  }
+}
+
+pub fn refusal(refusal: Refusal) -> Text {
+  match refusal {
+    :not_a_partner => "Her partner has to be another larva, or the maker of a strung case."
+    :nothing_taken => "Take at least one liking from her partner."
+    :one_material(material) =>
+      "That would be {material.name} on {material.name}. Her ground and her accent have to differ."
   }
 }
 

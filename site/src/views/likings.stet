@@ -1,4 +1,6 @@
 // A taste in words, with some of its likings marked.
+import icons { Icon }
+import ../art/ideal { Ideal }
 import ../taste { Liking, Taste }
 import ../words
 
@@ -14,4 +16,13 @@ pub view Likings(taste: Taste, marked: [Liking] = []) {
       "{joint}"
     }
   </span>
+}
+
+// A daughter that she might have.
+pub view Prospect(title: Str, taste: Taste, changes: [Liking], is_chosen: Bool = false) {
+  <Ideal taste={taste}/>
+  <span class="title">
+    <b>{title}</b>if is_chosen { <Icon name={icons.circle_check}/> }
+  </span>
+  <Likings taste={taste} marked={changes}/>
 }

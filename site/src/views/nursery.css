@@ -1,6 +1,6 @@
 .eggs { display: grid; grid-template-columns: repeat(4, minmax(0, 1fr)); gap: 0.5rem; }
 
-.egg {
+.egg, .cross {
   display: flex;
   flex-direction: column;
   align-items: stretch;
@@ -13,9 +13,10 @@
   text-align: start;
 }
 
-.egg[aria-pressed="true"] { background: #e6f3f1; box-shadow: inset 0 0 0 3px var(--primary); }
-.title { display: flex; align-items: center; justify-content: space-between; color: var(--primary); }
-.choice { flex: 1 1 12rem; }
+.egg[aria-pressed="true"], .cross { background: #e6f3f1; box-shadow: inset 0 0 0 3px var(--primary); }
+.cross { grid-column: span 2; }
+.cross :global(.ideal) { max-width: 10.5rem; }
+.choice { flex: 1 1 16rem; }
 
 @media (max-width: 44rem) {
   .eggs { grid-template-columns: repeat(2, minmax(0, 1fr)); }

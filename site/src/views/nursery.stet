@@ -1,12 +1,11 @@
 // Where the keeper chooses a larva's daughter.
 import icons { Icon }
-import ../art/ideal { Ideal }
 import ../larva { Seat }
 import ../session
-import ../taste { Liking, Taste }
 import ../words
 import ./folio { Folio }
-import ./likings { Likings }
+import ./likings { Prospect }
+import ./matchmaker { Matchmaker }
 
 // Time doesn't wait for it. It stays with one larva, so that a choice that comes too late isn't
 // made for her daughter.
@@ -16,7 +15,7 @@ pub view Nursery(seat: Seat, on.close) {
 
   <Folio title="{@mother.name}’s eggs" on.close={on.close()}>
     if @occupant == @mother {
-      <Eggs seat={seat}/>
+      <Options key={@mother.name} seat={seat}/>
     } else {
       <p role="status">
         if @occupant.mother == @mother.name {
@@ -32,7 +31,22 @@ pub view Nursery(seat: Seat, on.close) {
   </Folio>
 }
 
-view Eggs(seat: Seat) {
+view Options(seat: Seat) {
+  var is_crossing = false
+
+  fn show_eggs() {
+    @is_crossing = false
+    Window.focus("cross")
+  }
+
+  if @is_crossing {
+    <Matchmaker seat={seat} on.done={show_eggs()}/>
+  } else {
+    <Eggs seat={seat} on.cross={@is_crossing = true}/>
+  }
+}
+
+view Eggs(seat: Seat, on.cross) {
   live clutch = session.courtyard.clutches[seat]
 
   <p>"Choose which hatches when she flies. You can change your mind until then."</p>
@@ -52,24 +66,24 @@ view Eggs(seat: Seat) {
         />
       </button>
     }
+    if @clutch.cross() is some(cross) {
+      <div class="cross">
+        <Prospect
+          title="Crossed with {cross.partner}"
+          taste={cross.taste}
+          changes={cross.taste.changes_from(@clutch.eggs[0])}
+          is_chosen
+        />
+      </div>
+    }
   </div>
   <div class="row">
     <p class="choice" role="status">{words.choice(@clutch.choice)}</p>
-    <button
-      class="end"
-      aria-pressed={@clutch.choice is none}
-      on.click={session.choose_egg(seat, none)}
-    >
+    <button aria-pressed={@clutch.choice is none} on.click={session.choose_egg(seat, none)}>
       <Icon name={icons.dices}/>"Leave it to chance"
     </button>
+    <button id="cross" on.click={on.cross()}>
+      <Icon name={icons.merge}/>"Cross her with a partner"
+    </button>
   </div>
-}
-
-// A daughter that she might have.
-view Prospect(title: Str, taste: Taste, changes: [Liking], is_chosen: Bool) {
-  <Ideal taste={taste}/>
-  <span class="title">
-    <b>{title}</b>if is_chosen { <Icon name={icons.circle_check}/> }
-  </span>
-  <Likings taste={taste} marked={changes}/>
 }
