@@ -3,6 +3,7 @@ import json { Json }
 import math { tau }
 import random { Rng }
 import ./clutch { Clutch, Egg }
+import ./commissions { Commissions }
 import ./crossing { Cross, Refusal, is_mix }
 import ./foraging
 import ./hoard { Hoard, has_same_pieces, is_restrung }
@@ -28,6 +29,7 @@ pub type Courtyard {
   pub readonly hoard: Hoard,
   pub readonly larvae: List<Larva>,
   pub readonly clutches: List<Clutch>,
+  pub readonly commissions: Commissions,
 }
   claim @larvae.size == larva_count
   claim are_their_own(@clutches, @larvae)
@@ -39,17 +41,28 @@ pub type Courtyard {
   }
   claim every pub method except [advance, restring] { @hoard.necklace == old @hoard.necklace }
   claim every pub method except [advance, choose_egg, cross] { @clutches == old @clutches }
+  claim every pub method except [advance] { @commissions == old @commissions }
 
-// A courtyard as it's saved. One from before there was breeding has no clutches.
-pub data Save { hoard: Hoard, larvae: List<Larva>, clutches: List<Clutch>? = none }
+// A courtyard as it's saved. One from before there was breeding has no clutches or commissions.
+pub data Save {
+  hoard: Hoard,
+  larvae: List<Larva>,
+  clutches: List<Clutch>? = none,
+  commissions: Commissions? = none,
+}
+
 pub Save is Json
 
 pub Courtyard is StandIn {
-  fn stand_in(self) -> Save { Save { hoard: @hoard, larvae: @larvae, clutches: @clutches } }
+  fn stand_in(self) -> Save {
+    Save { hoard: @hoard, larvae: @larvae, clutches: @clutches, commissions: @commissions }
+  }
 
   fn from_stand_in(take save: Save) -> Courtyard? {
     // An earlier save is accepted, and nothing that was saved is changed.
-    claim if old save.larvae.size == larva_count and old save.clutches is none {
+    claim if old save.larvae.size == larva_count
+        and old save.clutches is none
+        and old save.commissions is none {
       result is not none
     }
 
@@ -57,6 +70,7 @@ pub Courtyard is StandIn {
       identical(read.hoard, old save.hoard)
         and identical(read.larvae, old save.larvae)
         and (old save.clutches is none or old save.clutches == read.clutches)
+        and (old save.commissions is none or old save.commissions == read.commissions)
     }
 
     if save.larvae.size != larva_count { return none }
@@ -65,7 +79,9 @@ pub Courtyard is StandIn {
     var rng = random.new(save.hoard.scattered)
     clutches = save.clutches else clutches_for(save.larvae, edit rng)
     if not are_their_own(clutches, save.larvae) { return none }
-    Courtyard { hoard: take save.hoard, larvae: take save.larvae, clutches }
+    commissions = save.commissions else Commissions(save.larvae, edit rng)
+    if commissions.all.any(commission => commission.is_met()) { return none }
+    Courtyard { hoard: take save.hoard, larvae: take save.larvae, clutches, commissions }
   }
 }
 
@@ -73,7 +89,8 @@ pub fn Courtyard.new(take hoard: Hoard, take larvae: List<Larva>, edit rng: Rng)
   require larvae.size == larva_count
 
   clutches = clutches_for(larvae, edit rng)
-  Courtyard { hoard, larvae, clutches }
+  commissions = Commissions(larvae, edit rng)
+  Courtyard { hoard, larvae, clutches, commissions }
 }
 
 fn clutches_for(larvae: [Larva], edit rng: Rng) -> List<Clutch> {
@@ -91,6 +108,9 @@ fn are_their_own(clutches: [Clutch], larvae: [Larva]) -> Bool {
 }
 
 pub fn Courtyard.room(self) -> Size { max(capacity - @hoard.basin.size, 0) }
+
+// The seals are the count, so the two can't disagree.
+pub fn Courtyard.commissions_met(self) -> Int { @hoard.necklace.count(jewel => jewel.is_sealed) }
 
 // Drops `count` pieces round about `position`, or as many as there's room for.
 pub fn Courtyard.scatter(
@@ -203,6 +223,7 @@ pub fn Courtyard.advance(edit self, seconds: F64, edit rng: Rng) -> List<Larva> 
     spec moments += [self]
   }
 
+  @commissions.renew(@larvae, edit rng)
   prove is_round(old self, moments, self, seconds)
   flown
 }
@@ -305,7 +326,8 @@ fn Courtyard.emerge(edit self, seat: Seat, edit rng: Rng) -> Larva {
     taste: @clutches[seat].hatch(edit rng),
   }
 
-  @hoard.string(seat, mother.jeweler)
+  is_sealed = @commissions.judge(mother.jeweler, @hoard.cases[seat])
+  @hoard.string(seat, mother.jeweler, is_sealed: is_sealed)
   @clutches[seat] = Clutch(daughter.taste, edit rng)
   @larvae[seat] = Larva { jeweler: daughter, mouth: mother.mouth, heading: mother.heading }
   mother

@@ -51,14 +51,15 @@ fn ten_cases_on() -> Courtyard {
 
 fn open_as_earlier(courtyard: Courtyard) -> BrowserTab {
   tab = open_blank_tab()
-  hoard = json.encode(courtyard.hoard)
+  hoard = json.encode(courtyard.hoard).replace(`,"is_sealed":false`, "")
+  expect not hoard.contains("is_sealed")
   tab.store(:local, "courtyard", "\{\"hoard\":{hoard},\"larvae\":{json.encode(courtyard.larvae)}}")
   tab.visit("/")
   tab.click("Pause")
   tab
 }
 
-test "an earlier save opens whole with no warning, and gains eggs that outlast a reload"
+test "an earlier save opens whole with no warning, and gains eggs and commissions that last"
     with test_tabs {
   set_time_limit(120s)
   start = ten_cases_on()
@@ -72,5 +73,6 @@ test "an earlier save opens whole with no warning, and gains eggs that outlast a
   tab.click("Stir")
   expect tab.stored(:local, "courtyard")?.contains("clutches") == true
   expect stored_courtyard(tab).clutches == opened.clutches
+  expect stored_courtyard(tab).commissions == opened.commissions and opened.commissions_met() == 0
   expect tab.stored_keys(:local) == ["courtyard"]
 }

@@ -10,8 +10,8 @@ import ./piece { Material, Piece }
 import ./point { Point }
 import ./rim { Gap }
 
-// An empty case on the necklace.
-pub data Jewel { maker: Jeweler, case: Case }
+// An empty case on the necklace. It's sealed if it met a commission.
+pub data Jewel { maker: Jeweler, case: Case, is_sealed: Bool = false }
 pub Jewel is Json
 
 // The pieces are numbered from 0 as they're scattered. There's a case for each larva's seat.
@@ -186,12 +186,12 @@ pub fn Hoard.trim(edit self, seat: Seat, length: Size, position: Point) {
 }
 
 // Moves a case, just as it is, to the end of the necklace, and leaves its seat with none.
-pub fn Hoard.string(edit self, seat: Seat, take maker: Jeweler) {
-  claim @necklace == old @necklace + [Jewel { maker: old maker, case: old @cases[seat] }]
+pub fn Hoard.string(edit self, seat: Seat, take maker: Jeweler, is_sealed: Bool = false) {
+  claim @necklace == old @necklace + [Jewel { maker: old maker, case: old @cases[seat], is_sealed }]
   claim @cases[seat].tiles.is_empty()
   claim keeps_other_cases(old self, self, seat) and identical(@basin, old @basin)
 
-  @necklace.push(Jewel { maker, case: replace(edit @cases[seat], Case()) })
+  @necklace.push(Jewel { maker, case: replace(edit @cases[seat], Case()), is_sealed })
 }
 
 // The case that was at `from` is now at `to`, and the others have kept their order.

@@ -1,15 +1,19 @@
 // A simulated keeper, for tests that need a courtyard with some history.
+import json
 import math { tau }
 import random { Rng }
+import ./case { Case, Tile }
 import ./census { Census }
-import ./courtyard { Courtyard, seconds_to_pupate }
+import ./commissions { Commission, Commissions }
+import ./courtyard { Courtyard, Save, seconds_to_pupate }
 import ./founders
 import ./hoard { Hoard, Jewel }
 import ./larva { Jeweler, Larva, Seat }
 import ./names
-import ./piece { Material }
+import ./piece { Material, Piece }
 import ./point { Point }
-import ./samples { banded, case_of, larva_at }
+import ./samples { asked, banded, case_of, larva_at }
+import ./taste { Taste }
 
 pub const step = 0.1
 
@@ -110,4 +114,34 @@ pub fn first_visit_pupating(flights: [(Seat, F64)]) -> Courtyard {
   }
 
   courtyard_of(Hoard(), larvae)
+}
+
+// A case of 80 pieces, of which the first `liked` are what the taste wants.
+fn finished_case(taste: Taste, liked: Int, first_id: Int) -> Case {
+  case_of(List.filled_by(80, index => {
+    (around, along) = (index % 8 * 5, 20 + index / 8 * 6)
+    wanted = taste.wants(around + 2, along + 3)
+    unwanted = if wanted == taste.ground { taste.accent } else { taste.ground }
+    material = if index < liked { wanted } else { unwanted }
+    Tile { piece: Piece { id: first_id + index, material, width: 5, length: 6 }, around, along }
+  }))
+}
+
+// The first commission is for `asked`. Each of these larvae has a taste, a case with so many of its
+// 80 pieces to that taste, and some seconds until she flies.
+pub fn with_finished_cases(pupae: [(Taste, Int, F64)]) -> Courtyard {
+  var larvae = copy first_visit_pupating([]).larvae, cases = copy Hoard().cases
+  for seat, (taste, liked, seconds) in pupae {
+    larvae[seat].jeweler.taste = taste
+    larvae[seat].activity = :pupating
+    larvae[seat].seconds = seconds_to_pupate - seconds
+    cases[seat] = finished_case(taste, liked, seat * 80)
+  }
+
+  tastes = [asked, Taste { ..banded, ground: :grit }, Taste { ..banded, accent: :shell }]
+  all = json.encode(tastes.map(taste => Commission { taste }))
+  commissions = json.try_decode<Commissions>("\{\"all\":{all}}") else panic("two are alike")
+  hoard = Hoard.from_stand_in(Census { basin: [], cases, necklace: [] })
+    else panic("a piece is lost or doubled")
+  Courtyard.from_stand_in(Save { hoard, larvae, commissions }) else panic("the save is unsound")
 }

@@ -2,6 +2,7 @@
 // courtyard.stet hold the larvae to.
 import ./case { is_trimmed, offcuts }
 import ./clutch { Choice, Clutch }
+import ./commissions { is_judged, is_renewed }
 import ./courtyard { Courtyard, seconds_to_pupate, seconds_to_trim, seconds_to_try_a_piece }
 import ./current { Loose }
 import ./fitting { Fit }
@@ -11,7 +12,8 @@ import ./piece { Piece }
 import ./taste { differences }
 
 // The current moves the loose pieces, and then each larva has one turn, in the order of the seats.
-// `moments` has the courtyard before each turn, and after the last.
+// `moments` has the courtyard before each turn, and after the last. Then the commissions that were
+// met are replaced, going by the larvae that there are now.
 pub spec fn is_round(
   before: Courtyard,
   moments: [Courtyard],
@@ -22,8 +24,12 @@ pub spec fn is_round(
     and has_drifted(before.hoard, moments[0].hoard, seconds)
     and identical(moments[0].larvae, before.larvae)
     and moments[0].clutches == before.clutches
+    and moments[0].commissions == before.commissions
     and (every seat in 0..larva_count { is_turn(moments[seat], moments[seat + 1], seat, seconds) })
-    and identical(moments[larva_count], after)
+    and identical(after.hoard, moments[larva_count].hoard)
+    and identical(after.larvae, moments[larva_count].larvae)
+    and after.clutches == moments[larva_count].clutches
+    and is_renewed(moments[larva_count].commissions, after.commissions, after.larvae)
 }
 
 // One larva's turn. She touches no other larva or case, and leaves the hoard alone unless she has
@@ -32,6 +38,7 @@ pub spec fn is_turn(before: Courtyard, after: Courtyard, seat: Seat, seconds: F6
   spent = before.larvae[seat].seconds + seconds
   stays = after.larvae[seat].jeweler == before.larvae[seat].jeweler
     and after.clutches[seat] == before.clutches[seat]
+    and after.commissions == before.commissions
     and after.hoard.necklace == before.hoard.necklace
   does_her_work = match before.larvae[seat].activity {
     :measuring(tried) if spent >= F64(tried.size) * seconds_to_try_a_piece =>
@@ -86,8 +93,10 @@ pub spec fn has_trimmed(before: Courtyard, after: Courtyard, seat: Seat) -> Bool
 // Her case goes on the end of the necklace, whole and under her name, and her daughter starts bare.
 pub spec fn has_flown(before: Courtyard, after: Courtyard, seat: Seat) -> Bool {
   mother = before.larvae[seat].jeweler
-  after.hoard.necklace
-      == before.hoard.necklace + [Jewel { maker: mother, case: before.hoard.cases[seat] }]
+  is_sealed = after.hoard.necklace.last()?.is_sealed == true
+  jewel = Jewel { maker: mother, case: before.hoard.cases[seat], is_sealed }
+  after.hoard.necklace == before.hoard.necklace + [jewel]
+    and is_judged(before.commissions, after.commissions, jewel)
     and after.hoard.cases[seat].tiles.is_empty()
     and identical(after.hoard.basin, before.hoard.basin)
     and is_daughter(after.larvae[seat].jeweler, mother, before.clutches[seat])
@@ -116,7 +125,7 @@ pub spec fn keeps_her_place(before: Courtyard, after: Courtyard, seat: Seat) -> 
       and after.clutches[seat] == before.clutches[seat]
   } else {
     is_daughter(after.larvae[seat].jeweler, jeweler, before.clutches[seat])
-      and after.hoard.necklace.has(Jewel { maker: jeweler, case })
+      and any jewel in after.hoard.necklace { jewel.maker == jeweler and jewel.case == case }
   }
 }
 
