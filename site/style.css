@@ -61,6 +61,14 @@ main .row > button[aria-pressed="true"] { color: var(--primary-foreground); back
 /* At the foot of the window, Stet's own notices would cover the buttons under the dishes. */
 body:not(:has(dialog[open])) #notices { top: 0.4rem; bottom: auto; font-size: 0.8rem; }
 
+/* Where there's room, the commissions stand beside the basin. Otherwise they're under the dishes. */
+@media (min-width: 74rem) {
+  main { grid-template-columns: minmax(0, 1.32fr) minmax(0, 1fr); column-gap: 1.25rem; max-width: 112rem; }
+  .courtyard { grid-template-columns: minmax(0, 1fr) 10rem; }
+  .courtyard > :is(.dishes, .actions) { grid-column: 1 / -1; }
+  .courtyard > .orders { grid-area: 1 / 2; }
+}
+
 @media (max-width: 56rem) {
   main { grid-template-columns: minmax(0, 1fr); padding: 1rem 0.75rem; }
   h1 { font-size: 1.7rem; }

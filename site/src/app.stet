@@ -10,6 +10,7 @@ import ./views/basin { Basin }
 import ./views/dishes { Dishes }
 import ./views/dispute { Dispute }
 import ./views/necklace { Necklace }
+import ./views/orders { Orders }
 import ./views/salvage { SalvageWarning }
 import ./views/unsaved { UnsavedNotice }
 import ./views/workbench { Workbench }
@@ -40,7 +41,7 @@ view Page() {
       <Controls/>
     </header>
     if old_save.is_kept { <SalvageWarning/> }
-    <section class="courtyard" aria-label="Courtyard"><Basin/><Dishes/></section>
+    <section class="courtyard" aria-label="Courtyard"><Basin/><Dishes/><Orders/></section>
     <div class="panels"><Workbench/><Necklace/></div>
     <Dispute/>
     <toasts.ToastList/>

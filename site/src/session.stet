@@ -4,6 +4,7 @@ import random
 import storage
 import widgets/toasts
 import ./clutch { Egg }
+import ./commissions { Attempt }
 import ./courtyard { Courtyard }
 import ./founders
 import ./larva { Jeweler, Larva, Seat }
@@ -161,11 +162,29 @@ action see_off(adult: Larva) {
     )
   }
 
+  report_on_commission(adult.jeweler)
+
   // She can fly twice, if another tab's save has set the courtyard back a moment.
   @flying.retain(other => other.jeweler.name != name)
   @flying.push(adult)
   await sleep(5s)
   @flying.retain(other => other.jeweler.name != name)
+}
+
+fn report_on_commission(maker: Jeweler) {
+  jewel = @courtyard.hoard.necklace.last_where(jewel => jewel.maker == maker) else return
+  commission = @courtyard.commissions.all.first_where(open => open.taste == maker.taste)
+  if jewel.is_sealed {
+    toasts.show(
+      "{maker.name}’s case has met the commission for {words.taste(maker.taste)}, and wears its seal.",
+      kind: :success,
+      duration: 10s,
+    )
+  } else if commission?.attempt is not none {
+    // The commission's own attempt may be that of another who flew in the same moment.
+    hers = Attempt { maker: maker.name, percent: maker.taste.percent_met(jewel.case) else 0 }
+    toasts.show("{words.shortfall(hers)} The commission stays open.", kind: :warning, duration: 10s)
+  }
 }
 
 task keep_time {

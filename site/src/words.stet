@@ -1,6 +1,7 @@
 // The sentences that the page says about the larvae.
 import ./case { Case }
 import ./clutch { Choice }
+import ./commissions { Attempt, needed_percent }
 import ./crossing { Refusal }
 import ./larva { Activity, Jeweler }
 import ./taste { Liking, Pattern, Taste }
@@ -42,6 +43,10 @@ pub fn refusal(refusal: Refusal) -> Text {
     :one_material(material) =>
       "That would be {material.name} on {material.name}. Her ground and her accent have to differ."
   }
+}
+
+pub fn shortfall(attempt: Attempt) -> Text {
+  "{attempt.maker}’s case was {attempt.percent}% to her taste, where {needed_percent}% is needed."
 }
 
 pub fn lineage(jeweler: Jeweler) -> Text {

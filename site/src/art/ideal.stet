@@ -1,6 +1,6 @@
 // Draws the case that a taste would like best. Its pieces are only a picture, and aren't the
 // hoard's.
-import ../case { Case, Tile }
+import ../case { Case, Tile, girth }
 import ../larva { full_growth }
 import ../piece { Piece, Side }
 import ../taste { Grain, Taste }
@@ -13,7 +13,7 @@ const tail = 24
 fn row_of(grain: Grain) -> (List<Side>, Side) {
   match grain {
     :fine => (List.filled(11, 4), 4)
-    :bold => ([7, 7, 8, 8, 7, 7], 8)
+    :bold => ([7, 7, 8, 7, 7, 8], 8)
   }
 }
 
@@ -22,10 +22,17 @@ fn ideal_case(taste: Taste) -> Case {
   var case = Case()
   for row in 0..(full_growth - tail) / length {
     along = tail + row * length
-    var around = 0
+
+    // Starting here puts a piece in the middle of the side that's drawn, where chevrons meet.
+    var around = 4
     for width in widths {
       material = taste.wants(around + width / 2, along + length / 2)
-      tile = Tile { piece: Piece { id: case.tiles.size, material, width, length }, around, along }
+      tile = Tile {
+        piece: Piece { id: case.tiles.size, material, width, length },
+        around: around % girth,
+        along,
+      }
+
       if not case.has_room_for(tile) { panic("a row's pieces overlap") }
       case.add(tile)
       around += width

@@ -2,6 +2,7 @@
 import ../hoard { Jewel }
 import ../piece { Material }
 import ../words
+import ./seal { Wax }
 import ./tube { Tube }
 
 pub const places = 13
@@ -64,5 +65,8 @@ view Pendant(jewel: Jewel) {
       stroke="#8a6420"
       stroke-width="0.3"
     />
+    if jewel.is_sealed {
+      <Wax class="seal" role="img" aria-label="Seal" transform="translate({jewel.case.length() + 5}) scale(1.1)"/>
+    }
   </g>
 }

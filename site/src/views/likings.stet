@@ -3,6 +3,7 @@ import icons { Icon }
 import ../art/ideal { Ideal }
 import ../taste { Liking, Taste }
 import ../words
+import ./orders { Wanted }
 
 const sentence: List<(Liking, Text)> = [
   (:pattern, " of "), (:accent, " on "), (:ground, ", in "), (:size, " pieces"),
@@ -25,4 +26,5 @@ pub view Prospect(title: Str, taste: Taste, changes: [Liking], is_chosen: Bool =
     <b>{title}</b>if is_chosen { <Icon name={icons.circle_check}/> }
   </span>
   <Likings taste={taste} marked={changes}/>
+  <Wanted taste={taste}/>
 }

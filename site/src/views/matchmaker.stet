@@ -2,6 +2,7 @@
 import fields
 import extra/data_table { Query }
 import ../art/ideal { Ideal }
+import ../art/seal { Seal }
 import ../crossing { Refusal }
 import ../larva { Jeweler, Seat }
 import ../session
@@ -58,12 +59,14 @@ view Partners(partners: [Jeweler], edit query: Query, on.pick: Jeweler) {
     view cell(row, field) {
       if field == "name"
           and partners.first_where(partner => partner.name == row.name) is some(partner) {
+        is_living = session.courtyard.larvae.any(larva => larva.jeweler == partner)
         <button
           class="plain partner"
           aria-label="Cross with {row.name}"
           on.click={on.pick(partner)}
         >
           <Ideal taste={partner.taste}/>{row.name}
+          if is_living and session.courtyard.commissions.asks_for(partner.taste) { <Seal/> }
         </button>
       } else {
         "{@table.cell_text(row, field)}"

@@ -23,5 +23,9 @@ button { flex-shrink: 0; }
   text-align: center;
 }
 
+@media (min-width: 74rem) {
+  .display { min-height: 8rem; }
+}
+
 .ledger { padding: 0 1rem 0.6rem; color: var(--faint-ink); font-size: 0.8rem; text-align: center; }
 .ledger b { color: var(--gilt); font-variant-numeric: tabular-nums; }

@@ -6,6 +6,7 @@ import ../words
 import ./folio { Folio }
 import ./likings { Prospect }
 import ./matchmaker { Matchmaker }
+import ./orders { Orders }
 
 // Time doesn't wait for it. It stays with one larva, so that a choice that comes too late isn't
 // made for her daughter.
@@ -28,6 +29,7 @@ pub view Nursery(seat: Seat, on.close) {
         <button autofocus on.click={@mother = @occupant}>"See {@occupant.name}’s eggs"</button>
       </div>
     }
+    <Orders/>
   </Folio>
 }
 

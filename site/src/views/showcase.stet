@@ -3,6 +3,7 @@ import icons { Icon }
 import extra/sortable { Sortable }
 import extra/zoomable { Zoomable }
 import widgets/dialog
+import ../art/seal { Seal }
 import ../art/strand { Strand }
 import ../art/tube { Tube }
 import ../hoard { Jewel }
@@ -70,5 +71,8 @@ view Label(jewel: Jewel) {
     <svg viewBox="-63 -10 64 20" aria-hidden="true"><Tube case={jewel.case}/></svg>
     <small>"{words.lineage(jewel.maker)}. She liked {words.taste(jewel.maker.taste)}."</small>
     <small class="score">{words.workmanship(jewel.maker, jewel.case)}</small>
+    if jewel.is_sealed {
+      <small class="score"><Seal/>"Sealed, for meeting a commission"</small>
+    }
   </div>
 }

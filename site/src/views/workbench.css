@@ -18,7 +18,7 @@
 .name { position: relative; font: min(1rem, 3.6vw) var(--font-heading); }
 .needy { position: absolute; top: 0; right: -0.6rem; padding: 0.22rem; border-radius: 50%; background: #e8552f; }
 .signs { display: flex; align-items: center; gap: 0.15rem; width: 75%; height: 0.9rem; }
-.chosen { display: flex; }
+.chosen, .commissioned { display: flex; }
 .chosen :global(svg) { width: 0.9rem; height: 0.9rem; fill: #f7dc8e; }
 .growth { flex: 1; height: 3px; border-radius: 2px; background: #9b8a6648; }
 .growth span { display: block; height: 100%; border-radius: inherit; background: #d29a26; }

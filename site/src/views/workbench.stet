@@ -1,6 +1,7 @@
 // The five larvae, and a close look at the one that's chosen.
 import icons { Icon }
 import widgets/tabs
+import ../art/seal { Seal }
 import ../art/stones { Swatch }
 import ../hand
 import ../larva { Seat, percent_grown }
@@ -9,6 +10,7 @@ import ../session
 import ../words
 import ./closeup { Closeup }
 import ./nursery { Nursery }
+import ./orders { Wanted }
 
 const seats: List<Seat> = [0, 1, 2, 3, 4]
 
@@ -49,6 +51,9 @@ view NameTag(seat: Seat) {
     }
   </span>
   <span class="signs">
+    if session.courtyard.commissions.asks_for(@jeweler.taste) {
+      <span class="commissioned" role="img" aria-label="matches a commission" title="She matches a commission"><Seal/></span>
+    }
     <span class="growth">
       <span style.width="{percent_grown(session.courtyard.hoard.cases[seat])}%"></span>
     </span>
@@ -86,6 +91,7 @@ view Portrait(seat: Seat, on.breed) {
       <button class="small" on.click={on.breed()}>
         <Icon name={icons.egg}/>"Choose her daughter"
       </button>
+      <Wanted taste={@jeweler.taste}/>
     </div>
   </div>
 }
