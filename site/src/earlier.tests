@@ -1,6 +1,6 @@
 // Saves from before there was breeding.
 import json
-import test_tabs { BrowserTab, open_blank_tab }
+import test_tabs { BrowserTab, css, open_blank_tab }
 import ./census { Census }
 import ./courtyard { Courtyard }
 import ./hoard { Hoard }
@@ -75,4 +75,24 @@ test "an earlier save opens whole with no warning, and gains eggs and commission
   expect stored_courtyard(tab).clutches == opened.clutches
   expect stored_courtyard(tab).commissions == opened.commissions and opened.commissions_met() == 0
   expect tab.stored_keys(:local) == ["courtyard"]
+}
+
+test "an earlier save's lines can be traced in any order, and all its makers are partners"
+    with test_tabs {
+  set_time_limit(120s)
+  var start = ten_cases_on()
+  start.restring(0, 9)
+  start.restring(4, 0)
+  tab = open_as_earlier(start)
+  tab.click("Her line")
+  expect tab.texts(css(".generation h3")) == ["Fenna", "Isolde", "Ondine"]
+  expect tab.texts(css(".changes"))
+    == ["The same taste as her mother.", "Changed from her mother: pattern from bands to tips."]
+  tab.press("escape")
+
+  for button in ["Choose her daughter", "Cross her with a partner"] { tab.click(button) }
+  first_page = tab.texts(css(".partner"))
+  tab.click("Next page")
+  expect (first_page + tab.texts(css(".partner")))[4..]
+    == start.hoard.necklace.map(jewel => jewel.maker.name)
 }

@@ -55,6 +55,13 @@ pub fn lineage(jeweler: Jeweler) -> Text {
   "Daughter of {mother},{crossed} generation {jeweler.generation}"
 }
 
+pub fn changes(mothers: Taste, hers: Taste) -> Text {
+  changes = hers.changes_from(mothers)
+    .map(changed => "{changed.name} from {liking(mothers, changed)} to {liking(hers, changed)}")
+  if changes.is_empty() { return "The same taste as her mother." }
+  "Changed from her mother: {changes.join(", and ")}."
+}
+
 pub fn workmanship(jeweler: Jeweler, case: Case) -> Text {
   percent = jeweler.taste.percent_met(case) else return "No pieces yet"
   "{case.tiles.size.with_noun("piece", "pieces")}, {percent}% to her taste"

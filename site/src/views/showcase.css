@@ -24,6 +24,7 @@ h2 { margin-right: auto; }
 .label { display: grid; flex: 1; grid-template-columns: 1fr 6.5rem; align-items: center; gap: 0.2rem; }
 .label h3 { margin: 0; font: 1.15rem var(--font-heading); }
 .label small { grid-column: 1 / -1; color: var(--faint-ink); }
+.trace { justify-self: start; margin-left: -0.5rem; }
 .label .score { display: flex; align-items: center; gap: 0.3rem; color: var(--gilt); }
 
 /* This keeps the zoom buttons clear of the cases. */

@@ -7,12 +7,16 @@ import ../art/seal { Seal }
 import ../art/strand { Strand }
 import ../art/tube { Tube }
 import ../hoard { Jewel }
+import ../larva { Jeweler }
 import ../picture
 import ../strands
 import ../words
+import ./line { Line }
 import ./unsaved { UnsavedNotice }
 
 pub view Showcase(on.close) {
+  var traced: Jeweler? = none
+
   <dialog.Dialog class="showcase velvet dark" aria-label="The showcase" on.close={on.close()}>
     <header>
       <h2>"Your necklace"</h2>
@@ -38,9 +42,10 @@ pub view Showcase(on.close) {
       flow={:across}
       on.move={strands.move(value.from.index, value.to.index)}
     >
-      view row(jewel) { <Label jewel={jewel}/> }
+      view row(jewel) { <Label jewel={jewel} on.trace={@traced = jewel.maker}/> }
     </Sortable>
   </dialog.Dialog>
+  if @traced is some(jeweler) { <Line jeweler={jeweler} on.close={@traced = none}/> }
 }
 
 view StrandPicker() {
@@ -65,7 +70,7 @@ view StrandPicker() {
   </div>
 }
 
-view Label(jewel: Jewel) {
+view Label(jewel: Jewel, on.trace) {
   <div class="label">
     <h3>{jewel.maker.name}</h3>
     <svg viewBox="-63 -10 64 20" aria-hidden="true"><Tube case={jewel.case}/></svg>
@@ -74,5 +79,8 @@ view Label(jewel: Jewel) {
     if jewel.is_sealed {
       <small class="score"><Seal/>"Sealed, for meeting a commission"</small>
     }
+    <button class="ghost small trace" aria-label="{jewel.maker.name}’s line" on.click={on.trace()}>
+      <Icon name={icons.history}/>"Her line"
+    </button>
   </div>
 }

@@ -4,11 +4,12 @@ import widgets/tabs
 import ../art/seal { Seal }
 import ../art/stones { Swatch }
 import ../hand
-import ../larva { Seat, percent_grown }
+import ../larva { Jeweler, Seat, percent_grown }
 import ../piece { Material }
 import ../session
 import ../words
 import ./closeup { Closeup }
+import ./line { Line }
 import ./nursery { Nursery }
 import ./orders { Wanted }
 
@@ -21,6 +22,7 @@ fn is_low(material: Material) -> Bool { session.stock[Int(material)] < low_stock
 
 pub view Workbench() {
   var is_breeding = false
+  var traced: Jeweler? = none
 
   <section class="workbench panel" aria-label="Larvae">
     <tabs.Tabs
@@ -33,12 +35,13 @@ pub view Workbench() {
       view label(seat) { <NameTag seat={seat}/> }
     </tabs.Tabs>
     <tabs.Panel id="larvae">
-      <Portrait seat={session.watched} on.breed={@is_breeding = true}/>
+      <Portrait seat={session.watched} on.breed={@is_breeding = true} on.trace={@traced = value}/>
     </tabs.Panel>
   </section>
   if @is_breeding {
     <Nursery seat={session.watched} on.close={@is_breeding = false}/>
   }
+  if @traced is some(jeweler) { <Line jeweler={jeweler} on.close={@traced = none}/> }
 }
 
 view NameTag(seat: Seat) {
@@ -70,7 +73,7 @@ view NameTag(seat: Seat) {
   </span>
 }
 
-view Portrait(seat: Seat, on.breed) {
+view Portrait(seat: Seat, on.breed, on.trace: Jeweler) {
   live jeweler = session.courtyard.larvae[seat].jeweler
   live activity = session.courtyard.larvae[seat].activity
   live case = session.courtyard.hoard.cases[seat]
@@ -91,6 +94,7 @@ view Portrait(seat: Seat, on.breed) {
       <button class="small" on.click={on.breed()}>
         <Icon name={icons.egg}/>"Choose her daughter"
       </button>
+      <button class="small" on.click={on.trace(@jeweler)}><Icon name={icons.history}/>"Her line"</button>
       <Wanted taste={@jeweler.taste}/>
     </div>
   </div>
