@@ -1,6 +1,7 @@
 // What's going on in the basin, and the way to start it afresh.
 import icons { Icon }
 import widgets/dialog
+import ../commissions { needed_percent }
 import ../old_save
 import ../session
 import ./salvage { Salvage }
@@ -31,16 +32,13 @@ pub view About() {
     <dialog.Dialog aria-label="About the jewelers" on.close={@is_open = false}>
       <div class="stack">
         <Explanation/>
-        <UnsavedNotice/>
         if old_save.is_kept {
           <p><b>"An old save couldn’t be read. "</b>"It’s kept until you erase it."</p>
           <Salvage/>
         }
         <div class="row">
           <button on.click={start_over()}>"Start over"</button>
-          <button class="primary end" autofocus on.click={@is_open = false}>
-            "Back to the basin"
-          </button>
+          <button class="primary end" on.click={@is_open = false}>"Back to the basin"</button>
         </div>
       </div>
     </dialog.Dialog>
@@ -48,7 +46,9 @@ pub view About() {
 }
 
 view Explanation() {
-  <h2>"About the jewelers"</h2>
+  // The focus starts here, so that a small screen isn't scrolled to the end.
+  <h2 tabindex="-1" autofocus>"About the jewelers"</h2>
+  <UnsavedNotice/>
   <p>
     "Caddis larvae are small stream insects that wear tubes made of whatever they find. "
     "Given gold and pearls, real ones will use those too."
@@ -69,6 +69,23 @@ view Explanation() {
   </p>
   <p>
     <b>"The cases are yours. "</b>
-    "When an adult flies off, a daughter hatches with nearly the same taste."
+    "When an adult flies off, her case joins your necklace and her daughter hatches."
+  </p>
+  <p>
+    <b>"Choose her daughter. "</b>
+    "A taste is four likings: ground, accent, pattern and size. Each larva carries four eggs. The "
+    "first has her taste, and the others each differ in one liking. Choose one any time before she "
+    "flies, or one hatches at random. An egg on her name tag means that you’ve chosen."
+  </p>
+  <p>
+    <b>"Or cross her. "</b>
+    "Her partner can be another larva, or the maker of any case on your necklace. You pick whose "
+    "liking her daughter gets, for each of the four. “Her line” shows where a taste came from."
+  </p>
+  <p>
+    <b>"Fill commissions. "</b>
+    "Each asks for one exact taste, and a red seal marks whatever matches. Breed a larva with that "
+    "taste and keep her favorites stocked. If her case is at least {needed_percent}% to her taste, "
+    "it wears the seal for good, and another commission opens."
   </p>
 }

@@ -19,3 +19,15 @@ test "starting over asks first, and then lasts" {
   tab.reload()
   expect stock(tab)[4] < 100
 }
+
+test "About explains breeding and commissions, and a phone opens it at the top" {
+  set_time_limit(120s)
+  tab = open_paused()
+  tab.resize(360, 640)
+  tab.click("About")
+  for words in ["four eggs", "Or cross her", "Her line", "at least 90% to her taste"] {
+    expect tab.has_text(role(:dialog), words)
+  }
+
+  expect tab.bounding_box(role(:heading, "About the jewelers")).y >= 0.0
+}
