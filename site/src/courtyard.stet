@@ -3,7 +3,7 @@ import json { Json }
 import math { tau }
 import random { Rng }
 import ./clutch { Clutch, Egg }
-import ./commissions { Commissions }
+import ./commissions { Commissions, commission_count, is_new }
 import ./crossing { Cross, Refusal, is_mix }
 import ./foraging
 import ./hoard { Hoard, has_same_pieces, is_restrung }
@@ -13,7 +13,7 @@ import ./piece { Material, Piece }
 import ./point { Point }
 import ./rim { Gap }
 import ./taste { Liking, Taste }
-import ./turns { has_bred, is_round, is_turn, keeps_her_place }
+import ./turns { has_bred, is_fairly_judged, is_round, is_turn, keeps_her_place, seals_for }
 
 // Scattering stops at this many loose pieces, since more would bury the larvae.
 pub const capacity = 500
@@ -87,6 +87,8 @@ pub Courtyard is StandIn {
 
 pub fn Courtyard.new(take hoard: Hoard, take larvae: List<Larva>, edit rng: Rng) -> Courtyard {
   require larvae.size == larva_count
+
+  claim every commission in result.commissions.all { is_new(commission, result.larvae) }
 
   clutches = clutches_for(larvae, edit rng)
   commissions = Commissions(larvae, edit rng)
@@ -200,6 +202,19 @@ pub fn Courtyard.advance(edit self, seconds: F64, edit rng: Rng) -> List<Larva> 
   // And no larva has her rim set back, or loses her seat to anyone but her daughter.
   claim every seat in 0..larva_count { keeps_her_place(old self, self, seat) }
 
+  // No case has a seal that it didn't earn, or misses one that it did. A commission closes just
+  // when one case is sealed for it, and none is left waiting to be replaced.
+  claim every jewel in @hoard.necklace[strung..] {
+    is_fairly_judged(old @commissions, @commissions, jewel)
+  }
+
+  claim every taste: Taste {
+    seals_for(taste, @hoard.necklace[strung..])
+      == Int((old @commissions).asks_for(taste) and not @commissions.asks_for(taste))
+  }
+
+  claim every commission in @commissions.all { not commission.is_met() }
+
   @hoard.drift(seconds)
   spec start = self
   spec var moments: List<Courtyard> = [self]
@@ -212,6 +227,20 @@ pub fn Courtyard.advance(edit self, seconds: F64, edit rng: Rng) -> List<Larva> 
     invariant @hoard.necklace.size == strung + flown.size
       and @hoard.necklace[..strung] == old @hoard.necklace
     invariant every index, adult in flown { @hoard.necklace[strung + index].maker == adult.jeweler }
+    invariant every index in 0..commission_count {
+      @commissions.all[index].taste == old @commissions.all[index].taste
+        and (@commissions.all[index].is_met() or not old @commissions.all[index].is_met())
+    }
+
+    invariant every jewel in @hoard.necklace[strung..] {
+      is_fairly_judged(old @commissions, @commissions, jewel)
+    }
+
+    invariant every taste: Taste {
+      seals_for(taste, @hoard.necklace[strung..])
+        == Int((old @commissions).asks_for(taste) and not @commissions.asks_for(taste))
+    }
+
     invariant every done in 0..seat { keeps_her_place(old self, self, done) }
     invariant every later in seat..larva_count {
       @hoard.cases[later] == old @hoard.cases[later]

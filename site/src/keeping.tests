@@ -92,7 +92,8 @@ pub fn with_many_tastes(case_count: Size) -> Courtyard {
   courtyard_of(hoard, larvae)
 }
 
-// Its cases are bare, and three larvae are about to fly: after half a second, and then one a second.
+// Its cases are bare, and three larvae are about to fly: after half a second, and then one a
+// second.
 pub fn with_three_pupae(case_count: Size) -> Courtyard {
   start = with_bare_cases(case_count)
   var larvae = copy start.larvae

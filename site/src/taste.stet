@@ -60,10 +60,10 @@ pub spec fn differences(a: Taste, b: Taste) -> Int {
 }
 
 pub table Liking | label: Str {
-  ground  | "Ground"
-  accent  | "Accent"
-  pattern | "Pattern"
-  size    | "Size"
+  ground         | "Ground"
+  accent         | "Accent"
+  pattern        | "Pattern"
+  size           | "Size"
 }
 
 pub fn Taste.shares(self, other: Taste, liking: Liking) -> Bool {

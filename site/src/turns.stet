@@ -2,14 +2,14 @@
 // courtyard.stet hold the larvae to.
 import ./case { is_trimmed, offcuts }
 import ./clutch { Choice, Clutch }
-import ./commissions { is_judged, is_renewed }
+import ./commissions { Commissions, is_fine_work, is_judged, is_renewed }
 import ./courtyard { Courtyard, seconds_to_pupate, seconds_to_trim, seconds_to_try_a_piece }
 import ./current { Loose }
 import ./fitting { Fit }
 import ./hoard { Jewel, has_drifted, is_best_choice, keeps_other_cases }
 import ./larva { Jeweler, Seat, body_length, larva_count }
 import ./piece { Piece }
-import ./taste { differences }
+import ./taste { Taste, differences }
 
 // The current moves the loose pieces, and then each larva has one turn, in the order of the seats.
 // `moments` has the courtyard before each turn, and after the last. Then the commissions that were
@@ -137,4 +137,17 @@ pub spec fn has_bred(before: Courtyard, after: Courtyard, seat: Seat, choice: Ch
       other == seat or after.clutches[other] == before.clutches[other]
     })
     and identical(after.hoard, before.hoard)
+}
+
+// If the case was good enough for an open commission, that's now closed. If not, it has no seal.
+pub spec fn is_fairly_judged(before: Commissions, after: Commissions, jewel: Jewel) -> Bool {
+  if before.asks_for(jewel.maker.taste) and is_fine_work(jewel.maker, jewel.case) {
+    not after.asks_for(jewel.maker.taste)
+  } else {
+    not jewel.is_sealed
+  }
+}
+
+pub spec fn seals_for(taste: Taste, jewels: [Jewel]) -> Int {
+  jewels.count(jewel => jewel.is_sealed and jewel.maker.taste == taste)
 }

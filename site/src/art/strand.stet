@@ -66,7 +66,12 @@ view Pendant(jewel: Jewel) {
       stroke-width="0.3"
     />
     if jewel.is_sealed {
-      <Wax class="seal" role="img" aria-label="Seal" transform="translate({jewel.case.length() + 5}) scale(1.1)"/>
+      <Wax
+        class="seal"
+        role="img"
+        aria-label="Seal"
+        transform="translate({jewel.case.length() + 5}) scale(1.1)"
+      />
     }
   </g>
 }

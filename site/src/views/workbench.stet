@@ -55,7 +55,14 @@ view NameTag(seat: Seat) {
   </span>
   <span class="signs">
     if session.courtyard.commissions.asks_for(@jeweler.taste) {
-      <span class="commissioned" role="img" aria-label="matches a commission" title="She matches a commission"><Seal/></span>
+      <span
+        class="commissioned"
+        role="img"
+        aria-label="matches a commission"
+        title="She matches a commission"
+      >
+        <Seal/>
+      </span>
     }
     <span class="growth">
       <span style.width="{percent_grown(session.courtyard.hoard.cases[seat])}%"></span>
@@ -94,7 +101,9 @@ view Portrait(seat: Seat, on.breed, on.trace: Jeweler) {
       <button class="small" on.click={on.breed()}>
         <Icon name={icons.egg}/>"Choose her daughter"
       </button>
-      <button class="small" on.click={on.trace(@jeweler)}><Icon name={icons.history}/>"Her line"</button>
+      <button class="small" on.click={on.trace(@jeweler)}>
+        <Icon name={icons.history}/>"Her line"
+      </button>
       <Wanted taste={@jeweler.taste}/>
     </div>
   </div>
