@@ -1,3 +1,4 @@
+import json
 import test_tabs { BrowserTab, becomes_true, css, role, wait }
 import ../keeping { first_visit_pupating }
 import ../visits { choose_egg, chosen_eggs, open_eggs, open_paused, open_saved, stored_courtyard }
@@ -73,4 +74,18 @@ test "an egg that's chosen in one tab shows as chosen in the other" {
   expect chosen_eggs(first).is_empty()
   choose_egg(first, 2)
   expect chosen_eggs(second) == [2]
+}
+
+test "clearing another tab's choice is saved, though this tab saved just the same before" {
+  tab = open_saved(first_visit_pupating([]))
+  tab.click("Stir")
+  unchosen = stored_courtyard(tab)
+  var theirs = copy unchosen
+  theirs.choose_egg(0, 2)
+  tab.store(:local, "courtyard", json.encode(theirs), is_heard: each(true, false))
+  wait(4s)
+  open_eggs(tab, 0)
+  expect chosen_eggs(tab) == [3]
+  tab.click("Leave it to chance")
+  expect stored_courtyard(tab) == unchosen
 }
