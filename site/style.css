@@ -59,7 +59,7 @@ main .row > button[aria-pressed="true"] { color: var(--primary-foreground); back
 .definitions { position: absolute; width: 0; height: 0; }
 
 /* At the foot of the window, Stet's own notices would cover the buttons under the dishes. */
-body:not(:has(dialog[open])) #notices { top: 0.4rem; bottom: auto; font-size: 0.8rem; }
+#notices:not(dialog *) { top: 0.4rem; bottom: auto; font-size: 0.8rem; }
 
 /* Where there's room, the commissions stand beside the basin. Otherwise they're under the dishes. */
 @media (min-width: 74rem) {

@@ -23,8 +23,8 @@ fn ideal_case(taste: Taste) -> Case {
   for row in 0..(full_growth - tail) / length {
     along = tail + row * length
 
-    // Starting here puts a piece in the middle of the side that's drawn, where chevrons meet.
-    var around = 4
+    // Chevrons only show with a piece at their point, in the middle of the side that's drawn.
+    var around = if taste.pattern == :chevrons { 4 } else { 0 }
     for width in widths {
       material = taste.wants(around + width / 2, along + length / 2)
       tile = Tile {

@@ -1,8 +1,9 @@
-.closeup { display: grid; grid-template-columns: minmax(0, 1fr) 7rem; }
+/* In a grid, the drawing would have the page laid out again on every frame. */
+.closeup { position: relative; padding-right: 7rem; will-change: transform; }
 .closeup > svg { display: block; width: 100%; will-change: transform; }
 rect, .cut { fill: none; stroke: currentColor; stroke-width: 0.45; }
 
-ul { display: grid; grid-template-rows: repeat(3, 1fr); min-height: 4.2rem; margin: 0; padding: 0; }
+ul { position: absolute; inset: 0 0 0 auto; display: grid; grid-template-rows: repeat(3, 1fr); width: 7rem; margin: 0; padding: 0; }
 .trial { display: flex; align-items: center; gap: 0.25rem; margin: 0; font-size: 0.85rem; white-space: nowrap; }
 .trial svg { flex: none; width: 1.4rem; height: 1.4rem; }
 

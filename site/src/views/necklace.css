@@ -23,6 +23,11 @@ button { flex-shrink: 0; }
   text-align: center;
 }
 
+/* The commissions make the other column long, and the cases would sink out of sight. */
+@media (56rem < width < 74rem) {
+  .necklace { max-height: 22rem; }
+}
+
 @media (min-width: 74rem) {
   .display { min-height: 8rem; }
 }
