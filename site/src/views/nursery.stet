@@ -81,7 +81,7 @@ view Eggs(seat: Seat, on.cross) {
   </div>
   <div class="row">
     <p class="choice" role="status">{words.choice(@clutch.choice)}</p>
-    <button aria-pressed={@clutch.choice is none} on.click={session.choose_egg(seat, none)}>
+    <button on.click={session.choose_egg(seat, none)}>
       <Icon name={icons.dices}/>"Leave it to chance"
     </button>
     <button id="cross" on.click={on.cross()}>
