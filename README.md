@@ -7,6 +7,7 @@ and builds a case to the taste that she inherited. When she flies off, it joins 
 - **Scatter.** Pick a dish, then tap the water or hold to pour. "Scatter a handful" needs no pointer.
 - **Watch.** Choose a larva to see her try pieces up close. A red dot means that one of her two
   favorites is running low. Without it she makes do, so what you scatter decides what she builds.
+- **Breed.** "Choose her daughter" shows her eggs, and lets you cross her, to fill the commissions.
 - **Keep.** "Look closer" lets you zoom in on the necklace, reorder it and save it as an SVG file.
 
 It's written in Stet, whose pages are experimental, and it has only been tried in Chromium.
@@ -24,6 +25,8 @@ It's written in Stet, whose pages are experimental, and it has only been tried i
 - The keyboard doesn't aim. A pointer drops five pieces at a chosen spot, and the buttons drop twenty
   at random ones. They end up on the same ring either way.
 - A save whose newest pieces have been cut out by hand may pass as sound.
+- A tab that still runs the page from before breeding can read a newer save. If it then saves, the
+  eggs and commissions are drawn afresh, and the choices, partners and seals are lost.
 - Staggered neighbors on a case may be drawn lapping by a hair.
 
 ## Breeding and commissions
@@ -57,7 +60,13 @@ and then one turn for each larva, and turns.stet says what a turn may do.
 | Each larva builds her own case. | A worn case changes only in its own larva's turn. Scattering, stirring and restringing touch no larva and no worn case. | Setting up the half-built cases of a first visit. |
 | Empty cases become your necklace. | When she has finished pupating, her case goes on the end, whole and under her name. Restringing moves one case to the place that's given, and keeps the others in order. No strung case is lost or altered. | When she starts to pupate, and which places a drag means. |
 | The current sorts by weight. | A heavier piece's ring is nearer the middle, and a settled piece doesn't drift. | That pieces settle on their rings, and stay in the basin. |
-| There are five larvae, with inherited tastes. | There are always five. Each is replaced only by her own daughter, whose taste differs from hers in at most one of its four likings. | That tastes do change over the generations. |
+| There are five larvae, with inherited tastes. | There are always five. Each is replaced only by her own daughter, who has exactly the taste last chosen for her, or with no choice that of one of the four eggs. Unless she's from a cross, it differs from her mother's in at most one liking. She hatches with no choice made. | That tastes do change over the generations, and that the four eggs are about equally likely. |
+| Each larva has four eggs. | The first has her taste, each of the others differs in exactly one liking, and no two are alike. They never change. Her choice changes only when you make one for her. | That any such change can turn up. |
+| A cross mixes two tastes. | It's accepted just when the partner is another larva or a strung case's maker, a liking is taken from her, and ground and accent differ. Each liking is then the one that was picked. A refusal changes nothing. | The reason that's given, and finding a partner on the page. |
+| Breeding moves no piece. | Choosing and crossing change no piece, larva, commission or other larva's choice. Judging a case and replacing a commission move no piece, and no living larva's taste ever changes. | |
+| Three commissions are open. | There are always three, no two alike. One closes only by being met. A new one is exactly two likings from some living larva's taste, and is no living larva's. | That drawing a new one, or a clutch of eggs, comes to an end. It tries at random until one will do. |
+| Each commission met has one sealed case. | A case is sealed as it's strung, just if an open commission has its maker's taste and nine in ten of its pieces are to that taste. A commission closes just when exactly one case is sealed for it, even if several fly at once. No seal is added or removed later. | Which material a taste wants at each spot, and what the page says of a case that fell short. The count on the page is the number of seals. |
+| Her line goes back to its first. | It starts with her. Each of the rest is on the necklace, and has the name of the mother of the one before. It stops only when no earlier generation's case has that name. | That no two larvae have the same name, and what's shown of each. |
 
 Those proofs are about one courtyard. The page replaces it whole in two ways:
 
@@ -66,16 +75,18 @@ Those proofs are about one courtyard. The page replaces it whole in two ways:
   again once the page is open is checked on every call.
 - **Reading a save,** its own or another tab's. The check of a save's pieces is proved to pass just
   when there are five worn cases and each piece is in one place, and to change nothing. It counts
-  the pieces from the save itself, so it can't tell if the newest ones have been cut out. Writing
-  and reading the text are only tested.
+  the pieces from the save itself, so it can't tell if the newest ones have been cut out. A save from
+  before breeding is proved to be accepted with its pieces and larvae unchanged. A save's seals and
+  chosen crosses are taken on trust. Writing and reading the text are only tested.
 
 It's proved that the page looks for another tab's save before it stores anything, and that it
 carries out "Erase the old save" only after a yes to that question. What it does about another tab's
 save is only tested, and that includes keeping unsaved cases until you give them up. So are the rest
 of storage, the controls and the drawings. The page tests try two tabs, one that missed the other's
 saves, storage that's full, and in Chromium a necklace of 500 cases and the browser's real limit.
-Three things are checked as the page runs: that a new or saved courtyard has five larvae, that a
-saved case's pieces are in order and apart, and that restringing is given places on the necklace.
+Four things are checked as the page runs: that a new or saved courtyard has five larvae, that a
+saved case's pieces are in order and apart, that saved eggs and commissions are well formed, and
+that restringing is given places on the necklace.
 The proofs say nothing about a call that panics.
 
 ## What the brief left open
@@ -84,6 +95,12 @@ The proofs say nothing about a call that panics.
 - Each finger drops a pinch as it lands, but there's only one pour. It falls under the latest finger
   that's on the water, until the last one lifts.
 - A daughter hatches as her mother leaves. Nobody starves: with nothing to use, a larva waits.
+- If she flies while her eggs are on show, the page says so, and offers her daughter's. A choice
+  that comes too late isn't made for the daughter.
+- A liking counts as the partner's if it's picked from her, even where the two agree.
+- If several could meet a commission in the same moment, the first in the row of name tags does.
+  The one that replaces it is never the same. Cases that were strung before it opened don't count.
+- A commission shows the latest case that fell short of it, until it's met.
 - A first visit finds the five at different ages, so the first case comes within a minute or so.
 - The necklace has 13 cases to a strand, and as many strands as it needs. Its chain and caps are
   decoration, and aren't pieces.
@@ -92,8 +109,9 @@ The proofs say nothing about a call that panics.
   the other, and drops the moments that it hadn't saved.
 - A tab that has cases which it failed to save doesn't follow. It pauses and asks which courtyard to
   keep, with each side's current number of cases. Until there's an answer it saves nothing, and
-  resuming, scattering, stirring, restringing or starting over only asks again. If there's no room
-  for "Keep this one", the question says so and stays open. Either answer leaves the tab paused.
+  resuming, scattering, stirring, restringing, choosing or starting over only asks again. If there's
+  no room for "Keep this one", the question says so and stays open. Either answer leaves the tab
+  paused.
 - Chromium's 5 MiB has room for about 700 ordinary cases, going by their size. 500 large ones are
   tested. If a save doesn't fit, the page says so, goes on, and keeps the last save that did. It
   tries again while it's in sight, and as you leave. Only starting over makes a necklace smaller.
@@ -109,10 +127,13 @@ It's all in site/src.
 
 - **The rules** have no vars or views. Start with case.stet, then fitting.stet and hoard.stet.
   courtyard.stet is what the larvae do from moment to moment, and turns.stet is what they may do.
+  Breeding is in clutch.stet, crossing.stet, commissions.stet and ancestry.stet.
 - **The state** is in session.stet, old_save.stet, hand.stet and strands.stet.
 - **art/** has the SVG drawings, and **views/** has the panels and controls.
 
-It uses Stet's look, icons, tabs, dialog, toasts, sortable and zoomable. It leaves out tooltips,
-since the controls have words or familiar icons, and shortcuts, since the few commands are all
-ordinary buttons. The basin isn't zoomable, because dragging there pours. The warning about an old
-save isn't a toast, because it needs two buttons.
+It uses Stet's look, icons, tabs, dialog, toasts, sortable, zoomable and data_table. It leaves out
+tooltips, since the controls have words or familiar icons, and shortcuts, since the few commands are
+all ordinary buttons. Partners are in a table and not a combobox, since its filters tell a gold
+ground from a gold accent. The basin isn't zoomable, because dragging there pours. The warning about
+an old save isn't a toast, because it needs two buttons. The notice of a failed save is the page's
+own, because Stet's floats over the buttons, and outlasts taking another tab's courtyard.
