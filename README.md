@@ -44,6 +44,21 @@ It's written in Stet, whose pages are experimental, and it has only been tried i
 - Breeding and commissions never move a piece, or change a living larva's taste.
 - A save from before there were eggs opens whole, and gains eggs and commissions.
 
+## Unpicking
+
+- **Open question: should a sealed case be unpickable?** It isn't, and its card says so. Each
+  commission met has to have its sealed case, which stays on the necklace for good.
+- "Unpick", on a case's card, asks first, with the maker's name and the number of pieces. Only a yes
+  to that question unpicks that case, wherever it has moved to meanwhile. If it has gone, the page
+  says so, and nothing more is unpicked. There's no undo.
+- The later cases each move up a place, across strands too. If the strand on show is gone, the last
+  one is shown. After the necklace's only case, the showcase closes.
+- All of its pieces drop into the water, even if the basin is full, and are then like any others.
+- Its maker is no longer a partner, though a cross with her that's already chosen stands. She stays
+  in her descendants' lines, with "Case unpicked", and no later larva is given her name.
+- It alters no other strung case, no living larva, no worn case and no commission.
+- It's saved at once, and counts as changing the courtyard, as restringing does.
+
 ## The rules that it keeps
 
 The page moves time on by calling `Courtyard.advance`. That's proved to be one drift of the current
