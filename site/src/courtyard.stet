@@ -6,7 +6,7 @@ import ./clutch { Clutch, Egg }
 import ./commissions { Commissions, commission_count, is_new }
 import ./crossing { Cross, Refusal, is_mix }
 import ./foraging
-import ./hoard { Hoard, has_same_pieces, is_restrung }
+import ./hoard { Hoard, Jewel, has_same_pieces, is_restrung, is_unpicked }
 import ./larva { Jeweler, Larva, Seat, body_length, full_growth, larva_count, reach }
 import ./names
 import ./piece { Material, Piece }
@@ -24,12 +24,14 @@ const seconds_to_look_round = 0.4
 pub const seconds_to_trim = 1.0
 pub const seconds_to_pupate = 8.0
 
-// There's a larva and a clutch for each seat.
+// There's a larva and a clutch for each seat. `unpicked` has the makers of the cases that were
+// unpicked, who are still in their descendants' lines.
 pub type Courtyard {
   pub readonly hoard: Hoard,
   pub readonly larvae: List<Larva>,
   pub readonly clutches: List<Clutch>,
   pub readonly commissions: Commissions,
+  pub readonly unpicked: List<Jeweler>,
 }
   claim @larvae.size == larva_count
   claim are_their_own(@clutches, @larvae)
@@ -39,7 +41,10 @@ pub type Courtyard {
   claim every pub method except [advance] {
     @hoard.cases == old @hoard.cases and identical(@larvae, old @larvae)
   }
-  claim every pub method except [advance, restring] { @hoard.necklace == old @hoard.necklace }
+  claim every pub method except [advance, restring, unpick] {
+    @hoard.necklace == old @hoard.necklace
+  }
+  claim every method except [unpick] { @unpicked == old @unpicked }
   claim every pub method except [advance, choose_egg, cross] { @clutches == old @clutches }
   claim every pub method except [advance] { @commissions == old @commissions }
 
@@ -49,13 +54,20 @@ pub data Save {
   larvae: List<Larva>,
   clutches: List<Clutch>? = none,
   commissions: Commissions? = none,
+  unpicked: List<Jeweler> = [],
 }
 
 pub Save is Json
 
 pub Courtyard is StandIn {
   fn stand_in(self) -> Save {
-    Save { hoard: @hoard, larvae: @larvae, clutches: @clutches, commissions: @commissions }
+    Save {
+      hoard: @hoard,
+      larvae: @larvae,
+      clutches: @clutches,
+      commissions: @commissions,
+      unpicked: @unpicked,
+    }
   }
 
   fn from_stand_in(take save: Save) -> Courtyard? {
@@ -69,6 +81,7 @@ pub Courtyard is StandIn {
     claim if result is some(read) {
       identical(read.hoard, old save.hoard)
         and identical(read.larvae, old save.larvae)
+        and read.unpicked == old save.unpicked
         and (old save.clutches is none or old save.clutches == read.clutches)
         and (old save.commissions is none or old save.commissions == read.commissions)
     }
@@ -81,7 +94,13 @@ pub Courtyard is StandIn {
     if not are_their_own(clutches, save.larvae) { return none }
     commissions = save.commissions else Commissions(save.larvae, edit rng)
     if commissions.all.any(commission => commission.is_met()) { return none }
-    Courtyard { hoard: take save.hoard, larvae: take save.larvae, clutches, commissions }
+    Courtyard {
+      hoard: take save.hoard,
+      larvae: take save.larvae,
+      clutches,
+      commissions,
+      unpicked: take save.unpicked,
+    }
   }
 }
 
@@ -92,7 +111,7 @@ pub fn Courtyard.new(take hoard: Hoard, take larvae: List<Larva>, edit rng: Rng)
 
   clutches = clutches_for(larvae, edit rng)
   commissions = Commissions(larvae, edit rng)
-  Courtyard { hoard, larvae, clutches, commissions }
+  Courtyard { hoard, larvae, clutches, commissions, unpicked: [] }
 }
 
 fn clutches_for(larvae: [Larva], edit rng: Rng) -> List<Clutch> {
@@ -140,6 +159,25 @@ pub fn Courtyard.restring(edit self, from: Size, to: Size) {
   claim is_restrung(old @hoard.necklace, @hoard.necklace, from, to)
 
   @hoard.restring(from, to)
+}
+
+// It's given the case itself, and not a place, since the necklace can change while the keeper is
+// being asked. Returns false if that case has gone, or is sealed, as those stay for good.
+pub fn Courtyard.unpick(edit self, jewel: Jewel) -> Bool {
+  claim result == (old @hoard.necklace.has(jewel) and not jewel.is_sealed)
+  claim if result {
+    @unpicked == old @unpicked + [jewel.maker] and any place, strung in old @hoard.necklace {
+      strung == jewel and is_unpicked(old @hoard, @hoard, place)
+    }
+  } else {
+    identical(self, old self)
+  }
+
+  if jewel.is_sealed { return false }
+  place = @hoard.necklace.find(jewel) else return false
+  @hoard.unpick(place)
+  @unpicked.push(jewel.maker)
+  true
 }
 
 // With none, it's left to chance.
@@ -348,7 +386,7 @@ fn Courtyard.trim(edit self, seat: Seat) {
 fn Courtyard.emerge(edit self, seat: Seat, edit rng: Rng) -> Larva {
   mother = copy @larvae[seat]
   daughter = Jeweler {
-    name: names.nth(larva_count + @hoard.necklace.size),
+    name: names.unused(@jewelers()),
     mother: mother.jeweler.name,
     partner: @clutches[seat].cross()?.partner,
     generation: mother.jeweler.generation + 1,
@@ -360,4 +398,9 @@ fn Courtyard.emerge(edit self, seat: Seat, edit rng: Rng) -> Larva {
   @clutches[seat] = Clutch(daughter.taste, edit rng)
   @larvae[seat] = Larva { jeweler: daughter, mouth: mother.mouth, heading: mother.heading }
   mother
+}
+
+// Everyone who has hatched here.
+fn Courtyard.jewelers(self) -> List<Jeweler> {
+  @larvae.map(larva => larva.jeweler) + @hoard.necklace.map(jewel => jewel.maker) + @unpicked
 }

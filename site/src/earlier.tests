@@ -1,4 +1,4 @@
-// Saves from before there was breeding.
+// Saves from before there was breeding, or unpicking.
 import json
 import test_tabs { BrowserTab, css, open_blank_tab }
 import ./census { Census }
@@ -31,6 +31,13 @@ test "a save in the earlier page's own words is read" {
   expect read.hoard.necklace.map(jewel => jewel.maker)
     == [Jeweler { name: "Ondine", taste: banded }]
   expect read.clutches.all(clutch => clutch.eggs[0] == banded)
+}
+
+test "a save from before unpicking is read whole, with its choices" {
+  var start = with_long_necklace(3)
+  start.choose_egg(1, 2)
+  saved = json.encode(start).replace(`,"unpicked":[]`, "")
+  expect not saved.contains("unpicked") and json.decode<Courtyard>(saved) == start
 }
 
 // Among its ten cases are Ondine's and her daughter Isolde's, whose daughter Fenna is in the basin.

@@ -1,7 +1,7 @@
 // Where every piece is. Only the functions here can move one from place to place.
 import json { Json }
 import random { Rng }
-import ./case { Case, Tile, is_trimmed, offcuts }
+import ./case { Case, Tile, girth, is_trimmed, offcuts }
 import ./census { Census, has_each_once, in_basin, in_cases, in_tiles, on_necklace }
 import ./current { Loose }
 import ./fitting { Fit, best_fit, is_unbeaten }
@@ -30,7 +30,7 @@ pub type Hoard {
   claim every method except [scatter] { has_same_pieces(old self, self) }
   // These are the only ways to change a case or the necklace.
   claim every method except [build, trim, string] { @cases == old @cases }
-  claim every method except [string, restring] { @necklace == old @necklace }
+  claim every method except [string, restring, unpick] { @necklace == old @necklace }
 
 pub Hoard is StandIn {
   fn stand_in(self) -> Census { Census { basin: @basin, cases: @cases, necklace: @necklace } }
@@ -214,4 +214,33 @@ pub fn Hoard.restring(edit self, from: Size, to: Size) {
 
   jewel = @necklace.remove(from)
   @necklace.insert(to, jewel)
+}
+
+// The case at `place` has gone, and the others have kept their order. The basin has gained just its
+// pieces, all afloat, and what was there already lies as it did.
+pub spec fn is_unpicked(before: Hoard, after: Hoard, place: Int) -> Bool {
+  count = before.basin.size
+  0 <= place < before.necklace.size
+    and after.necklace == before.necklace[..place] + before.necklace[place + 1..]
+    and after.basin.size == count + before.necklace[place].case.tiles.size
+    and identical(after.basin[..count], before.basin[..])
+    and every index, tile in before.necklace[place].case.tiles {
+      after.basin[count + index].piece == tile.piece and not after.basin[count + index].is_settled()
+    }
+}
+
+// Takes a case off the necklace, and drops its pieces into the basin.
+pub fn Hoard.unpick(edit self, place: Size) {
+  require place < @necklace.size
+
+  claim is_unpicked(old self, self, place)
+
+  case = @necklace.remove(place).case
+  @basin += case.tiles.map(tile => Loose.dropped(tile.piece, landing(tile, case)))
+}
+
+// A case falls open over the middle of the basin, so that its pieces don't hide each other.
+fn landing(tile: Tile, case: Case) -> Point {
+  along = F64(tile.along - case.tail()) - F64(case.length()) / 2.0
+  Point { x: along, y: F64(tile.around - girth / 2) } * 1.5
 }

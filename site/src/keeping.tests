@@ -6,6 +6,7 @@ import ./case { Case, Tile }
 import ./census { Census }
 import ./commissions { Commission, Commissions }
 import ./courtyard { Courtyard, Save, seconds_to_pupate }
+import ./current { Loose, ring_radius }
 import ./founders
 import ./hoard { Hoard, Jewel }
 import ./larva { Jeweler, Larva, Seat }
@@ -115,6 +116,42 @@ pub fn first_visit_pupating(flights: [(Seat, F64)]) -> Courtyard {
   }
 
   courtyard_of(Hoard(), larvae)
+}
+
+// So many pieces of each material, numbered on from `first_id`.
+fn pieces_of(amounts: [(Material, Size)], first_id: Size) -> List<Piece> {
+  materials = amounts.flat_map(((material, count)) => List.filled(count, material))
+  List.filled_by(materials.size, index => {
+    Piece { id: first_id + index, material: materials[index], width: 5, length: 6 }
+  })
+}
+
+// Five hatchlings with bare cases, these loose pieces, and a strung case for each list of pieces.
+pub fn with_pieces(loose: [(Material, Size)], strung: [List<(Material, Size)>]) -> Courtyard {
+  basin = pieces_of(loose, 0)
+    .map(piece => Loose { piece, position: Point.polar(ring_radius(piece), F64(piece.id)) })
+  var necklace = List<Jewel>(), count = basin.size
+  for place, amounts in strung {
+    pieces = pieces_of(amounts, count)
+    count += pieces.size
+    tiles = List.filled_by(pieces.size, index => {
+      Tile { piece: pieces[index], around: index % 8 * 5, along: 20 + index / 8 * 6 }
+    })
+
+    maker = Jeweler { name: names.nth(place), taste: banded }
+    necklace.push(Jewel { maker, case: case_of(tiles) })
+  }
+
+  hoard = Hoard.from_stand_in(Census { basin, cases: Hoard().cases, necklace })
+    else panic("a piece is lost or doubled")
+  courtyard_of(hoard, with_bare_cases(strung.size).larvae)
+}
+
+pub const two_hundred: List<(Material, Size)> = [(:gold, 20), (:lapis, 30), (:shell, 150)]
+
+// Ondine's case has 71 pieces, Mirel's has 60 and Saffi's has 50.
+pub fn with_three_cases() -> Courtyard {
+  with_pieces(two_hundred, [[(:gold, 30), (:lapis, 41)], [(:pearl, 60)], [(:glass, 50)]])
 }
 
 // A case of 80 pieces, of which the first `liked` are what the taste wants.
