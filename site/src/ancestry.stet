@@ -1,4 +1,4 @@
-// Tracing a larva's line through the cases that her foremothers left.
+// Tracing a larva's line through her foremothers.
 import ./hoard { Jewel }
 import ./larva { Jeweler }
 
@@ -7,20 +7,23 @@ fn is_mother_of(mother: Jeweler, daughter: Jeweler) -> Bool {
   daughter.mother == mother.name and mother.generation < daughter.generation
 }
 
-// Her own case, then her mother's, and so on back to the first of her line.
-pub fn line(hers: Jewel, necklace: [Jewel]) -> List<Jewel> {
-  claim result.first() == hers
+// She comes first, then her mother, and so on back to the first of her line. Those who have flown
+// are the makers of the strung cases, and of the `unpicked` ones.
+pub fn line(her: Jeweler, necklace: [Jewel], unpicked: [Jeweler]) -> List<Jeweler> {
+  claim result.first() == her
   claim every index in 1..result.size {
-    necklace.has(result[index]) and result[index - 1].maker.mother == result[index].maker.name
+    (unpicked.has(result[index]) or any jewel in necklace { jewel.maker == result[index] })
+      and result[index - 1].mother == result[index].name
   }
 
-  // It goes back as far as the necklace does.
-  claim every jewel in necklace { not is_mother_of(jewel.maker, result[result.size - 1].maker) }
+  // It goes back as far as they do.
+  claim every jewel in necklace { not is_mother_of(jewel.maker, result[result.size - 1]) }
+  claim every maker in unpicked { not is_mother_of(maker, result[result.size - 1]) }
 
-  var line: List<Jewel> = [hers]
+  flown = necklace.map(jewel => jewel.maker) + unpicked
+  var line: List<Jeweler> = [her]
   loop {
-    mother = necklace.first_where(jewel => is_mother_of(jewel.maker, line[line.size - 1].maker))
-      else return line
+    mother = flown.first_where(maker => is_mother_of(maker, line[line.size - 1])) else return line
     line.push(mother)
   }
 }

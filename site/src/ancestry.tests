@@ -3,15 +3,17 @@ import ./case { Case }
 import ./keeping { with_many_tastes }
 import ./samples { banded }
 
-test "a line is the same however the necklace is ordered" {
+test "a line is the same however the necklace is ordered, and whichever cases are unpicked" {
   in_order = with_many_tastes(50).hoard.necklace
   var necklace = copy in_order, rng = random.new(each(0..4))
   rng.shuffle(edit necklace)
-  place = each(0, 1, 44)
-  expect line(in_order[place], necklace) == in_order[..place + 1].reversed()
+  (place, strung) = (each(0, 1, 44), each(50, 30, 0))
+  unpicked = necklace[strung..].map(jewel => jewel.maker)
+  expect line(in_order[place].maker, necklace[..strung], unpicked)
+    == in_order[..place + 1].map(jewel => jewel.maker).reversed()
 }
 
 test "a line ends, even if a save makes her her own mother" {
-  odd = Jewel { maker: Jeweler { name: "Tess", mother: "Tess", taste: banded }, case: Case() }
-  expect line(odd, [odd]) == [odd]
+  odd = Jeweler { name: "Tess", mother: "Tess", taste: banded }
+  expect line(odd, [Jewel { maker: odd, case: Case() }], [odd]) == [odd]
 }

@@ -10,25 +10,30 @@ import ./folio { Folio }
 import ./likings { Likings }
 import ./orders { Wanted }
 
-// She may be in the basin or on the necklace, and may go from one to the other while it's open.
+// She may be in the basin, on the necklace or unpicked, and may move on while it's open.
 pub view Line(jeweler: Jeweler, on.close) {
   live seat = session.courtyard.larvae.find_where(larva => larva.jeweler == jeweler)
   live necklace = session.courtyard.hoard.necklace
+  live unpicked = session.courtyard.unpicked
   live hers = if @seat is some(seat) {
     Jewel { maker: jeweler, case: session.courtyard.hoard.cases[seat] }
   } else {
     @necklace.first_where(jewel => jewel.maker == jeweler)
   }
 
-  live line = if @hers is some(hers) { ancestry.line(hers, @necklace) } else { [] }
+  live is_known = @hers is not none or @unpicked.has(jeweler)
+  live line = if @is_known { ancestry.line(jeweler, @necklace, @unpicked) } else { [] }
 
   <Folio title="{jeweler.name}’s line" on.close={on.close()}>
     if @line.is_empty() { <p>"{jeweler.name} is no longer in this courtyard."</p> }
     <ol class="line">
-      for index, jewel in @line key index row_height 110 {
+      for index, maker in @line key index row_height 110 {
         <Generation
-          jewel={jewel}
-          mother={@line.get(index + 1)?.maker}
+          maker={maker}
+          jewel={
+            if index == 0 { @hers } else { @necklace.first_where(jewel => jewel.maker == maker) }
+          }
+          mother={@line.get(index + 1)}
           is_living={index == 0 and @seat is not none}
         />
       }
@@ -36,25 +41,32 @@ pub view Line(jeweler: Jeweler, on.close) {
   </Folio>
 }
 
-view Generation(jewel: Jewel, mother: Jeweler?, is_living: Bool) {
-  live taste = jewel.maker.taste
+// She has no `jewel` if her case was unpicked.
+view Generation(maker: Jeweler, jewel: Jewel?, mother: Jeweler?, is_living: Bool) {
+  live taste = maker.taste
 
   <li class="generation">
-    <svg viewBox="-70 -12 74 24" role="img" aria-label="{jewel.maker.name}’s case">
-      <Tube case={jewel.case}/>
-    </svg>
+    if jewel is some(hers) {
+      <svg viewBox="-70 -12 74 24" role="img" aria-label="{maker.name}’s case">
+        <Tube case={hers.case}/>
+      </svg>
+    } else {
+      <p class="unpicked">"Case unpicked"</p>
+    }
     <div>
-      <h3>{jewel.maker.name}</h3>
-      <small class="lineage">{words.lineage(jewel.maker)}</small>
+      <h3>{maker.name}</h3>
+      <small class="lineage">{words.lineage(maker)}</small>
       <Likings taste={@taste} marked={@taste.changes_from(mother?.taste else @taste)}/>
       if mother is some(known) {
         <p class="changes">{words.changes(known.taste, @taste)}</p>
       }
-      <small class="work">
-        if is_living { "In the basin · " }
-        {words.workmanship(jewel.maker, jewel.case)}
-        if jewel.is_sealed { " · "<Seal/>" Sealed" }
-      </small>
+      if jewel is some(hers) {
+        <small class="work">
+          if is_living { "In the basin · " }
+          {words.workmanship(maker, hers.case)}
+          if hers.is_sealed { " · "<Seal/>" Sealed" }
+        </small>
+      }
       if is_living { <Wanted taste={@taste}/> }
     </div>
   </li>

@@ -1,3 +1,4 @@
+import json
 import test_tabs { BrowserTab, becomes_true, css, role }
 import ../keeping { first_visit_pupating, with_many_tastes }
 import ../visits { cases_shown, open_saved }
@@ -37,6 +38,22 @@ test "a case's card leads to her line, and closing that goes back to the card" {
   expect line_shown(tab) == ["Saffi", "Mirel", "Ondine"]
   tab.press("escape")
   expect tab.is_visible(role(:dialog, "The showcase")) and tab.is_focused("Saffi’s line")
+}
+
+test "a line that's open stays whole when another tab unpicks its cases" {
+  var courtyard = with_many_tastes(3)
+  tab = open_saved(courtyard)
+  for button in ["Look closer", "Saffi’s line"] { tab.click(button) }
+  before = tab.texts(css(".generation :is(h3, .lineage, .likings, .changes)"))
+  for place in [2, 0] {
+    expect courtyard.unpick(copy courtyard.hoard.necklace[place])
+  }
+
+  tab.store(:local, "courtyard", json.encode(courtyard))
+  expect tab.texts(css(".generation :is(h3, .lineage, .likings, .changes)")) == before
+  expect tab.texts(css(".generation :is(.unpicked, .work)"))
+    == ["Case unpicked", "No pieces yet", "Case unpicked"]
+  expect tab.texts(css(".generation:has(.tube) h3")) == ["Mirel"]
 }
 
 test "a line of 500 can be read to its first, on a phone" {
