@@ -126,7 +126,7 @@ test "each way of changing the courtyard asks again, and changes nothing" {
     "tap" => tab.click(css(".basin"))
     "restring" => {
       tab.click("Look closer")
-      tab.press_in(css(".labels li:first-child button:not(.trace)"), "space")
+      tab.press_in(css(".labels li:first-child button:not(.trace, .unpick)"), "space")
       for key in ["right", "space"] { tab.press(key) }
     }
     "egg" => {

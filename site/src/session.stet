@@ -7,6 +7,7 @@ import ./clutch { Egg }
 import ./commissions { Attempt }
 import ./courtyard { Courtyard }
 import ./founders
+import ./hoard { Jewel }
 import ./larva { Jeweler, Larva, Seat }
 import ./old_save
 import ./piece { Material }
@@ -105,6 +106,22 @@ pub fn restring(from: Size, to: Size) {
   @courtyard.restring(from, to)
   note_change()
   save()
+}
+
+// Returns false if it's refused.
+pub fn unpick(jewel: Jewel) -> Bool {
+  // While the keeper was being asked, another tab may have saved without this one's hearing.
+  look_at_storage()
+  if not may_change() { return false }
+  if not @courtyard.unpick(jewel) {
+    toasts.show("{jewel.maker.name}’s case is no longer on the necklace.")
+    return false
+  }
+
+  note_change()
+  save()
+  toasts.show("{jewel.maker.name}’s case has been unpicked.")
+  true
 }
 
 pub fn choose_egg(seat: Seat, egg: Egg?) {

@@ -111,7 +111,7 @@ test "each other thing that the keeper does is saved before another tab can undo
   expect stored_courtyard(tab).hoard.basin[0].afloat > unstirred
 
   tab.click("Look closer")
-  tab.press_in(css(".labels li:first-child button:not(.trace)"), "space")
+  tab.press_in(css(".labels li:first-child button:not(.trace, .unpick)"), "space")
   tab.press("right")
   tab.press("space")
   expect stored_courtyard(tab).hoard.necklace.map(jewel => jewel.maker.name) == ["Mirel", "Ondine"]

@@ -15,5 +15,13 @@ pub live jewels = session.courtyard.hoard.necklace[@start..min(@start + places, 
 pub fn turn_to(index: Int) { @chosen = index }
 pub fn follow_newest() { @chosen = none }
 
+// If the chosen strand goes, the last one is chosen, so that a new one doesn't take its place
+// later.
+task keep_to_a_strand {
+  restart on @count
+
+  if @chosen is not none { @chosen = @shown }
+}
+
 // The places are counted along the strand that's on show.
 pub fn move(from: Size, to: Size) { session.restring(@start + from, @start + to) }

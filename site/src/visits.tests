@@ -35,6 +35,18 @@ pub fn cases_shown(tab: BrowserTab) -> Int {
   tab.texts(css(".necklace h2 small"))[0].cut(' ').0.to_int() else panic("it has no number")
 }
 
+// All the pieces, and then those in the basin, in cases and on the necklace.
+pub fn ledger(tab: BrowserTab) -> List<Int> {
+  tab.texts(css(".ledger b")).filter_map(text => text.replace(",", "").to_int())
+}
+
+// The names on the showcase's cards.
+pub fn cards(tab: BrowserTab) -> List<Text> { tab.texts(css(".label h3")) }
+
+pub fn unpick(tab: BrowserTab, maker: Str) {
+  for button in ["Unpick {maker}’s case", "Unpick it"] { tab.click(button) }
+}
+
 pub fn open_eggs(tab: BrowserTab, seat: Int) {
   tab.click(css("[role=tab]:nth-child({seat + 1})"))
   tab.click("Choose her daughter")

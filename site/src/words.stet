@@ -67,6 +67,10 @@ pub fn workmanship(jeweler: Jeweler, case: Case) -> Text {
   "{case.tiles.size.with_noun("piece", "pieces")}, {percent}% to her taste"
 }
 
+pub fn unpicking(case: Case) -> Text {
+  "Its {case.tiles.size.with_noun("piece goes", "pieces go")} back in the basin."
+}
+
 pub fn activity(activity: Activity, is_basin_empty: Bool) -> Text {
   match activity {
     :waiting if is_basin_empty => "Waiting for you to scatter something"

@@ -17,11 +17,14 @@ pub view Necklace() {
   fn close() {
     strands.follow_newest()
     @is_open = false
+
+    // The focus can't go back to "Look closer" if that's now disabled.
+    if strands.case_count == 0 { Window.focus("necklace-title") }
   }
 
   <section class="necklace panel velvet dark" aria-label="Your necklace">
     <header>
-      <h2>
+      <h2 id="necklace-title" tabindex="-1">
         "Your necklace "
         <small>
           {strands.case_count.with_noun("case", "cases")}

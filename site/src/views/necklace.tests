@@ -1,11 +1,7 @@
-import test_tabs { BrowserTab, becomes_true, css, wait }
-import ../visits { open_paused, stock }
+import test_tabs { becomes_true, css, wait }
+import ../visits { ledger, open_paused, stock }
 
 with test_tabs
-
-fn ledger(tab: BrowserTab) -> List<Int> {
-  tab.texts(css(".ledger b")).filter_map(text => text.replace(",", "").to_int())
-}
 
 test "the eldest flies off, her case is strung as she left it, and her daughter hatches" {
   set_time_limit(120s)

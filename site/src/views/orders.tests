@@ -48,7 +48,7 @@ test "a seal stays on its own case when that's moved, after a reload and in the 
   run_until(tab, 2)
   expect count_met(tab) == "1 met" and not tab.screen().contains("is needed")
   tab.click("Look closer")
-  tab.press_in(css(".labels li:first-child button:not(.trace)"), "space")
+  tab.press_in(css(".labels li:first-child button:not(.trace, .unpick)"), "space")
   for key in ["right", "space"] { tab.press(key) }
   tab.reload()
   tab.click("Look closer")

@@ -25,6 +25,8 @@ h2 { margin-right: auto; }
 .label h3 { margin: 0; font: 1.15rem var(--font-heading); }
 .label small { grid-column: 1 / -1; color: var(--faint-ink); }
 .trace { justify-self: start; margin-left: -0.5rem; }
+.unpick { justify-self: end; }
+.label .kept { grid-column: 2; text-align: end; }
 .label .score { display: flex; align-items: center; gap: 0.3rem; color: var(--gilt); }
 
 /* This keeps the zoom buttons clear of the cases. */

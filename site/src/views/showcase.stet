@@ -1,4 +1,4 @@
-// The necklace at full size, to look over, rearrange and save.
+// The necklace at full size, to look over, rearrange, unpick and save.
 import icons { Icon }
 import extra/sortable { Sortable }
 import extra/zoomable { Zoomable }
@@ -9,6 +9,7 @@ import ../art/tube { Tube }
 import ../hoard { Jewel }
 import ../larva { Jeweler }
 import ../picture
+import ../session
 import ../strands
 import ../words
 import ./line { Line }
@@ -16,6 +17,21 @@ import ./unsaved { UnsavedNotice }
 
 pub view Showcase(on.close) {
   var traced: Jeweler? = none
+
+  // This isn't the card's own action, since a card can go while its question is open.
+  action unpick(jewel: Jewel) {
+    skip if running
+
+    if not session.may_change() { return }
+    is_sure = await dialog.confirm(
+      "Unpick {jewel.maker.name}’s case?",
+      detail: words.unpicking(jewel.case),
+      accept: "Unpick it",
+      is_destructive: true,
+    )
+
+    if is_sure and session.unpick(jewel) and strands.case_count == 0 { await on.close() }
+  }
 
   <dialog.Dialog class="showcase velvet dark" aria-label="The showcase" on.close={on.close()}>
     <header>
@@ -35,6 +51,7 @@ pub view Showcase(on.close) {
     <p class="hint">"Drag these cards to change the order of the cases."</p>
     <Sortable
       class="labels"
+      tabindex="-1"
       items={strands.jewels}
       id={jewel => jewel.maker.name}
       name={jewel => jewel.maker.name}
@@ -42,7 +59,9 @@ pub view Showcase(on.close) {
       flow={:across}
       on.move={strands.move(value.from.index, value.to.index)}
     >
-      view row(jewel) { <Label jewel={jewel} on.trace={@traced = jewel.maker}/> }
+      view row(jewel) {
+        <Label jewel={jewel} on.trace={@traced = jewel.maker} on.unpick={unpick(jewel)}/>
+      }
     </Sortable>
   </dialog.Dialog>
   if @traced is some(jeweler) { <Line jeweler={jeweler} on.close={@traced = none}/> }
@@ -70,7 +89,7 @@ view StrandPicker() {
   </div>
 }
 
-view Label(jewel: Jewel, on.trace) {
+view Label(jewel: Jewel, on.trace, on.unpick) {
   <div class="label">
     <h3>{jewel.maker.name}</h3>
     <svg viewBox="-63 -10 64 20" aria-hidden="true"><Tube case={jewel.case}/></svg>
@@ -82,5 +101,16 @@ view Label(jewel: Jewel, on.trace) {
     <button class="ghost small trace" aria-label="{jewel.maker.name}’s line" on.click={on.trace()}>
       <Icon name={icons.history}/>"Her line"
     </button>
+    if jewel.is_sealed {
+      <small class="kept">"It can’t be unpicked."</small>
+    } else {
+      <button
+        class="ghost small unpick"
+        aria-label="Unpick {jewel.maker.name}’s case"
+        on.click={on.unpick()}
+      >
+        <Icon name={icons.scissors}/>"Unpick"
+      </button>
+    }
   </div>
 }

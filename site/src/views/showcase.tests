@@ -48,7 +48,7 @@ test "moving a case on the second strand leaves the first alone, and outlasts a 
   set_time_limit(120s)
   (tab, necklace) = open_showcase()
   var names = necklace.map(jewel => jewel.maker.name)
-  tab.press_in(css(".labels li:first-child button:not(.trace)"), "space")
+  tab.press_in(css(".labels li:first-child button:not(.trace, .unpick)"), "space")
   tab.press("right")
   tab.press("space")
   names.swap(13, 14)

@@ -1,0 +1,171 @@
+// Unpicking from a case's card.
+import test_tabs { BrowserTab, becomes_true, css, wait }
+import ../keeping {
+  two_hundred, with_finished_cases, with_many_tastes, with_pieces, with_three_cases,
+  with_three_pupae,
+}
+import ../names
+import ../piece { Material }
+import ../samples { asked }
+import ../visits { cards, cases_shown, ledger, open_saved, stock, stored_courtyard, unpick }
+
+with test_tabs
+
+test "a no changes nothing, and a yes puts the pieces in the basin and is saved at once" {
+  set_time_limit(120s)
+  tab = open_saved(with_three_cases())
+  tab.click("Look closer")
+  for way in ["Cancel", "escape", "enter"] {
+    tab.click("Unpick Ondine’s case")
+    expect tab.is_visible("Unpick Ondine’s case?")
+      and tab.is_visible("Its 71 pieces go back in the basin.")
+    if way == "Cancel" { tab.click(way) } else { tab.press(way) }
+    expect cards(tab) == ["Ondine", "Mirel", "Saffi"] and ledger(tab) == [381, 200, 0, 181]
+    expect stored_courtyard(tab).hoard.necklace == with_three_cases().hoard.necklace
+  }
+
+  unpick(tab, "Ondine")
+  expect tab.is_visible("Ondine’s case has been unpicked.")
+  expect stored_courtyard(tab).hoard.basin.size == 271
+  for _ in 0..2 {
+    expect cards(tab) == ["Mirel", "Saffi"] and ledger(tab) == [381, 271, 0, 110]
+    expect stock(tab)[Int(Material.gold)] == 50 and stock(tab)[Int(Material.lapis)] == 71
+    expect tab.count(css(".loose use")) == 271
+    tab.reload()
+    tab.click("Look closer")
+  }
+}
+
+fn open_fourteen() -> BrowserTab {
+  tab = open_saved(with_pieces(two_hundred, List.filled(14, [(Material.coral, 1)])))
+  tab.click("Look closer")
+  tab
+}
+
+test "the later cases move up a place, across strands too" {
+  tab = open_fourteen()
+  tab.click("Earlier strand")
+  tab.click("Unpick Saffi’s case")
+  expect tab.is_visible("Its 1 piece goes back in the basin.")
+  tab.click("Unpick it")
+  expect cards(tab) == List.filled_by(14, names.nth).filter(name => name != "Saffi")
+  expect tab.is_visible("13 cases") and tab.count(css(".strands")) == 0
+}
+
+test "if the strand on show is gone, the last one is shown" {
+  tab = open_fourteen()
+  expect cards(tab) == ["Sabra"]
+  unpick(tab, "Sabra")
+  expect cards(tab) == List.filled_by(13, names.nth) and tab.count(css(".large .pendant")) == 13
+}
+
+test "the showcase stays on that strand when the next case begins a new one" {
+  tab = open_saved(with_three_pupae(14))
+  tab.set_frame_rate(10)
+  for button in ["Resume", "Look closer"] { tab.click(button) }
+  unpick(tab, "Sabra")
+  expect cases_shown(tab) == 13 and becomes_true(2s, () => cases_shown(tab) == 14)
+  expect tab.is_visible("Strand 1 of 2")
+}
+
+test "the question stays about its own case while others are strung" {
+  tab = open_saved(with_three_pupae(2))
+  tab.set_frame_rate(10)
+  for button in ["Resume", "Look closer", "Unpick Mirel’s case"] { tab.click(button) }
+  expect becomes_true(5s, () => cases_shown(tab) == 5)
+  tab.click("Unpick it")
+  expect cards(tab) == ["Ondine", "Saffi", "Juno", "Tansy"]
+}
+
+// Presses this key until the control has the focus.
+fn go_to(tab: BrowserTab, control: Str, key: Str = "tab") {
+  for _ in 0..30 {
+    if not tab.is_focused(control) { tab.press(key) }
+  }
+
+  expect tab.is_focused(control)
+}
+
+test "every case can be unpicked by keyboard, and the keeper can go on to scatter" {
+  set_time_limit(120s)
+  makers = ["Ondine", "Mirel"][..each(1, 2)]
+  tab = open_saved(with_pieces(two_hundred, makers.map(_ => [(Material.coral, 60)])))
+  go_to(tab, "Look closer")
+  tab.press("enter")
+  for maker in makers {
+    for control in ["Unpick {maker}’s case", "Unpick it"] {
+      go_to(tab, control)
+      tab.press("enter")
+    }
+
+    expect tab.is_focused(css(if maker == makers.last() { ".necklace h2" } else { ".labels" }))
+  }
+
+  expect tab.is_visible("0 cases") and tab.count(css(".pendant, dialog[open]")) == 0
+  expect tab.is_visible("When a larva flies off, her empty case is strung here.")
+  go_to(tab, "Scatter a handful", key: "shift+tab")
+  tab.press("enter")
+  expect stock(tab).sum() == 220 + makers.size * 60
+}
+
+test "a case can be unpicked by touch, on a phone" {
+  set_time_limit(120s)
+  tab = open_saved(with_three_cases())
+  tab.resize(340, 700)
+
+  // A second tap that came at once, in the same place, would be ignored as a double press.
+  for button in ["Look closer", "Unpick Saffi’s case"] {
+    tab.tap(button)
+    wait(1s)
+  }
+
+  yes = tab.bounding_box("Unpick it")
+  expect yes.x >= 0.0 and yes.x + yes.width <= 340.0
+  tab.tap("Unpick it")
+  expect cards(tab) == ["Ondine", "Mirel"] and not tab.overflows_horizontally(css(".showcase"))
+}
+
+test "its maker stays in her descendants' lines, and isn't offered as a partner" {
+  set_time_limit(120s)
+  start = with_many_tastes(2)
+  tab = open_saved(start)
+  rows = css(".generation :is(h3, .lineage, .likings, .changes)")
+  tab.click("Her line")
+  before = tab.texts(rows)
+  tab.press("escape")
+  tab.click("Look closer")
+  unpick(tab, "Mirel")
+  tab.click("Close")
+  for _ in 0..2 {
+    tab.click("Her line")
+    expect tab.texts(css(".generation h3")) == ["Saffi", "Mirel", "Ondine"]
+    expect tab.texts(rows) == before and tab.count(css(".changes")) == 2
+    expect tab.texts(css(".generation :is(.unpicked, .work)"))
+      == ["In the basin · No pieces yet", "Case unpicked", "No pieces yet"]
+    tab.press("escape")
+    for button in ["Choose her daughter", "Cross her with a partner"] { tab.click(button) }
+    expect tab.texts(css(".partner")) == ["Juno", "Tansy", "Isolde", "Wren", "Ondine"]
+    tab.reload()
+  }
+}
+
+test "hatchlings in an empty basin build with the pieces within a minute" {
+  set_time_limit(120s)
+  tab = open_saved(with_pieces([], [[(:grit, 60)]]))
+  tab.set_frame_rate(10)
+  tab.click("Look closer")
+  unpick(tab, "Ondine")
+  expect ledger(tab) == [60, 60, 0, 0]
+  tab.click("Resume")
+  expect becomes_true(60s, () => ledger(tab)[2] >= 5)
+}
+
+test "a sealed case's card says that it can't be unpicked" {
+  tab = open_saved(with_finished_cases([(asked, 80, 0.5), (asked, 71, 0.5)]))
+  tab.set_frame_rate(10)
+  tab.click("Resume")
+  wait(1s)
+  for button in ["Pause", "Look closer"] { tab.click(button) }
+  expect tab.texts(css(".label :is(h3, .kept, .unpick)"))
+    == ["Ondine", "It can’t be unpicked.", "Mirel", "Unpick"]
+}
