@@ -119,6 +119,7 @@ test "each way of changing the courtyard asks again, and changes nothing" {
     "Stir",
     "tap",
     "restring",
+    "unpick",
     "egg",
     "cross",
     "start over",
@@ -128,6 +129,10 @@ test "each way of changing the courtyard asks again, and changes nothing" {
       tab.click("Look closer")
       tab.press_in(css(".labels li:first-child button:not(.trace, .unpick)"), "space")
       for key in ["right", "space"] { tab.press(key) }
+    }
+    "unpick" => {
+      for button in ["Look closer", "Unpick Mirel’s case"] { tab.click(button) }
+      expect not tab.is_visible("Unpick Mirel’s case?")
     }
     "egg" => {
       open_eggs(tab, 4)
@@ -154,6 +159,19 @@ test "each way of changing the courtyard asks again, and changes nothing" {
   kept = stored_courtyard(tab).hoard
   expect kept.scattered == 0
     and kept.necklace.map(jewel => jewel.maker.name) == ["Ondine", "Mirel", "Saffi"]
+}
+
+test "a yes unpicks nothing, if another tab has saved since it was asked for" {
+  set_time_limit(120s)
+  tab = open_with_three_unsaved_cases()
+  for button in ["Pause", "Look closer", "Unpick Mirel’s case"] { tab.click(button) }
+  is_heard = each(true, false)
+  tab.store(:local, "courtyard", json.encode(with_bare_cases(2)), is_heard: is_heard)
+  tab.set_storage_full(false)
+  if is_heard { tab.click("Decide later") }
+  tab.click("Unpick it")
+  expect sides(tab) == ["This tab 3 cases", "The other tab 2 cases"]
+  expect stored_courtyard(tab) == with_bare_cases(2)
 }
 
 test "a tap on the water doesn't answer the question that it brings up under the finger" {

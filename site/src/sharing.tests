@@ -2,8 +2,8 @@
 import json
 import random
 import test_tabs { BrowserTab, css, wait }
-import ./keeping { with_bare_cases }
-import ./visits { open_paused, open_saved, stored_courtyard }
+import ./keeping { with_bare_cases, with_pieces, with_three_cases }
+import ./visits { cards, ledger, open_paused, open_saved, stored_courtyard, unpick }
 
 with test_tabs
 
@@ -118,4 +118,71 @@ test "each other thing that the keeper does is saved before another tab can undo
 
   for button in ["Close", "About", "Start over", "Empty the basin"] { tab.click(button) }
   expect stored_courtyard(tab).hoard.necklace.is_empty()
+}
+
+fn open_asking_about_mirel() -> BrowserTab {
+  tab = open_saved(with_three_cases())
+  wait(4s)
+  for button in ["Look closer", "Unpick Mirel’s case"] { tab.click(button) }
+  tab
+}
+
+test "a yes is about that very case, though another tab has moved or unpicked it" {
+  set_time_limit(120s)
+  first = open_asking_about_mirel()
+  second = open_paused()
+  second.click("Look closer")
+  is_moved = each(true, false)
+  if is_moved {
+    second.press_in(css(".labels li:nth-child(2) button:not(.trace, .unpick)"), "space")
+    for key in ["right", "space"] { second.press(key) }
+    expect cards(first) == ["Ondine", "Saffi", "Mirel"]
+  } else {
+    unpick(second, "Mirel")
+  }
+
+  first.click("Unpick it")
+  expect first.is_visible("Mirel’s case has been unpicked.") == is_moved
+  expect first.is_visible("Mirel’s case is no longer on the necklace.") != is_moved
+  for tab in [first, second] {
+    expect cards(tab) == ["Ondine", "Saffi"] and ledger(tab) == [381, 260, 0, 121]
+  }
+
+  expect stored_courtyard(first).unpicked.map(maker => maker.name) == ["Mirel"]
+}
+
+test "the same goes for a tab that didn't hear of the other's save" {
+  set_time_limit(120s)
+  tab = open_asking_about_mirel()
+  var theirs = with_three_cases()
+  if each(true, false) {
+    theirs.restring(1, 2)
+  } else {
+    expect theirs.unpick(copy theirs.hoard.necklace[1])
+  }
+
+  theirs.restring(0, 1)
+  tab.store(:local, "courtyard", json.encode(theirs), is_heard: false)
+  tab.click("Unpick it")
+  expect cards(tab) == ["Saffi", "Ondine"] and ledger(tab) == [381, 260, 0, 121]
+  expect stored_courtyard(tab).hoard.basin.size == 260
+}
+
+test "a yes doesn't unpick another Mirel's case, after another tab has started over" {
+  tab = open_asking_about_mirel()
+  theirs = with_pieces([], [[(:grit, 40)], [(:grit, 60)]])
+  tab.store(:local, "courtyard", json.encode(theirs), is_heard: each(true, false))
+  tab.click("Unpick it")
+  expect cards(tab) == ["Ondine", "Mirel"] and stored_courtyard(tab) == theirs
+}
+
+test "the question outlasts its card's move to another strand" {
+  var courtyard = with_bare_cases(15)
+  tab = open_saved(courtyard)
+  for button in ["Look closer", "Unpick Sabra’s case"] { tab.click(button) }
+  expect courtyard.unpick(copy courtyard.hoard.necklace[0])
+  tab.store(:local, "courtyard", json.encode(courtyard))
+  expect cards(tab) == ["Liora"]
+  tab.click("Unpick it")
+  expect stored_courtyard(tab).unpicked.map(maker => maker.name) == ["Ondine", "Sabra"]
 }
