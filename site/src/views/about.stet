@@ -72,6 +72,12 @@ view Explanation() {
     "When an adult flies off, her case joins your necklace and her daughter hatches."
   </p>
   <p>
+    <b>"Unpick a case. "</b>
+    "If one spoils the strand, press “Look closer”, and then “Unpick” on its card. Its pieces go "
+    "back in the basin, and its maker can no longer be a partner. There’s no undo, and a sealed "
+    "case can’t be unpicked."
+  </p>
+  <p>
     <b>"Choose her daughter. "</b>
     "A taste is four likings: ground, accent, pattern and size. Each larva carries four eggs. The "
     "first has her taste, and the others each differ in one liking. Choose one any time before she "

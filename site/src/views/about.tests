@@ -20,12 +20,18 @@ test "starting over asks first, and then lasts" {
   expect stock(tab)[4] < 100
 }
 
-test "About explains breeding and commissions, and a phone opens it at the top" {
+test "About explains breeding, commissions and unpicking, and a phone opens it at the top" {
   set_time_limit(120s)
   tab = open_paused()
   tab.resize(360, 640)
   tab.click("About")
-  for words in ["four eggs", "Or cross her", "Her line", "at least 90% to her taste"] {
+  for words in [
+    "four eggs",
+    "Or cross her",
+    "Her line",
+    "at least 90% to her taste",
+    "Unpick a case",
+  ] {
     expect tab.has_text(role(:dialog), words)
   }
 
