@@ -3,6 +3,7 @@ import widgets/dialog
 import widgets/toasts
 import ./art/stones
 import ./courtyard { Courtyard }
+import ./hoard { Hoard }
 import ./old_save
 import ./session
 import ./views/about { About }
@@ -14,10 +15,22 @@ import ./views/orders { Orders }
 import ./views/salvage { SalvageWarning }
 import ./views/unsaved { UnsavedNotice }
 import ./views/workbench { Workbench }
+import ./words
 
 // Once the page is open, only a yes to this one question starts the courtyard afresh.
 claim before session.start_over() { dialog.confirm("Start over?") returned true }
 claim never uses Courtyard.new except [session.start_over, session.opening_courtyard]
+
+// A case is unpicked only after a yes to the question that has its maker's name and its number of
+// pieces, and it's that case that the courtyard is given.
+claim before Courtyard.unpick(_, jewel) {
+  dialog.confirm(
+    "Unpick {jewel.maker.name}’s case?",
+    detail: words.unpicking(jewel.case),
+  ) returned true
+}
+
+claim never uses Hoard.unpick except [Courtyard.unpick]
 
 // Erasing the old save has a question of its own.
 claim before session.erase_old_save() { dialog.confirm("Erase the old save?") returned true }

@@ -173,6 +173,10 @@ pub fn Courtyard.unpick(edit self, jewel: Jewel) -> Bool {
     identical(self, old self)
   }
 
+  // The keeper loses no other case, and no commission that she has met.
+  claim every other in old @hoard.necklace { other == jewel or @hoard.necklace.has(other) }
+  claim @commissions_met() == old @commissions_met()
+
   if jewel.is_sealed { return false }
   place = @hoard.necklace.find(jewel) else return false
   @hoard.unpick(place)

@@ -14,6 +14,8 @@ pub data Loose { piece: Piece, position: Point, spin: F64 = 0.0, afloat: F64 = 0
 pub Loose is Json
 
 pub fn Loose.dropped(piece: Piece, position: Point) -> Loose {
+  claim result.piece == piece and not result.is_settled()
+
   var loose = Loose { piece, position: position.within(floor_radius), spin: quirk(piece) * 360.0 }
   loose.lift()
   loose
