@@ -9,6 +9,7 @@ and builds a case to the taste that she inherited. When she flies off, it joins 
   favorites is running low. Without it she makes do, so what you scatter decides what she builds.
 - **Breed.** "Choose her daughter" shows her eggs, and lets you cross her, to fill the commissions.
 - **Keep.** "Look closer" lets you zoom in on the necklace, reorder it and save it as an SVG file.
+- **Unpick.** "Unpick", on a case's card there, takes it apart and puts its pieces back in the basin.
 
 It's written in Stet, whose pages are experimental, and it has only been tried in Chromium.
 
@@ -26,7 +27,13 @@ It's written in Stet, whose pages are experimental, and it has only been tried i
   at random ones. They end up on the same ring either way.
 - A save whose newest pieces have been cut out by hand may pass as sound.
 - A tab that still runs the page from before breeding can read a newer save. If it then saves, the
-  eggs and commissions are drawn afresh, and the choices, partners and seals are lost.
+  eggs and commissions are drawn afresh, and the choices, partners and seals are lost. Any page from
+  before unpicking also loses the makers of unpicked cases, so lines stop short of them, and it may
+  give a daughter a name that's in use. The cases stay unpicked, and no piece is lost.
+- Unpicking doesn't make room in a save, since a loose piece takes more than a strung one.
+- Unpicking many cases at once crowds the basin until the larvae use the pieces. Ten hardly slow the
+  page. Thirty bring it down to about 50 frames a second, or 20 while the water is stirred, and two
+  hundred to under 10.
 - Staggered neighbors on a case may be drawn lapping by a hair.
 
 ## Breeding and commissions
@@ -72,8 +79,10 @@ and then one turn for each larva, and turns.stet says what a turn may do.
 | Trimming removes the oldest end first. | An older piece is never further from the tail than a newer one. She takes off just those that stick out behind her body, which are the oldest, and just those land in the basin. The rest stay as they were, and her rim is never set back. | How long her body is, when she decides to trim, and where the pieces land. |
 | She adds the best fit. | Of the pieces that she tried and can still reach, none scores better by her own taste in any gap that was found in her rim, either way round. If one fits when she has finished measuring, she adds one. | Finding the gaps, choosing up to three pieces to try, where in a gap a piece is held, and the score itself. |
 | She walks further for the size that she likes, but color matters more. | For any one gap: of two pieces that fit it in the right color, she rates the one nearer her size as worth a longer walk. One that fits in the right color is worth crossing the basin for, and scores better than one that fits in the wrong color, whatever their sizes. She finds a piece to walk to whenever any has settled. | How she weighs one gap against another. That with 100 of each favorite, large-piece cases have pieces at least 40% bigger in area (about 75% in lapis and gold), and are at least 90% to her taste. That the walking costs a well-stocked basin at most a quarter of its cases (about a sixth). |
-| Each larva builds her own case. | A worn case changes only in its own larva's turn. Scattering, stirring and restringing touch no larva and no worn case. | Setting up the half-built cases of a first visit. |
-| Empty cases become your necklace. | When she has finished pupating, her case goes on the end, whole and under her name. Restringing moves one case to the place that's given, and keeps the others in order. No strung case is lost or altered. | When she starts to pupate, and which places a drag means. |
+| Each larva builds her own case. | A worn case changes only in its own larva's turn. Scattering, stirring, restringing and unpicking touch no larva and no worn case. | Setting up the half-built cases of a first visit. |
+| Empty cases become your necklace. | When she has finished pupating, her case goes on the end, whole and under her name. Restringing moves one case to the place that's given, and keeps the others in order. No strung case is altered, and none is lost unless you unpick it. | When she starts to pupate, and which places a drag means. |
+| A case is unpicked only after a yes. | The question that got the yes had that case's maker's name and its number of pieces. The case is then unpicked just if it's still on the necklace and has no seal. Otherwise nothing changes. | That the question is about the card that was pressed, and that another tab's case with the same name and number isn't taken for it. |
+| Unpicking alters nothing else. | That one case goes, and the others stay as they were, in order. The basin gains just its pieces, all afloat, and the rest lie as they did. No larva, worn case, choice or commission changes, and nor does the count of those met. Its maker is remembered. | Where the pieces land, which strand is then shown, and what the page says. |
 | The current sorts by weight. | A heavier piece's ring is nearer the middle, and a settled piece doesn't drift. | That pieces settle on their rings, and stay in the basin. |
 | There are five larvae, with inherited tastes. | There are always five. Each is replaced only by her own daughter, who has exactly the taste last chosen for her, or with no choice that of one of the four eggs. Unless she's from a cross, it differs from her mother's in at most one liking. She hatches with no choice made. | That tastes do change over the generations, and that the four eggs are about equally likely. |
 | Each larva has four eggs. | The first has her taste, each of the others differs in exactly one liking, and no two are alike. They never change. Her choice changes only when you make one for her. | That any such change can turn up. |
@@ -81,7 +90,7 @@ and then one turn for each larva, and turns.stet says what a turn may do.
 | Breeding moves no piece. | Choosing and crossing change no piece, larva, commission or other larva's choice. Judging a case and replacing a commission move no piece, and no living larva's taste ever changes. | |
 | Three commissions are open. | There are always three, no two alike. One closes only by being met. A new one is exactly two likings from some living larva's taste, and is no living larva's. | That drawing a new one, or a clutch of eggs, comes to an end. It tries at random until one will do. |
 | Each commission met has one sealed case. | A case is sealed as it's strung, just if an open commission has its maker's taste and nine in ten of its pieces are to that taste. A commission closes just when exactly one case is sealed for it, even if several fly at once. No seal is added or removed later. | Which material a taste wants at each spot, and what the page says of a case that fell short. The count on the page is the number of seals. |
-| Her line goes back to its first. | It starts with her. Each of the rest is on the necklace, and has the name of the mother of the one before. It stops only when no earlier generation's case has that name. | That no two larvae have the same name, and what's shown of each. |
+| Her line goes back to its first. | It starts with her. Each of the rest made a strung or an unpicked case, and has the name of the mother of the one before. It stops only when no such maker of an earlier generation has that name. | That no two larvae have the same name, and what's shown of each. |
 
 Those proofs are about one courtyard. The page replaces it whole in two ways:
 
@@ -91,8 +100,8 @@ Those proofs are about one courtyard. The page replaces it whole in two ways:
 - **Reading a save,** its own or another tab's. The check of a save's pieces is proved to pass just
   when there are five worn cases and each piece is in one place, and to change nothing. It counts
   the pieces from the save itself, so it can't tell if the newest ones have been cut out. A save from
-  before breeding is proved to be accepted with its pieces and larvae unchanged. A save's seals and
-  chosen crosses are taken on trust. Writing and reading the text are only tested.
+  before breeding is proved to be accepted with its pieces and larvae unchanged. A save's seals,
+  chosen crosses and unpicked makers are taken on trust. Writing and reading the text are only tested.
 
 It's proved that the page looks for another tab's save before it stores anything, and that it
 carries out "Erase the old save" only after a yes to that question. What it does about another tab's
@@ -106,7 +115,7 @@ The proofs say nothing about a call that panics.
 
 ## What the brief left open
 
-- Scattering stops at 500 loose pieces. Trimmed pieces always fall back in, even beyond that.
+- Scattering stops at 500 loose pieces. Trimmed and unpicked pieces always fall in, even beyond that.
 - Each finger drops a pinch as it lands, but there's only one pour. It falls under the latest finger
   that's on the water, until the last one lifts.
 - A daughter hatches as her mother leaves. Nobody starves: with nothing to use, a larva waits.
@@ -124,12 +133,12 @@ The proofs say nothing about a call that panics.
   the other, and drops the moments that it hadn't saved.
 - A tab that has cases which it failed to save doesn't follow. It pauses and asks which courtyard to
   keep, with each side's current number of cases. Until there's an answer it saves nothing, and
-  resuming, scattering, stirring, restringing, choosing or starting over only asks again. If there's
-  no room for "Keep this one", the question says so and stays open. Either answer leaves the tab
-  paused.
+  resuming, scattering, stirring, restringing, unpicking, choosing or starting over only asks again.
+  If there's no room for "Keep this one", the question says so and stays open. Either answer leaves
+  the tab paused.
 - Chromium's 5 MiB has room for about 700 ordinary cases, going by their size. 500 large ones are
   tested. If a save doesn't fit, the page says so, goes on, and keeps the last save that did. It
-  tries again while it's in sight, and as you leave. Only starting over makes a necklace smaller.
+  tries again while it's in sight, and as you leave. Only starting over makes much room.
 - "Start over", under About, replaces the whole courtyard.
 - If the save can't be read, the page warns and starts a new basin. The latest such text is kept
   until you erase it, even if you start over. The warning and About both offer to download or erase
