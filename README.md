@@ -68,8 +68,13 @@ It's written in Stet, whose pages are experimental, and it has only been tried i
 
 ## The rules that it keeps
 
-The page moves time on by calling `Courtyard.advance`. That's proved to be one drift of the current
-and then one turn for each larva, and turns.stet says what a turn may do.
+Each moment is proved to be one drift of the current, and then one turn for each larva. The table
+says what's proved of those turns, and of what you can do. Three things are only tested throughout:
+
+- That a larva gets on with her work. The proofs limit what she may do, but would let her sit idle.
+- That a control does what you asked, to the larva or case that you meant. On purpose, none changes
+  the courtyard while the tab is waiting to hear which one to keep.
+- That the page shows the courtyard as it is.
 
 | Rule | Proved | Only tested |
 |-|-|-|
@@ -78,11 +83,11 @@ and then one turn for each larva, and turns.stet says what a turn may do.
 | Every piece is in the basin, in a case or on the necklace. | Each piece is in exactly one of those places, and keeps its material and size. Only scattering adds pieces: as many as were asked for and have room, of that material. | That the totals on the page are right. |
 | Trimming removes the oldest end first. | An older piece is never further from the tail than a newer one. She takes off just those that stick out behind her body, which are the oldest, and just those land in the basin. The rest stay as they were, and her rim is never set back. | How long her body is, when she decides to trim, and where the pieces land. |
 | She adds the best fit. | Of the pieces that she tried and can still reach, none scores better by her own taste in any gap that was found in her rim, either way round. If one fits when she has finished measuring, she adds one. | Finding the gaps, choosing up to three pieces to try, where in a gap a piece is held, and the score itself. |
-| She walks further for the size that she likes, but color matters more. | For any one gap: of two pieces that fit it in the right color, she rates the one nearer her size as worth a longer walk. One that fits in the right color is worth crossing the basin for, and scores better than one that fits in the wrong color, whatever their sizes. She finds a piece to walk to whenever any has settled. | How she weighs one gap against another. That with 100 of each favorite, large-piece cases have pieces at least 40% bigger in area (about 75% in lapis and gold), and are at least 90% to her taste. That the walking costs a well-stocked basin at most a quarter of its cases (about a sixth). |
+| She walks further for the size that she likes, but color matters more. | How she rates pieces that fit one gap. The right color beats the wrong one whatever their sizes, by more than a walk across the basin. Of two in the right color, the one nearer her size is worth a longer walk. | That she walks where those ratings say, and makes do rather than wait. How she weighs one gap against another. That with 100 of each favorite, large-piece cases average pieces at least 40% bigger in area (about 75% in lapis and gold), and at least 90% to her taste. That the walking costs a well-stocked basin at most a quarter of its cases (about a sixth). |
 | Each larva builds her own case. | A worn case changes only in its own larva's turn. Scattering, stirring, restringing and unpicking touch no larva and no worn case. | Setting up the half-built cases of a first visit. |
 | Empty cases become your necklace. | When she has finished pupating, her case goes on the end, whole and under her name. Restringing moves one case to the place that's given, and keeps the others in order. No strung case is altered, and none is lost unless you unpick it. | When she starts to pupate, and which places a drag means. |
-| A case is unpicked only after a yes. | The question that got the yes had that case's maker's name and its number of pieces. The case is then unpicked just if it's still on the necklace and has no seal. Otherwise nothing changes. | That the question is about the card that was pressed, and that another tab's case with the same name and number isn't taken for it. |
-| Unpicking alters nothing else. | That one case goes, and the others stay as they were, in order. The basin gains just its pieces, all afloat, and the rest lie as they did. No larva, worn case, choice or commission changes, and nor does the count of those met. Its maker is remembered. | Where the pieces land, which strand is then shown, and what the page says. |
+| A case is unpicked only after a yes. | The question that got the yes had that case's maker's name and its number of pieces. A case that's sealed, or no longer on the necklace, is refused, and nothing changes. | That a yes is then carried out. That the question is about the card that was pressed, and that another tab's case with the same name and number isn't taken for it. |
+| Unpicking alters nothing else. | Only that case goes, and the others stay as they were, in order. The basin gains just its pieces, all afloat, and the rest lie as they did. No larva, worn case, choice or commission changes, and nor does the count of those met. Its maker is remembered. | Where the pieces land, which strand is then shown, and what the page says. |
 | The current sorts by weight. | A heavier piece's ring is nearer the middle, and a settled piece doesn't drift. | That pieces settle on their rings, and stay in the basin. |
 | There are five larvae, with inherited tastes. | There are always five. Each is replaced only by her own daughter, who has exactly the taste last chosen for her, or with no choice that of one of the four eggs. Unless she's from a cross, it differs from her mother's in at most one liking. She hatches with no choice made. | That tastes do change over the generations, and that the four eggs are about equally likely. |
 | Each larva has four eggs. | The first has her taste, each of the others differs in exactly one liking, and no two are alike. They never change. Her choice changes only when you make one for her. | That any such change can turn up. |
@@ -92,26 +97,29 @@ and then one turn for each larva, and turns.stet says what a turn may do.
 | Each commission met has one sealed case. | A case is sealed as it's strung, just if an open commission has its maker's taste and nine in ten of its pieces are to that taste. A commission closes just when exactly one case is sealed for it, even if several fly at once. No seal is added or removed later. | Which material a taste wants at each spot, and what the page says of a case that fell short. The count on the page is the number of seals. |
 | Her line goes back to its first. | It starts with her. Each of the rest made a strung or an unpicked case, and has the name of the mother of the one before. It stops only when no such maker of an earlier generation has that name. | That no two larvae have the same name, and what's shown of each. |
 
-Those proofs are about one courtyard. The page replaces it whole in two ways:
+Those proofs are about the courtyard in one tab, and don't cover replacing it whole. That happens in
+two ways:
 
-- **Starting over** is proved to happen only after a yes to "Start over?". The one other way to a
-  new courtyard is the page's opening, if there's no save that it can read. That this isn't used
-  again once the page is open is checked on every call.
-- **Reading a save,** its own or another tab's. The check of a save's pieces is proved to pass just
-  when there are five worn cases and each piece is in one place, and to change nothing. It counts
-  the pieces from the save itself, so it can't tell if the newest ones have been cut out. A save from
-  before breeding is proved to be accepted with its pieces and larvae unchanged. A save's seals,
-  chosen crosses and unpicked makers are taken on trust. Writing and reading the text are only tested.
+- **Starting over** is proved to happen only after a yes to "Start over?". The page also makes a new
+  courtyard as it opens, if there's no save that it can read. That it never does so later is checked
+  on every call.
+- **Reading a save,** its own or another tab's. It's proved that a save's pieces are accepted,
+  unchanged, just when there are five worn cases and each piece is in one place. That can't tell if
+  the newest ones have been cut out. A sound save from before breeding is proved to be accepted with
+  its pieces and larvae unchanged. A save's seals, chosen crosses and unpicked makers are taken on
+  trust. Writing and reading the text are only tested.
 
-It's proved that the page looks for another tab's save before it stores anything, and that it
-carries out "Erase the old save" only after a yes to that question. What it does about another tab's
-save is only tested, and that includes keeping unsaved cases until you give them up. So are the rest
-of storage, the controls and the drawings. The page tests try two tabs, one that missed the other's
-saves, storage that's full, and in Chromium a necklace of 500 cases and the browser's real limit.
+**It isn't proved that what you do stays saved.** The page is proved to look for another tab's save
+before it stores anything, but it can miss one that was made a moment before. So a running window
+can undo what you've just done in another, such as an unpick (see REVIEWS.md). "Erase the old save"
+is proved to happen only after a yes to that question. The rest of saving is only tested, and that
+includes keeping unsaved cases until you give them up. The tests try two tabs, one that missed the
+other's saves, storage that's full, and in Chromium 500 cases and the browser's real limit.
+
 Four things are checked as the page runs: that a new or saved courtyard has five larvae, that a
 saved case's pieces are in order and apart, that saved eggs and commissions are well formed, and
-that restringing is given places on the necklace.
-The proofs say nothing about a call that panics.
+that restringing is given places on the necklace. The proofs say nothing about a step that stops
+with an error.
 
 ## What the brief left open
 
