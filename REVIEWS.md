@@ -47,3 +47,50 @@ and with her favorites stocked, all 2,800 cases were at least 90% to her taste. 
 - **A sealed case can't be unpicked.** That's README.md's open question, and it still needs an answer.
 - **Toasts can hide the question's buttons.** On a phone held sideways (700 by 330), three quick
   unpicks leave toasts over both "Cancel" and "Unpick it" for a few seconds.
+
+## 2027-01-08, at 96951cb
+
+**Tried,** on the built page in Chromium, where the review above didn't look: restringing by mouse,
+keys and touch, and while cases arrive; choosing an egg as she flies; searching 424 partners; stray
+taps on the questions; saves written by four earlier builds, odd saves and blocked storage; a name
+that's in use twice; 650 cases on a slowed processor; high contrast and narrow screens. I also ran the
+page for three hours of play on a fast clock, starved and stocked, at 10 and at 240 frames a second.
+No piece was lost or overlapped, no larva stuck, and memory grew only slowly. No proved rule broke.
+
+### Bugs
+
+**1. Tapping the water twice can answer "Which courtyard do you want to keep?", and lose cases.**
+- Input: a phone, 390 by 664. Three cases are strung while storage is full. Room is made, and another
+  tab saves with none. In the first tab, press "Decide later". Then tap the middle of the water, and
+  a third of a second later tap the water 85 pixels to the right, as anyone does to scatter.
+- Right: the question is open, and the three cases are still there. Until there's an answer,
+  scattering "only asks again", and unsaved cases are kept "until you give them up".
+- Seen: the first tap brought up the question, and the second pressed "Take the other". The necklace
+  went from 3 cases to 0 for good, before the question could be read. With three quick taps at random
+  spots on the water, 7 of 20 tries lost the cases, and 3 more pressed "Keep this one". A mouse does
+  it too, in a window 800 wide. A double tap on one spot is safe.
+
+**2. When two larvae share a name, the page moves, crosses and traces the wrong one.**
+- Input: on a first visit, let Ondine fly, and unpick her case. Load the page from before unpicking
+  (fa1d772) at the same address, as after a rollback, until the next larva flies. There are now two
+  Isoldes, Ondine's daughter and Saffi's. Go back to this page, and play on.
+- Right: README.md's limit allows the repeated name, but each control should still act on the one
+  that was picked, and a line should show her own foremothers.
+- Seen, with no warning:
+  - Picking the partner Isolde who likes amethyst on glass, in large pieces, offered the other's
+    likings: glass on lapis, in small pieces.
+  - With both strung, dragging the card of Ondine's daughter to the front moved the case of Saffi's
+    daughter there, and that was saved.
+  - Alba, who is Ondine's granddaughter, had the line Alba, Isolde, Saffi. It said that three of her
+    likings had changed from her mother's, though she came from an egg.
+  - "Unpick" did take the right case.
+
+### For the owner to decide
+
+- **The news of a met commission can be pushed out.** Only three toasts show. When five flew in one
+  moment and the first earned a seal, the page said only that the last three had flown. The count and
+  the seal were right.
+- **In high contrast, the red dot and the growth bar show only on the chosen larva's name tag.** So
+  nothing says that one of the other four is short of a favorite.
+- **At 320 pixels wide, the right edge is cut off** the basin's wall, the dishes and the third
+  commission. At 360 they fit.
