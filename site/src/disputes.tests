@@ -8,9 +8,9 @@ import ./visits { cases_shown, choose_egg, open_eggs, open_paused, open_saved, s
 with test_tabs
 
 // What the question says of each side. It's empty if nothing is being asked.
-fn sides(tab: BrowserTab) -> List<Text> { tab.texts(css(".dispute dl > div")) }
+pub fn sides(tab: BrowserTab) -> List<Text> { tab.texts(css(".dispute dl > div")) }
 
-fn open_with_three_unsaved_cases() -> BrowserTab {
+pub fn open_with_three_unsaved_cases() -> BrowserTab {
   tab = open_saved(with_three_pupae(0))
   tab.set_frame_rate(10)
   tab.set_storage_full(true)
