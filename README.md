@@ -144,6 +144,8 @@ with an error.
   resuming, scattering, stirring, restringing, unpicking, choosing or starting over only asks again.
   If there's no room for "Keep this one", the question says so and stays open. Either answer leaves
   the tab paused.
+- Each time that question appears, its two answers are disabled until it has been in sight for a
+  whole second with no finger or mouse button down. "Decide later" and Escape work at once.
 - Chromium's 5 MiB has room for about 700 ordinary cases, going by their size. 500 large ones are
   tested. If a save doesn't fit, the page says so, goes on, and keeps the last save that did. It
   tries again while it's in sight, and as you leave. Only starting over makes much room.

@@ -10,6 +10,12 @@ with test_tabs
 // What the question says of each side. It's empty if nothing is being asked.
 pub fn sides(tab: BrowserTab) -> List<Text> { tab.texts(css(".dispute dl > div")) }
 
+// The answers wait for a second with no press.
+pub fn answer_with(tab: BrowserTab, answer: Str) {
+  wait(1500ms)
+  tab.click(answer)
+}
+
 pub fn open_with_three_unsaved_cases() -> BrowserTab {
   tab = open_saved(with_three_pupae(0))
   tab.set_frame_rate(10)
@@ -37,7 +43,7 @@ test "a tab keeps the cases that it couldn't save, and asks which courtyard to k
 
   (answer, kept) = each(("Keep this one", 3), ("Take the other", 0))
   expect first.count(css(".unsaved")) == 1
-  first.click(answer)
+  answer_with(first, answer)
   expect not first.has_text(css("body"), "couldn't be saved")
   expect cases_shown(first) == kept and cases_shown(second) == kept
   expect sides(first).is_empty() and sides(second).is_empty()
@@ -154,7 +160,7 @@ test "each way of changing the courtyard asks again, and changes nothing" {
   }
 
   expect sides(tab) == ["This tab 3 cases", "The other tab 0 cases"]
-  tab.click("Keep this one")
+  answer_with(tab, "Keep this one")
   expect stored_courtyard(tab).clutches.all(clutch => clutch.choice is none)
   kept = stored_courtyard(tab).hoard
   expect kept.scattered == 0
@@ -191,7 +197,7 @@ test "if there's still no room to keep this one, it says so and can be tried aga
   no_room = "There’s still no room to save this one."
   expect not first.has_text(css(".dispute"), no_room)
   first.set_storage_full(true)
-  first.click("Keep this one")
+  answer_with(first, "Keep this one")
   expect first.has_text(css(".dispute"), no_room) and cases_shown(first) == 3
 
   first.set_storage_full(false)

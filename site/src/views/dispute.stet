@@ -1,6 +1,8 @@
 // Asks which courtyard to keep, when another tab has saved and this one has cases that it couldn't.
+import browser
 import widgets/dialog
 import ../courtyard { Courtyard }
+import ../presses
 import ../session
 
 pub view Dispute() {
@@ -21,15 +23,50 @@ pub view Dispute() {
             "There’s still no room to save this one. Its cases stay here while this tab is open."
           </p>
         }
-        <div class="row">
-          // It can appear at any moment, so a stray key mustn't answer it.
-          <button autofocus on.click={session.close_question()}>"Decide later"</button>
-          <button class="end" on.click={session.take_the_other()}>"Take the other"</button>
-          <button class="primary" on.click={session.keep_this_one()}>"Keep this one"</button>
-        </div>
+        <Answers/>
       </div>
     </dialog.AlertDialog>
   }
+}
+
+// The question can appear at any moment, so neither a stray key nor a press that was meant for the
+// water may answer it. The answers wait until it has been in sight for a second with nothing down.
+view Answers() {
+  var is_ready = false
+  var is_in_sight = Window.is_visible()
+
+  // A finger that the browser has taken for scrolling is no longer a pointer, but it's still down.
+  var is_touched = false
+
+  fn note_touch(event: TouchEvent) { @is_touched = not event.touches.is_empty() }
+
+  task listen {
+    document.on_visibilitychange(_ => @is_in_sight = Window.is_visible())
+    window.on_touchmove(event => note_touch(event), passive: true)
+    window.on_touchend(event => note_touch(event))
+    window.on_touchcancel(event => note_touch(event))
+  }
+
+  task wait_for_calm {
+    run while @is_in_sight and not presses.is_any_down and not @is_touched
+    restart on presses.count
+
+    // A busy page may draw the question late, or hear of a press late. A frame comes after both.
+    _ = await Window.next_frame()
+    await sleep(1s)
+    _ = await Window.next_frame()
+    @is_ready = true
+  }
+
+  <div class="row">
+    <button autofocus on.click={session.close_question()}>"Decide later"</button>
+    <button class="end" disabled={not @is_ready} on.click={session.take_the_other()}>
+      "Take the other"
+    </button>
+    <button class="primary" disabled={not @is_ready} on.click={session.keep_this_one()}>
+      "Keep this one"
+    </button>
+  </div>
 }
 
 view Side(name: Str, courtyard: Courtyard) {

@@ -79,7 +79,8 @@ test "a finger that was on the water before the question holds it off, and then 
   save_in_another_tab(tab)
   wait(3s)
   expect tab.is_disabled("Take the other") and tab.is_disabled("Keep this one")
-  tab.finger_move("Take the other", 20.0, 10.0)
+  (answer, box) = (middle(tab.bounding_box("Take the other")), tab.bounding_box(css(".dispute")))
+  tab.finger_move(css(".dispute"), answer.x - box.x, answer.y - box.y)
   tab.finger_up()
   expect sides(tab) == undecided
 
