@@ -1,11 +1,14 @@
 // Visits in which a window saves before it has heard of another's save.
 import json
-import test_tabs { BrowserTab, css, open_blank_tab, wait }
+import random
+import test_tabs { BrowserTab, css, in_row, open_blank_tab, wait }
 import ./courtyard { Courtyard }
-import ./keeping { with_three_cases }
-import ./visits { cards, ledger, stored_courtyard, unpick }
+import ./keeping { with_bare_cases, with_pieces, with_three_cases }
+import ./visits { cards, cases_shown, choose_egg, ledger, stored_courtyard, unpick }
 
 with test_tabs
+
+const lost = "Your last change here was lost, because another window saved over it."
 
 // A browser gives each window its own copy of storage, and passes on their writes a little later.
 // Here each window has a browser to itself, so that the test can choose when.
@@ -96,8 +99,112 @@ test "of two unpicks in the same moment one stands, and the other window says so
   expect says_it_lost_a_change(tab) and not says_it_lost_a_change(windows.tabs[winner])
   tab.click("Close")
   wait(1m)
-  expect tab.is_visible("Your last change here was lost, because another window saved over it.")
-  tab.click("Dismiss")
-  wait(1s)
+  expect tab.is_visible(lost)
+  dismiss_the_notice(tab)
   expect not says_it_lost_a_change(tab)
+}
+
+test "every kind of change outlasts such a save, and the window that was running follows it" {
+  set_time_limit(240s)
+  var windows = open_windows(2, with_pieces([(:gold, 1)], [[], [], []]))
+  [first, second] = copy windows.tabs else panic("there are two")
+  second.click("Close")
+  for change in ["move", "egg", "cross", "chance", "scatter", "tap", "stir", "start over"] {
+    resume(first)
+    windows.settle()
+    before = stored_courtyard(second)
+    make(second, change)
+    changed = stored_courtyard(second)
+    expect changed != before
+    windows.send(1)
+    wait(3500ms)
+    windows.send(0)
+    expect json.decode<Courtyard>(windows.latest) != changed
+
+    windows.settle()
+    expect is_paused(first) and json.decode<Courtyard>(windows.latest) == changed
+    expect windows.tabs.all(tab => not says_it_lost_a_change(tab))
+    expect ledger(first) == ledger(second)
+  }
+}
+
+fn make(tab: BrowserTab, change: Str) {
+  match change {
+    "move" => {
+      tab.click("Look closer")
+      tab.press_in(css(".labels li:first-child button:not(.trace, .unpick)"), "space")
+      for key in ["right", "space"] { tab.press(key) }
+      tab.click("Close")
+    }
+    "egg" | "cross" | "chance" => {
+      tab.click("Choose her daughter")
+      if change == "egg" { choose_egg(tab, 2) }
+      if change == "chance" { tab.click("Leave it to chance") }
+      if change == "cross" {
+        for button in ["Cross her with a partner", "Cross with Ondine"] { tab.click(button) }
+        for button in ["Ondine’s size: large", "Choose this cross"] { tab.click(button) }
+      }
+
+      tab.press("escape")
+    }
+    "scatter" => tab.click("Scatter a handful")
+    "tap" => tab.click(css(".basin"))
+    "stir" => tab.click("Stir")
+    else => for button in ["About", "Start over", "Empty the basin"] { tab.click(button) }
+  }
+
+  // Starting over sets it running.
+  if not is_paused(tab) { tab.click("Pause") }
+}
+
+type Step = unpicks | runs | saves | hears
+
+test "however saves cross, each unpick stands or its window says so, and running undoes none" {
+  set_time_limit(300s)
+  count = each(2, 3)
+  var rng = random.new(count), windows = open_windows(count, with_bare_cases(39))
+  var tried = Set<Text>(), losses = 0
+  for round in 0..12 {
+    // In every other round, the keeper unpicks in just one window.
+    only: Size? = if round % 2 == 0 { rng.below(count) } else { none }
+    var unpicked = List.filled(count, List<Text>())
+    for _ in 0..12 {
+      window = rng.below(count)
+      tab = windows.tabs[window]
+      match Step.all[rng.below(Step.all.size)] {
+        :unpicks => if only is none or only == window {
+          maker = cards(tab).first_where(name => not tried.has(name)) else continue
+          tried.add(maker)
+          unpick(tab, maker)
+          unpicked[window].push(maker)
+        }
+        :runs => {
+          if is_paused(tab) { resume(tab) }
+          wait(3s)
+        }
+        :saves => windows.send(window)
+        :hears => windows.hear(window)
+      }
+    }
+
+    windows.settle()
+    strung = json.decode<Courtyard>(windows.latest).hoard.necklace.map(jewel => jewel.maker.name)
+    for window, tab in windows.tabs {
+      is_undone = unpicked[window].any(name => strung.has(name))
+      expect cases_shown(tab) == strung.size and cards(tab).all(name => strung.has(name))
+      if is_undone { expect only is none and says_it_lost_a_change(tab) }
+
+      // With three, a change that was lost can come back by way of the third window.
+      if count == 2 or only is not none { expect says_it_lost_a_change(tab) == is_undone }
+      losses += Int(is_undone)
+      while says_it_lost_a_change(tab) { dismiss_the_notice(tab) }
+    }
+  }
+
+  expect tried.size >= 10 and losses > 0
+}
+
+fn dismiss_the_notice(tab: BrowserTab) {
+  tab.click(in_row(lost, "Dismiss"))
+  wait(1s)
 }
