@@ -22,6 +22,12 @@ It's written in Stet, whose pages are experimental, and it has only been tried i
 - Saving stops at about 700 cases, with a notice. That's some ten hours of tending, or under three
   if hurried. Cases of small pieces take more room, and those of large ones less.
 - A browser that's killed may lose its last minute of saves.
+- A change is only safe from another window's save while a window that has it is open. Close it in
+  the same instant, and the change may be lost with no warning. If it's frozen in that instant, it
+  restores the change when it wakes, and any cases that the other strung by just running are lost.
+- An earlier page's save doesn't say which changes it has. It's always followed, and a window in
+  which you've made a change says that it may have been lost.
+- Each visit in which you change something adds about 20 characters to the save, for good.
 - A case moves only along its own strand.
 - The keyboard doesn't aim. A pointer drops five pieces at a chosen spot, and the buttons drop twenty
   at random ones. They end up on the same ring either way.
@@ -65,6 +71,20 @@ It's written in Stet, whose pages are experimental, and it has only been tried i
   in her descendants' lines, with "Case unpicked", and no later larva is given her name.
 - It alters no other strung case, no living larva, no worn case and no commission.
 - It's saved at once, and counts as changing the courtyard, as restringing does.
+
+## Two windows
+
+A browser has no lock on storage, so a window can save before it has heard of another's save. Each
+save therefore records which of your changes it has. A change is scattering, stirring, restringing,
+unpicking, choosing, crossing, starting over or "Keep this one". Pausing and resuming aren't.
+
+- A change outlasts a save by a window that was only running. It's saved again, and that window
+  pauses and follows. Whatever its larvae did meanwhile is dropped.
+- If each window has a change that the other lacks, the later save wins. The other window follows,
+  and says that your last change there was lost, until you dismiss that. So does a window that has
+  no room to save its change again, or whose change is undone by another's "Keep this one".
+- Cases that a window failed to save come first: it asks which courtyard to keep.
+- Undoing a change yourself, in a window that already shows it, isn't reported.
 
 ## The rules that it keeps
 
@@ -110,8 +130,7 @@ two ways:
   trust. Writing and reading the text are only tested.
 
 **It isn't proved that what you do stays saved.** The page is proved to look for another tab's save
-before it stores anything, but it can miss one that was made a moment before. So a running window
-can undo what you've just done in another, such as an unpick (see REVIEWS.md). "Erase the old save"
+before it stores anything, but it can miss one that was made a moment before. "Erase the old save"
 is proved to happen only after a yes to that question. The rest of saving is only tested, and that
 includes keeping unsaved cases until you give them up. The tests try two tabs, one that missed the
 other's saves, storage that's full, and in Chromium 500 cases and the browser's real limit.

@@ -1,10 +1,11 @@
 // Visits in which a window saves before it has heard of another's save.
 import json
 import random
-import test_tabs { BrowserTab, css, in_row, open_blank_tab, wait }
+import test_tabs { BrowserTab, css, open_blank_tab, wait }
 import ./courtyard { Courtyard }
-import ./keeping { with_bare_cases, with_pieces, with_three_cases }
-import ./visits { cards, cases_shown, choose_egg, ledger, stored_courtyard, unpick }
+import ./disputes { answer_with, sides }
+import ./keeping { with_bare_cases, with_pieces, with_three_cases, with_three_pupae }
+import ./visits { cards, cases_shown, choose_egg, ledger, open_saved, stored_courtyard, unpick }
 
 with test_tabs
 
@@ -48,9 +49,13 @@ fn Windows.hear(edit self, window: Size) {
 
 // Five seconds pass, in which they hear each other.
 fn Windows.settle(edit self) {
-  for _ in 0..10 {
-    for window in 0..@tabs.size { @hear(window) }
-    wait(500ms)
+  for _ in 0..5 {
+    for window in 0..@tabs.size {
+      @hear(window)
+      @send(window)
+    }
+
+    wait(1s)
   }
 }
 
@@ -59,7 +64,10 @@ fn resume(tab: BrowserTab) {
 }
 
 fn is_paused(tab: BrowserTab) -> Bool { tab.count(css(".basin.paused")) == 1 }
-fn says_it_lost_a_change(tab: BrowserTab) -> Bool { tab.screen().contains("Your last change here") }
+
+fn says_it_lost_a_change(tab: BrowserTab) -> Bool {
+  tab.has_text(css("body"), "Your last change here")
+}
 
 test "an unpick outlasts the regular save of a window that was only running" {
   set_time_limit(120s)
@@ -105,21 +113,22 @@ test "of two unpicks in the same moment one stands, and the other window says so
 }
 
 test "every kind of change outlasts such a save, and the window that was running follows it" {
-  set_time_limit(240s)
+  set_time_limit(300s)
   var windows = open_windows(2, with_pieces([(:gold, 1)], [[], [], []]))
   [first, second] = copy windows.tabs else panic("there are two")
-  second.click("Close")
+  for tab in windows.tabs { tab.click("Close") }
+
+  // Each has run for a moment, before it was paused.
+  windows.settle()
   for change in ["move", "egg", "cross", "chance", "scatter", "tap", "stir", "start over"] {
-    resume(first)
-    windows.settle()
+    first.click("Resume")
     before = stored_courtyard(second)
     make(second, change)
+    wait(3500ms)
     changed = stored_courtyard(second)
     expect changed != before
-    windows.send(1)
-    wait(3500ms)
-    windows.send(0)
-    expect json.decode<Courtyard>(windows.latest) != changed
+    for window in [1, 0] { windows.send(window) }
+    expect not is_paused(first) and json.decode<Courtyard>(windows.latest) != changed
 
     windows.settle()
     expect is_paused(first) and json.decode<Courtyard>(windows.latest) == changed
@@ -205,6 +214,52 @@ test "however saves cross, each unpick stands or its window says so, and running
 }
 
 fn dismiss_the_notice(tab: BrowserTab) {
-  tab.click(in_row(lost, "Dismiss"))
+  tab.click(css("[data-kind=warning]:not(:has(~ [data-kind=warning])) button"))
   wait(1s)
+}
+
+test "a window with no room to save its change again follows, and says that the change was lost" {
+  set_time_limit(120s)
+  var windows = open_windows(2, with_bare_cases(2))
+  [first, second] = copy windows.tabs else panic("there are two")
+  resume(first)
+  unpick(second, "Mirel")
+  wait(3500ms)
+  for window in [1, 0] { windows.send(window) }
+  second.set_storage_full(true)
+  windows.settle()
+  expect cards(second) == ["Ondine", "Mirel"] and second.is_visible(lost) and not is_paused(first)
+}
+
+test "unsaved cases get their question, and keeping them tells a window whose change that undoes" {
+  set_time_limit(180s)
+  var windows = open_windows(2, with_three_pupae(2))
+  [first, second] = copy windows.tabs else panic("there are two")
+  first.set_storage_full(true)
+  is_changed_first = each(true, false)
+  if is_changed_first { unpick(first, "Ondine") } else { unpick(second, "Mirel") }
+  first.set_frame_rate(10)
+  for tab in windows.tabs { resume(tab) }
+  second.set_frame_rate(1)
+  wait(4s)
+  first.set_storage_full(false)
+  windows.send(1)
+  windows.hear(0)
+  expect sides(first)[0] == if is_changed_first { "This tab 4 cases" } else { "This tab 5 cases" }
+
+  answer_with(first, if is_changed_first { "Take the other" } else { "Keep this one" })
+  windows.settle()
+  for tab in windows.tabs { expect cards(tab)[..2] == ["Ondine", "Mirel"] }
+  expect is_paused(first) and is_paused(second) != is_changed_first
+  expect not says_it_lost_a_change(first) and second.is_visible(lost) != is_changed_first
+}
+
+test "a save by an earlier page is followed, with a warning if there was a change to lose" {
+  set_time_limit(120s)
+  tab = open_saved(with_bare_cases(1))
+  tab.store(:local, "courtyard", json.encode(with_bare_cases(2)))
+  expect cases_shown(tab) == 2 and not says_it_lost_a_change(tab)
+  tab.click("Scatter a handful")
+  tab.store(:local, "courtyard", json.encode(with_bare_cases(3)))
+  expect cases_shown(tab) == 3 and tab.is_visible(lost.replace("was", "may have been"))
 }

@@ -7,6 +7,7 @@ import ./clutch { Egg }
 import ./commissions { Attempt }
 import ./courtyard { Courtyard }
 import ./founders
+import ./history { History, Snapshot, is_undone }
 import ./hoard { Jewel }
 import ./larva { Jeweler, Larva, Seat }
 import ./old_save
@@ -20,11 +21,14 @@ const longest_frame = 0.1
 
 pub const hurried_pace = 4
 
+// What another tab has saved.
+pub data Rival { courtyard: Courtyard, history: History }
+
 var rng = random.new(Random.below(1 << 30))
 
 pub const save_key = "courtyard"
 
-live saved = storage.slot<Courtyard?>(save_key, none, shows_notice: false)
+live saved = storage.slot<Snapshot?>(save_key, none, shows_notice: false)
 
 // This listens in place of the slot, which stops hearing other tabs once a save has failed.
 live other_tabs = storage.watch(save_key, on.outside_change: look_at_storage())
@@ -37,6 +41,12 @@ pub var is_standing_in = @saved.is_unreadable
 
 var has_opened = false
 pub var courtyard = opening_courtyard()
+var history = @saved.value?.history_from(@last_seen else "") else History {}
+
+// What histories call this tab, and how many changes the keeper has made in it.
+var tab_id = Random.below(1 << 48).hex(12)
+var changes_made: Size = 0
+
 var has_unsaved_changes = false
 var has_unsaved_cases = false
 pub var is_tended_elsewhere = false
@@ -47,7 +57,11 @@ pub var is_unsaved = false
 
 // Another tab's latest save, if following it would lose cases that this tab failed to save. Until
 // the keeper chooses between the two, this tab changes nothing and saves nothing.
-pub var rival: Courtyard? = none
+pub var rival: Rival? = none
+
+// Another tab's latest save, if that tab was only running and hadn't heard of a change that this
+// one has. This tab is about to save over it.
+var outdated: Rival? = none
 
 // The question of which to keep. `had_no_room` is open too, after "Keep this one" has failed.
 pub type Question = closed | open | had_no_room
@@ -70,7 +84,7 @@ pub live stock = Material.all.map(
 // The claims in app.stet let this make a new courtyard unasked, but can't say when it's called.
 fn opening_courtyard() -> Courtyard {
   if @has_opened { panic("the page is already open") }
-  @saved.value else first_courtyard()
+  @saved.value?.courtyard else first_courtyard()
 }
 
 fn first_courtyard() -> Courtyard {
@@ -90,21 +104,21 @@ pub fn may_change() -> Bool {
 pub fn scatter(material: Material, position: Point, count: Size) -> Bool {
   if not may_change() { return false }
   @courtyard.scatter(material, position, count, edit @rng)
-  note_change()
+  note_keepers_change()
   true
 }
 
 pub fn stir() {
   if not may_change() { return }
   @courtyard.stir()
-  note_change()
+  note_keepers_change()
   save()
 }
 
 pub fn restring(from: Size, to: Size) {
   if not may_change() { return }
   @courtyard.restring(from, to)
-  note_change()
+  note_keepers_change()
   save()
 }
 
@@ -118,7 +132,7 @@ pub fn unpick(jewel: Jewel) -> Bool {
     return false
   }
 
-  note_change()
+  note_keepers_change()
   save()
   toasts.show("{jewel.maker.name}’s case has been unpicked.")
   true
@@ -127,7 +141,7 @@ pub fn unpick(jewel: Jewel) -> Bool {
 pub fn choose_egg(seat: Seat, egg: Egg?) {
   if not may_change() { return }
   @courtyard.choose_egg(seat, egg)
-  note_change()
+  note_keepers_change()
   save()
 }
 
@@ -139,7 +153,7 @@ pub fn cross(seat: Seat, partner: Jeweler, taken: [Liking]) -> Bool {
     return false
   }
 
-  note_change()
+  note_keepers_change()
   save()
   true
 }
@@ -149,7 +163,7 @@ pub fn start_over() {
   @courtyard = first_courtyard()
   @has_unsaved_cases = false
   @is_paused = false
-  note_change()
+  note_keepers_change()
   save()
 }
 
@@ -217,6 +231,16 @@ task keep_time {
   }
 }
 
+fn note_keepers_change() {
+  add_to_history()
+  note_change()
+}
+
+fn add_to_history() {
+  @changes_made += 1
+  @history.latest[@tab_id] = @changes_made
+}
+
 // Only one tab tends the basin at a time. This one takes over by saving at once.
 fn note_change() {
   @has_unsaved_changes = true
@@ -231,20 +255,48 @@ fn look_at_storage() {
   stored = Storage.get(:local, save_key)
   if stored == @last_seen { return }
   @last_seen = stored
-  decoded = json.try_decode<Courtyard?>(stored else "null")
+  text = stored else "null"
+  decoded = json.try_decode<Snapshot?>(text)
   old_save.note_in_place(decoded is none)
-  some(some(theirs)) = decoded else return
+  some(some(snapshot)) = decoded else return
+  theirs = Rival { courtyard: snapshot.courtyard, history: snapshot.history_from(text) }
+  if @history.is_ahead_of(theirs.history) and not has_cases_to_lose() {
+    @outdated = theirs
+    @has_unsaved_changes = true
+  } else {
+    give_way_to(theirs)
+  }
+}
+
+fn give_way_to(take theirs: Rival) {
+  @outdated = none
   @is_paused = true
-  if @has_unsaved_cases and @saved.has_failed {
+  if has_cases_to_lose() {
     if @rival is none { @question = :open }
     @rival = theirs
   } else {
+    report_any_loss(theirs.history)
     follow(theirs)
   }
 }
 
-fn follow(take theirs: Courtyard) {
-  @courtyard = theirs
+fn has_cases_to_lose() -> Bool { @has_unsaved_cases and @saved.has_failed }
+
+fn report_any_loss(theirs: History) {
+  if not is_undone(@tab_id, @history, theirs) { return }
+
+  // An earlier page's save doesn't say which changes it has.
+  fate = if theirs.origin == @history.origin { "was lost" } else { "may have been lost" }
+  toasts.show(
+    "Your last change here {fate}, because another window saved over it.",
+    kind: :warning,
+    duration: 0s,
+  )
+}
+
+fn follow(take theirs: Rival) {
+  @courtyard = take theirs.courtyard
+  @history = take theirs.history
   @is_tended_elsewhere = true
   note_saved()
 }
@@ -258,6 +310,9 @@ pub fn take_the_other() {
 
 pub fn keep_this_one() {
   look_at_storage()
+
+  // Otherwise the other tab could take this for a save that was made by just running.
+  add_to_history()
   write()
   if @saved.has_failed { @question = :had_no_room }
 }
@@ -267,12 +322,15 @@ pub fn save() {
   // A tab that was frozen, or in the back/forward cache, hasn't heard what was saved meanwhile.
   look_at_storage()
   if @has_unsaved_changes and @rival is none { write() }
+
+  // If there was no room to replace it, it's the only courtyard that a reload would find.
+  if @outdated.take() is some(theirs) { give_way_to(theirs) }
 }
 
 // If storage is full, the changes stay marked as unsaved, since there may be room the next time.
 fn write() {
   old_save.drop_earlier()
-  @saved.set(@courtyard)
+  @saved.set(snapshot())
   @is_unsaved = @saved.has_failed
   if not @saved.has_failed {
     // The slot skips a value that it saved before, even if unreadable text has since replaced it.
@@ -281,9 +339,11 @@ fn write() {
     @last_seen = stored
     note_saved()
   } else if old_save.is_kept {
-    old_save.note_failure(json.encode(@courtyard).size)
+    old_save.note_failure(json.encode(snapshot()).size)
   }
 }
+
+fn snapshot() -> Snapshot { Snapshot { courtyard: @courtyard, history: @history } }
 
 // The courtyard on show is now the one that's stored.
 fn note_saved() {
@@ -291,6 +351,7 @@ fn note_saved() {
   @has_unsaved_cases = false
   @is_unsaved = false
   @rival = none
+  @outdated = none
   @question = :closed
   old_save.note_saved()
 }
@@ -312,6 +373,12 @@ task open {
     note_change()
     save()
   }
+}
+
+task replace_outdated_save {
+  run while @outdated is not none
+
+  save()
 }
 
 task save_often {

@@ -16,7 +16,7 @@ pub view Dispute() {
         </p>
         <dl class="stats">
           <Side name="This tab" courtyard={session.courtyard}/>
-          <Side name="The other tab" courtyard={rival}/>
+          <Side name="The other tab" courtyard={rival.courtyard}/>
         </dl>
         if session.question == :had_no_room {
           <p class="alert danger" role="alert">
