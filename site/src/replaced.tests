@@ -41,3 +41,58 @@ test "starting over erases the copy, and keeps an unreadable save" {
   expect tab.downloads().map(file => file.text()) == ["\{}"]
   expect stored_courtyard(tab).hoard.necklace.is_empty()
 }
+
+// Whether the handful was saved, whether the page says that it wasn't, and what's kept of an
+// unreadable save.
+fn scatter_in(tab: BrowserTab) -> (Bool, Bool, Text?) {
+  before = tab.stored(:local, "courtyard")
+  tab.click("Scatter a handful")
+  (
+    tab.stored(:local, "courtyard") != before,
+    tab.count(css(".unsaved")) > 0,
+    tab.stored(:local, "courtyard.unread"),
+  )
+}
+
+test "whatever else is stored, a save fares as it would with no copy, which goes only for room" {
+  set_time_limit(300s)
+  tab = open_saved(with_bare_cases(0))
+
+  // A handful takes between 2,000 and 4,000 characters.
+  for (size, free) in [(20_000, 20_000), (20_000, 500), (1900, 1900), (900, 900)] {
+    for unreadable_key in ["neither", "courtyard", "courtyard.unread"] {
+      outcomes = [true, false].map(has_copy => {
+        for key in tab.stored_keys(:local) { tab.store(:local, key, none) }
+
+        // These alternate, since the same text again would be a save that has missed a handful.
+        tab.store(:local, "courtyard", json.encode(with_bare_cases(if has_copy { 1 } else { 2 })))
+        if unreadable_key != "neither" { tab.store(:local, unreadable_key, "y".repeat(3000)) }
+        tab.store(:local, copy_key, "x".repeat(size))
+        fill(tab, "ballast", free)
+        if not has_copy { tab.store(:local, copy_key, none) }
+        outcome = scatter_in(tab)
+        expect tab.stored_keys(:local).has(copy_key) == (has_copy and free == 20_000)
+        outcome
+      })
+
+      expect outcomes[0] == outcomes[1] and (outcomes[0].0 or size < 20_000)
+    }
+  }
+}
+
+test "a copy that this page's own save makes is never in the way, and goes on starting over" {
+  set_time_limit(120s)
+  tab = open_saved(with_bare_cases(0))
+  from_a_later_page = json.encode(with_bare_cases(1)).replace(`"unpicked"`, `"moss":1,"unpicked"`)
+  tab.store(:local, "courtyard", from_a_later_page)
+  is_tight = each(true, false)
+  if is_tight {
+    fill(tab, "ballast", from_a_later_page.size + 1000)
+    tab.click("Scatter a handful")
+  } else {
+    for button in ["About", "Start over", "Empty the basin"] { tab.click(button) }
+  }
+
+  expect tab.count(css(".unsaved")) == 0 and not tab.stored_keys(:local).has(copy_key)
+  expect stored_courtyard(tab).hoard.scattered > 0
+}
