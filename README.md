@@ -169,6 +169,8 @@ with an error.
   tested. If a save doesn't fit, the page says so, goes on, and keeps the last save that did. It
   tries again while it's in sight, and as you leave. Only starting over makes much room.
 - "Start over", under About, replaces the whole courtyard.
+- A page that drops part of a save, as an earlier one does, leaves a copy under "courtyard.replaced".
+  It's erased without asking when a save doesn't fit, and when you start over.
 - If the save can't be read, the page warns and starts a new basin. The latest such text is kept
   until you erase it, even if you start over. The warning and About both offer to download or erase
   it, and say so if a save that failed would have fitted without it. Erasing saves the courtyard at

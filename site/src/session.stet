@@ -28,6 +28,9 @@ var rng = random.new(Random.below(1 << 30))
 
 pub const save_key = "courtyard"
 
+// The slot copies a save to here if it's about to drop part of it, as it does after a rollback.
+const copy_key = "{save_key}.replaced"
+
 live saved = storage.slot<Snapshot?>(save_key, none, shows_notice: false)
 
 // This listens in place of the slot, which stops hearing other tabs once a save has failed.
@@ -164,7 +167,7 @@ pub fn start_over() {
   @has_unsaved_cases = false
   @is_paused = false
   note_keepers_change()
-  save()
+  save(erases_copy: true)
 }
 
 pub fn watch(seat: Seat) { @watched = seat }
@@ -318,10 +321,11 @@ pub fn keep_this_one() {
 }
 
 // What the keeper does is saved at once, since another tab's save replaces whatever isn't.
-pub fn save() {
+pub fn save(erases_copy: Bool = false) {
   // A tab that was frozen, or in the back/forward cache, hasn't heard what was saved meanwhile.
   look_at_storage()
   if @has_unsaved_changes and @rival is none { write() }
+  if erases_copy { _ = erase_copy() }
 
   // If there was no room to replace it, it's the only courtyard that a reload would find.
   if @outdated.take() is some(theirs) { give_way_to(theirs) }
@@ -331,6 +335,7 @@ pub fn save() {
 fn write() {
   old_save.drop_earlier()
   @saved.set(snapshot())
+  if @saved.has_failed and erase_copy() { @saved.set(snapshot()) }
   @is_unsaved = @saved.has_failed
   if not @saved.has_failed {
     // The slot skips a value that it saved before, even if unreadable text has since replaced it.
@@ -342,6 +347,9 @@ fn write() {
     old_save.note_failure(json.encode(snapshot()).size)
   }
 }
+
+// Returns false if there was none.
+fn erase_copy() -> Bool { Storage.keys(:local).has(copy_key) and Storage.set(:local, copy_key, none) }
 
 fn snapshot() -> Snapshot { Snapshot { courtyard: @courtyard, history: @history } }
 
