@@ -16,6 +16,15 @@ pub fn line(her: Jeweler, necklace: [Jewel], unpicked: [Jeweler]) -> List<Jewele
       and result[index - 1].mother == result[index].name
   }
 
+  // It never guesses: nobody else who has flown could be that mother.
+  claim every index in 1..result.size {
+    every maker in necklace.map(jewel => jewel.maker) + unpicked {
+      if maker.name == result[index].name and maker.generation + 1 == result[index - 1].generation {
+        maker == result[index]
+      }
+    }
+  }
+
   // It goes back as far as they do.
   claim every jewel in necklace { not is_mother_of(jewel.maker, result[result.size - 1]) }
   claim every maker in unpicked { not is_mother_of(maker, result[result.size - 1]) }

@@ -1,14 +1,16 @@
 // Visits to a courtyard in which larvae share a name, as they can after a rollback.
+import random
 import test_tabs { BrowserTab, css, wait }
 import ./census { Census }
-import ./courtyard { Courtyard, Save }
+import ./courtyard { Courtyard, Save, seconds_to_pupate }
 import ./hoard { Hoard }
-import ./keeping { with_pieces }
+import ./keeping { courtyard_of, with_pieces }
 import ./larva { Jeweler }
 import ./piece { Material }
 import ./samples { banded }
 import ./taste { Taste }
 import ./visits { open_eggs, open_saved, stored_courtyard }
+import ./words
 
 with test_tabs
 
@@ -92,4 +94,71 @@ test "a line stops, and says why, where either Isolde could be the mother" {
   tab.click("Look closer")
   tab.click(card(2, ".trace"))
   expect line_shown(tab) == ["Isolde", "Saffi"] and not tab.has_text(css(".line"), "mother’s name")
+}
+
+test "however alike they are, each control acts on the one that was picked" {
+  set_time_limit(240s)
+
+  // All are Isoldes. There are only three kinds, so some differ in nothing but their cases.
+  var rng = random.new(each(0..2))
+  kinds = [ondines, saffis, Jeweler { ..saffis, taste: banded }]
+  drawn = List.filled_by(10, _ => kinds[rng.below(kinds.size)])
+  start = with_jewelers(drawn[..5], drawn[5..])
+  tab = open_saved(start)
+  expect tab.count(css(".basin .larva")) == 5
+
+  open_eggs(tab, 0)
+  tab.click("Cross her with a partner")
+  for index, partner in drawn[1..] {
+    pick_partner(tab, index + 1)
+    for liking in ["ground", "accent", "pattern", "size"] {
+      tab.click(css("label:last-child > [name=liking-{liking}]"))
+    }
+
+    expect tab.texts(css(".outcome .likings")) == [words.taste(partner.taste)]
+    tab.click("Another partner")
+  }
+
+  tab.press("escape")
+  tab.click("Look closer")
+  var necklace = copy start.hoard.necklace
+  while necklace.size > 1 {
+    (from, picked) = (1 + rng.below(necklace.size - 1), rng.below(necklace.size))
+    tab.press_in(card(from + 1, handle), "space")
+    for key in ["left", "space"] { tab.press(key) }
+    necklace.swap(from, from - 1)
+    expect stored_courtyard(tab).hoard.necklace == necklace and tab.is_focused(card(from, handle))
+
+    jewel = necklace.remove(picked)
+    tab.click(card(picked + 1, ".trace"))
+    expect tab.texts(css(".generation :is(.likings, .work)"))
+      == [words.taste(jewel.maker.taste), words.workmanship(jewel.maker, jewel.case)]
+    tab.press("escape")
+    tab.click(card(picked + 1, ".unpick"))
+    tab.click("Unpick it")
+    expect stored_courtyard(tab).hoard.necklace == necklace
+  }
+}
+
+test "when two Isoldes fly, each is seen off with her own daughter, and keeps her own line" {
+  set_time_limit(120s)
+  start = with_jewelers([each(ondines, saffis), saffis], [])
+  var larvae = copy start.larvae
+  for seat in 0..2 {
+    larvae[seat].activity = :pupating
+    larvae[seat].seconds = seconds_to_pupate - 0.5 - F64(seat)
+  }
+
+  tab = open_saved(courtyard_of(start.hoard, larvae))
+  tab.set_frame_rate(10)
+  for button in ["Resume", "Her line"] { tab.click(button) }
+  wait(1s)
+  expect tab.texts(css(".work")) == ["No pieces yet"]
+  wait(1s)
+  expect tab.count(css(".flight")) == 2
+  for daughter in ["Wren", "Zaida"] {
+    expect tab.is_visible(
+      "Isolde has flown and left you her case. Her daughter {daughter} has hatched."
+    )
+  }
 }
