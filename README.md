@@ -36,6 +36,9 @@ It's written in Stet, whose pages are experimental, and it has only been tried i
   eggs and commissions are drawn afresh, and the choices, partners and seals are lost. Any page from
   before unpicking also loses the makers of unpicked cases, so lines stop short of them, and it may
   give a daughter a name that's in use. The cases stay unpicked, and no piece is lost.
+- A save gives only the name and generation of a larva's mother. If two who have flown share both,
+  her line stops with her and says why. If one of those two has been dropped from the save, the line
+  goes on through the other, who may not be her mother.
 - Unpicking doesn't make room in a save, since a loose piece takes more than a strung one.
 - Unpicking many cases at once crowds the basin until the larvae use the pieces. Ten hardly slow the
   page. Thirty bring it down to about 50 frames a second, or 20 while the water is stirred, and two
@@ -115,7 +118,7 @@ says what's proved of those turns, and of what you can do. Three things are only
 | Breeding moves no piece. | Choosing and crossing change no piece, larva, commission or other larva's choice. Judging a case and replacing a commission move no piece, and no living larva's taste ever changes. | |
 | Three commissions are open. | There are always three, no two alike. One closes only by being met. A new one is exactly two likings from some living larva's taste, and is no living larva's. | That drawing a new one, or a clutch of eggs, comes to an end. It tries at random until one will do. |
 | Each commission met has one sealed case. | A case is sealed as it's strung, just if an open commission has its maker's taste and nine in ten of its pieces are to that taste. A commission closes just when exactly one case is sealed for it, even if several fly at once. No seal is added or removed later. | Which material a taste wants at each spot, and what the page says of a case that fell short. The count on the page is the number of seals. |
-| Her line goes back to its first. | It starts with her. Each of the rest made a strung or an unpicked case, and has the name of the mother of the one before. It stops only when no such maker of an earlier generation has that name. | That no two larvae have the same name, and what's shown of each. |
+| Her line goes back to its first. | It starts with her. Each of the rest made a strung or an unpicked case, and has the name and the generation of the mother of the one before. No different maker has both. It stops only when there's no such maker, or more than one. | That this page gives no two larvae the same name, what's shown of each, and the reason that's given for stopping. |
 
 Those proofs are about the courtyard in one tab, and don't cover replacing it whole. That happens in
 two ways:

@@ -76,8 +76,8 @@ pub var is_paused = false
 pub var is_hurried = false
 pub var watched: Seat = 0
 
-// The adults that are still in sight.
-pub var flying = List<Larva>()
+// The adults that are still in sight, by the seats that they left.
+pub var flying = Map<Int, Larva>()
 
 // How many pieces of each material are loose in the basin.
 pub live stock = Material.all.map(
@@ -178,31 +178,27 @@ pub fn toggle_pause() {
 }
 
 fn advance(seconds: F64) {
-  for adult in @courtyard.advance(seconds, edit @rng) {
+  before = copy @courtyard.larvae
+  _ = @courtyard.advance(seconds, edit @rng)
+  for seat, larva in before {
+    if @courtyard.larvae[seat].jeweler == larva.jeweler { continue }
     @has_unsaved_cases = true
-    see_off(adult)
+    see_off(seat, larva)
   }
 
   note_change()
 }
 
-action see_off(adult: Larva) {
+action see_off(seat: Int, adult: Larva) {
   overlap if running
 
-  name = adult.jeweler.name
-  if @courtyard.larvae.first_where(larva => larva.jeweler.mother == name) is some(daughter) {
-    toasts.show(
-      "{name} has flown and left you her case. Her daughter {daughter.jeweler.name} has hatched."
-    )
-  }
-
+  (name, daughter) = (adult.jeweler.name, @courtyard.larvae[seat].jeweler.name)
+  toasts.show("{name} has flown and left you her case. Her daughter {daughter} has hatched.")
   report_on_commission(adult.jeweler)
 
-  // She can fly twice, if another tab's save has set the courtyard back a moment.
-  @flying.retain(other => other.jeweler.name != name)
-  @flying.push(adult)
+  @flying[seat] = adult
   await sleep(5s)
-  @flying.retain(other => other.jeweler.name != name)
+  @flying.retain((other, _) => other != seat)
 }
 
 fn report_on_commission(maker: Jeweler) {
@@ -349,7 +345,9 @@ fn write() {
 }
 
 // Returns false if there was none.
-fn erase_copy() -> Bool { Storage.keys(:local).has(copy_key) and Storage.set(:local, copy_key, none) }
+fn erase_copy() -> Bool {
+  Storage.keys(:local).has(copy_key) and Storage.set(:local, copy_key, none)
+}
 
 fn snapshot() -> Snapshot { Snapshot { courtyard: @courtyard, history: @history } }
 

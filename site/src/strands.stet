@@ -1,5 +1,8 @@
 // Which strand of the necklace is on show.
+import json
 import ./art/strand { places }
+import ./hoard { Jewel }
+import ./names
 import ./session
 
 // With none, it's the newest.
@@ -11,6 +14,16 @@ pub live shown = min(@chosen else @count, @count - 1)
 
 live start = @shown * places
 pub live jewels = session.courtyard.hoard.necklace[@start..min(@start + places, @case_count)]
+
+// A card's id stays with its case wherever that moves, since no other case has the same pieces.
+pub data Card { id: (Text, Size), jewel: Jewel }
+
+pub fn cards_for(strung: [Jewel]) -> List<Card> {
+  ids = names.told_apart(
+    strung.map(jewel => "{json.encode(jewel.maker)} {jewel.case.tiles.first()?.piece.id else 0}")
+  )
+  List.filled_by(strung.size, place => Card { id: ids[place], jewel: strung[place] })
+}
 
 pub fn turn_to(index: Int) { @chosen = index }
 pub fn follow_newest() { @chosen = none }

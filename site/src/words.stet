@@ -55,6 +55,11 @@ pub fn lineage(jeweler: Jeweler) -> Text {
   "Daughter of {mother},{crossed} generation {jeweler.generation}"
 }
 
+pub fn namesakes(count: Size) -> Text {
+  many = if count == 2 { "Two" } else { "{count}" }
+  "{many} larvae had her mother’s name, and the save doesn’t say which she was. So her line stops here."
+}
+
 pub fn changes(mothers: Taste, hers: Taste) -> Text {
   changes = hers.changes_from(mothers)
     .map(changed => "{changed.name} from {liking(mothers, changed)} to {liking(hers, changed)}")

@@ -30,7 +30,7 @@ pub view Basin() {
       for loose in session.courtyard.hoard.basin key loose.piece.id { <LoosePiece loose={loose}/> }
     </Layer>
     <Layer class="larvae">
-      for seat, larva in session.courtyard.larvae key larva.jeweler.name {
+      for seat, larva in session.courtyard.larvae key (seat, larva.jeweler.name) {
         <Crawler larva={larva} case={session.courtyard.hoard.cases[seat]}/>
       }
       <Watched larva={session.courtyard.larvae[session.watched]}/>
@@ -43,7 +43,7 @@ pub view Basin() {
     </Layer>
     <Wall/>
     <Layer>
-      for adult in session.flying key adult.jeweler.name {
+      for seat, adult in session.flying key seat {
         <g transform={placement(adult.mouth, -115.0)}><g class="flight"><Adult/></g></g>
       }
     </Layer>

@@ -1,10 +1,12 @@
 // Finding a partner for a larva, and mixing their likings.
 import fields
+import json
 import extra/data_table { Query }
 import ../art/ideal { Ideal }
 import ../art/seal { Seal }
 import ../crossing { Refusal }
 import ../larva { Jeweler, Seat }
+import ../names
 import ../session
 import ../taste { Liking, Taste }
 import ../words
@@ -30,26 +32,42 @@ pub view Matchmaker(seat: Seat, on.done) {
   }
 }
 
-// A partner as the table searches her.
-data Candidate { name: Text, pattern: Text, accent: Text, ground: Text, size: Text }
+// A partner as the table searches her. Her `id` stays the same when her `place` in the list
+// changes.
+data Candidate {
+  id: Text,
+  place: Int,
+  name: Text,
+  pattern: Text,
+  accent: Text,
+  ground: Text,
+  size: Text,
+}
+
 Candidate is fields.Fields
 
-fn candidate(partner: Jeweler) -> Candidate {
-  Candidate {
-    name: partner.name,
-    pattern: partner.taste.pattern.name,
-    accent: words.liking(partner.taste, :accent),
-    ground: words.liking(partner.taste, :ground),
-    size: words.liking(partner.taste, :size),
-  }
+fn candidates_for(partners: [Jeweler]) -> List<Candidate> {
+  ids = names.told_apart(partners.map(partner => json.encode(partner)))
+  List.filled_by(partners.size, place => {
+    partner = partners[place]
+    Candidate {
+      id: "{ids[place].0} {ids[place].1}",
+      place,
+      name: partner.name,
+      pattern: partner.taste.pattern.name,
+      accent: words.liking(partner.taste, :accent),
+      ground: words.liking(partner.taste, :ground),
+      size: words.liking(partner.taste, :size),
+    }
+  })
 }
 
 view Partners(partners: [Jeweler], edit query: Query, on.pick: Jeweler) {
   live columns = [data_table.column("name", "Partner")]
     + Liking.all.map(liking => data_table.column(liking.name, liking.label, filter: true))
-  live candidates = partners.map(candidate)
+  live candidates = candidates_for(partners)
   live table =
-    data_table.table(@candidates, row => row.name, @columns, @query, on.query: @query = value)
+    data_table.table(@candidates, row => row.id, @columns, @query, on.query: @query = value)
 
   <div class="row">
     <data_table.Search table={@table} label="Search the partners"/>
@@ -57,8 +75,7 @@ view Partners(partners: [Jeweler], edit query: Query, on.pick: Jeweler) {
   </div>
   <data_table.Table class="partners" table={@table} label="Partners" cards={false}>
     view cell(row, field) {
-      if field == "name"
-          and partners.first_where(partner => partner.name == row.name) is some(partner) {
+      if field == "name" and partners.get(row.place) is some(partner) {
         is_living = session.courtyard.larvae.any(larva => larva.jeweler == partner)
         <button
           class="plain partner"

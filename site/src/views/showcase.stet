@@ -7,7 +7,6 @@ import ../art/seal { Seal }
 import ../art/strand { Strand }
 import ../art/tube { Tube }
 import ../hoard { Jewel }
-import ../larva { Jeweler }
 import ../picture
 import ../session
 import ../strands
@@ -16,7 +15,9 @@ import ./line { Line }
 import ./unsaved { UnsavedNotice }
 
 pub view Showcase(on.close) {
-  var traced: Jeweler? = none
+  var traced: Jewel? = none
+
+  live cards = strands.cards_for(strands.jewels)
 
   // This isn't the card's own action, since a card can go while its question is open.
   action unpick(jewel: Jewel) {
@@ -52,19 +53,21 @@ pub view Showcase(on.close) {
     <Sortable
       class="labels"
       tabindex="-1"
-      items={strands.jewels}
-      id={jewel => jewel.maker.name}
-      name={jewel => jewel.maker.name}
+      items={@cards}
+      id={card => card.id}
+      name={card => card.jewel.maker.name}
       label="Cases"
       flow={:across}
       on.move={strands.move(value.from.index, value.to.index)}
     >
-      view row(jewel) {
-        <Label jewel={jewel} on.trace={@traced = jewel.maker} on.unpick={unpick(jewel)}/>
+      view row(card) {
+        <Label jewel={card.jewel} on.trace={@traced = card.jewel} on.unpick={unpick(card.jewel)}/>
       }
     </Sortable>
   </dialog.Dialog>
-  if @traced is some(jeweler) { <Line jeweler={jeweler} on.close={@traced = none}/> }
+  if @traced is some(jewel) {
+    <Line jeweler={jewel.maker} picked={:card(jewel)} on.close={@traced = none}/>
+  }
 }
 
 view StrandPicker() {

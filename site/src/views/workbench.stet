@@ -41,7 +41,9 @@ pub view Workbench() {
   if @is_breeding {
     <Nursery seat={session.watched} on.close={@is_breeding = false}/>
   }
-  if @traced is some(jeweler) { <Line jeweler={jeweler} on.close={@traced = none}/> }
+  if @traced is some(jeweler) {
+    <Line jeweler={jeweler} picked={:portrait(session.watched)} on.close={@traced = none}/>
+  }
 }
 
 view NameTag(seat: Seat) {
@@ -86,7 +88,7 @@ view Portrait(seat: Seat, on.breed, on.trace: Jeweler) {
   live case = session.courtyard.hoard.cases[seat]
 
   <figure>
-    <Closeup key={@jeweler.name} seat={seat}/>
+    <Closeup key={(seat, @jeweler.name)} seat={seat}/>
     <figcaption>{words.activity(@activity, session.courtyard.hoard.basin.is_empty())}</figcaption>
   </figure>
   <div class="about">
