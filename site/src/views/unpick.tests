@@ -36,6 +36,25 @@ test "a no changes nothing, and a yes puts the pieces in the basin and is saved 
   }
 }
 
+const goes_back = "Its 71 pieces go back in the basin."
+
+test "the question warns when the loose pieces would come to 500, and a yes puts them all in" {
+  set_time_limit(120s)
+  (loose, warning) = each(
+    (428, ""),
+    (429, " That will make 500 loose pieces, and scattering stops at 500."),
+    (500, " That will make 571 loose pieces, and scattering stops at 500."),
+  )
+
+  tab = open_saved(with_pieces([(:shell, loose)], [[(:gold, 71)]]))
+  for button in ["Look closer", "Unpick Ondine’s case"] { tab.click(button) }
+  expect tab.is_visible(goes_back + warning)
+  tab.click("Cancel")
+  expect ledger(tab) == [loose + 71, loose, 0, 71]
+  unpick(tab, "Ondine")
+  expect ledger(tab) == [loose + 71, loose + 71, 0, 0]
+}
+
 fn open_fourteen() -> BrowserTab {
   tab = open_saved(with_pieces(two_hundred, List.filled(14, [(Material.coral, 1)])))
   tab.click("Look closer")
