@@ -1,4 +1,5 @@
 // Unpicking from a case's card.
+import random
 import test_tabs { BrowserTab, becomes_true, css, wait }
 import ../keeping {
   two_hundred, with_finished_cases, with_many_tastes, with_pieces, with_three_cases,
@@ -53,6 +54,30 @@ test "the question warns when the loose pieces would come to 500, and a yes puts
   expect ledger(tab) == [loose + 71, loose, 0, 71]
   unpick(tab, "Ondine")
   expect ledger(tab) == [loose + 71, loose + 71, 0, 0]
+}
+
+test "through a run of unpicks, the warning comes just when a yes stops scattering, with its total" {
+  set_time_limit(180s)
+  var rng = random.new(1)
+  cases: List<List<(Material, Size)>> = List.filled_by(12, _ => [(:gold, 50 + rng.below(40))])
+  tab = open_saved(with_pieces([(:shell, 320)], cases))
+  tab.click("Look closer")
+  for maker in cards(tab) {
+    tab.click("Unpick {maker}’s case")
+    [detail] =
+      tab.texts(css("dialog p", showing: "back in the basin")) else panic("it has no detail")
+    tab.click("Unpick it")
+    total = ledger(tab)[1].with_commas()
+    if tab.has_text(css(".actions"), "The basin is full.") {
+      expect detail.ends_with(
+        "basin. That will make {total} loose pieces, and scattering stops at 500."
+      )
+    } else {
+      expect detail.ends_with("back in the basin.")
+    }
+  }
+
+  expect ledger(tab)[1] > 1000
 }
 
 fn open_fourteen() -> BrowserTab {
