@@ -62,11 +62,13 @@ It's written in Stet, whose pages are experimental, and it has only been tried i
 
 ## Unpicking
 
-- **Open question: should a sealed case be unpickable?** It isn't, and its card says so. Each
-  commission met has to have its sealed case, which stays on the necklace for good.
+- A sealed case can't be unpicked, and its card says so. Each commission met has its sealed case,
+  which stays on the necklace for good.
 - "Unpick", on a case's card, asks first, with the maker's name and the number of pieces. Only a yes
   to that question unpicks that case, wherever it has moved to meanwhile. If it has gone, the page
   says so, and nothing more is unpicked. There's no undo.
+- If the loose pieces as the question opens, with the case's, come to 500 or more, the question gives
+  that total, and says that scattering stops at 500.
 - The later cases each move up a place, across strands too. If the strand on show is gone, the last
   one is shown. After the necklace's only case, the showcase closes.
 - All of its pieces drop into the water, even if the basin is full, and are then like any others.

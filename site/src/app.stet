@@ -24,10 +24,12 @@ claim never uses Courtyard.new except [session.start_over, session.opening_court
 // A case is unpicked only after a yes to the question that has its maker's name and its number of
 // pieces, and it's that case that the courtyard is given.
 claim before Courtyard.unpick(_, jewel) {
-  dialog.confirm(
-    "Unpick {jewel.maker.name}’s case?",
-    detail: words.unpicking(jewel.case),
-  ) returned true
+  any loose: Size {
+    dialog.confirm(
+      "Unpick {jewel.maker.name}’s case?",
+      detail: words.unpicking(jewel.case, loose),
+    ) returned true
+  }
 }
 
 claim never uses Hoard.unpick except [Courtyard.unpick]

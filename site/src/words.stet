@@ -2,6 +2,7 @@
 import ./case { Case }
 import ./clutch { Choice }
 import ./commissions { Attempt, needed_percent }
+import ./courtyard { capacity }
 import ./crossing { Refusal }
 import ./larva { Activity, Jeweler }
 import ./taste { Liking, Pattern, Taste }
@@ -72,8 +73,12 @@ pub fn workmanship(jeweler: Jeweler, case: Case) -> Text {
   "{case.tiles.size.with_noun("piece", "pieces")}, {percent}% to her taste"
 }
 
-pub fn unpicking(case: Case) -> Text {
-  "Its {case.tiles.size.with_noun("piece goes", "pieces go")} back in the basin."
+// `loose` is how many pieces are in the basin already.
+pub fn unpicking(case: Case, loose: Size) -> Text {
+  going = "Its {case.tiles.size.with_noun("piece goes", "pieces go")} back in the basin."
+  total = loose + case.tiles.size
+  if total < capacity { return going }
+  "{going} That will make {total.with_commas()} loose pieces, and scattering stops at {capacity}."
 }
 
 pub fn activity(activity: Activity, is_basin_empty: Bool) -> Text {

@@ -26,7 +26,7 @@ pub view Showcase(on.close) {
     if not session.may_change() { return }
     is_sure = await dialog.confirm(
       "Unpick {jewel.maker.name}’s case?",
-      detail: words.unpicking(jewel.case),
+      detail: words.unpicking(jewel.case, session.courtyard.hoard.basin.size),
       accept: "Unpick it",
       is_destructive: true,
     )
