@@ -16,6 +16,10 @@ pub Snapshot is StandIn {
   fn stand_in(self) -> Save { Save { ..@courtyard.stand_in(), history: @history } }
 
   fn from_stand_in(take save: Save) -> Snapshot? {
+    // It's accepted just when its courtyard is, and that's what it holds.
+    spec read = Courtyard.from_stand_in(Save { ..old save, history: none })
+    claim identical(result?.courtyard, read)
+
     history = save.history.take()
     Snapshot { courtyard: try Courtyard.from_stand_in(save), history }
   }
