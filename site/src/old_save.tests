@@ -141,8 +141,6 @@ test "of several unreadable saves, the latest is the one that's offered" {
   tab.click("Back to the basin")
 
   tab.store(:local, "courtyard", "copy 3", is_heard: each(true, false))
-
-  // Stirring an empty basin changes nothing, so only the handful is saved over it.
   for button in ["Stir", "Scatter a handful"] {
     tab.click(button)
     tab.click("About")

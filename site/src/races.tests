@@ -263,3 +263,22 @@ test "a save by an earlier page is followed, with a warning if there was a chang
   tab.store(:local, "courtyard", json.encode(with_bare_cases(3)))
   expect cases_shown(tab) == 3 and tab.is_visible(lost.replace("was", "may have been"))
 }
+
+test "a change is saved again, though the window missed the news or had once failed to save" {
+  set_time_limit(120s)
+  tab = open_saved(with_bare_cases(1))
+  tab.click("Stir")
+  for (has_failed, is_heard) in [(false, false), (true, true), (true, false)] {
+    outdated = tab.stored(:local, "courtyard")
+    tab.set_storage_full(has_failed)
+    tab.click("Scatter a handful")
+    tab.set_storage_full(false)
+    wait(4s)
+    changed = tab.stored(:local, "courtyard")
+    tab.store(:local, "courtyard", outdated, is_heard: is_heard)
+    wait(4s)
+    expect changed != outdated and tab.stored(:local, "courtyard") == changed
+  }
+
+  expect ledger(tab)[0] == 60 and not says_it_lost_a_change(tab)
+}
