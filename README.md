@@ -32,17 +32,25 @@ It's written in Stet, whose pages are experimental, and it has only been tried i
 - The keyboard doesn't aim. A pointer drops five pieces at a chosen spot, and the buttons drop twenty
   at random ones. They end up on the same ring either way.
 - A save whose newest pieces have been cut out by hand may pass as sound.
-- A tab that still runs the page from before breeding can read a newer save. If it then saves, the
-  eggs and commissions are drawn afresh, and the choices, partners and seals are lost. Any page from
-  before unpicking also loses the makers of unpicked cases, so lines stop short of them, and it may
-  give a daughter a name that's in use. The cases stay unpicked, and no piece is lost.
+- A tab that's left open on an earlier page follows this one, but once this one has saved, it can't
+  save until it's reloaded. It says only that it couldn't save, and what you do there isn't kept.
+  A tab that's left open on this page through a rollback may need reloading too.
+- An earlier page that's loaded afresh, as after a rollback, reads a newer save and drops what it
+  doesn't know. One from before breeding loses the eggs, commissions, choices, partners and seals.
+  Any from before unpicking loses the makers of unpicked cases, so lines stop short of them, and it
+  may give a daughter a name that's in use. The cases stay unpicked, and no piece is lost.
 - A save gives only the name and generation of a larva's mother. If two who have flown share both,
   her line stops with her and says why. If one of those two has been dropped from the save, the line
   goes on through the other, who may not be her mother.
-- Unpicking doesn't make room in a save, since a loose piece takes more than a strung one.
+- Unpicking doesn't make room in a save, since a loose piece takes more than a strung one. Near the
+  limit an unpick may not fit. The page says that it couldn't save, and a reload brings the case back.
 - Unpicking many cases at once crowds the basin until the larvae use the pieces. Ten hardly slow the
   page. Thirty bring it down to about 50 frames a second, or 20 while the water is stirred, and two
-  hundred to under 10.
+  hundred to under 10. In a well-stocked basin, thirteen stop scattering for about nine minutes.
+- Only three passing toasts show at once, so later ones can push out the news of a met commission.
+  On a phone that's held sideways, they can cover a question's buttons for a few seconds.
+- In high contrast, the red dot and the growth bar show only on the chosen larva's name tag.
+- At 320 pixels wide, the right edge of the courtyard is cut off. At 360 it fits.
 - Staggered neighbors on a case may be drawn lapping by a hair.
 
 ## Breeding and commissions
@@ -97,8 +105,8 @@ Each moment is proved to be one drift of the current, and then one turn for each
 says what's proved of those turns, and of what you can do. Three things are only tested throughout:
 
 - That a larva gets on with her work. The proofs limit what she may do, but would let her sit idle.
-- That a control does what you asked, to the larva or case that you meant. On purpose, none changes
-  the courtyard while the tab is waiting to hear which one to keep.
+- That a control does what you asked, to the larva or case that you meant, whatever her name. On
+  purpose, none changes the courtyard while the tab is waiting to hear which one to keep.
 - That the page shows the courtyard as it is.
 
 | Rule | Proved | Only tested |
@@ -111,7 +119,7 @@ says what's proved of those turns, and of what you can do. Three things are only
 | She walks further for the size that she likes, but color matters more. | How she rates pieces that fit one gap. The right color beats the wrong one whatever their sizes, by more than a walk across the basin. Of two in the right color, the one nearer her size is worth a longer walk. | That she walks where those ratings say, and makes do rather than wait. How she weighs one gap against another. That with 100 of each favorite, large-piece cases average pieces at least 40% bigger in area (about 75% in lapis and gold), and at least 90% to her taste. That the walking costs a well-stocked basin at most a quarter of its cases (about a sixth). |
 | Each larva builds her own case. | A worn case changes only in its own larva's turn. Scattering, stirring, restringing and unpicking touch no larva and no worn case. | Setting up the half-built cases of a first visit. |
 | Empty cases become your necklace. | When she has finished pupating, her case goes on the end, whole and under her name. Restringing moves one case to the place that's given, and keeps the others in order. No strung case is altered, and none is lost unless you unpick it. | When she starts to pupate, and which places a drag means. |
-| A case is unpicked only after a yes. | The question that got the yes had that case's maker's name and its number of pieces. A case that's sealed, or no longer on the necklace, is refused, and nothing changes. | That a yes is then carried out. That the question is about the card that was pressed, and that another tab's case with the same name and number isn't taken for it. |
+| A case is unpicked only after a yes. | The question that got the yes had that case's maker's name and its number of pieces. A case that's sealed, or no longer on the necklace, is refused, and nothing changes. | That a yes is then carried out. The warning about scattering, and its total. That the question is about the card that was pressed, and that another tab's case with the same name and number isn't taken for it. |
 | Unpicking alters nothing else. | Only that case goes, and the others stay as they were, in order. The basin gains just its pieces, all afloat, and the rest lie as they did. No larva, worn case, choice or commission changes, and nor does the count of those met. Its maker is remembered. | Where the pieces land, which strand is then shown, and what the page says. |
 | The current sorts by weight. | A heavier piece's ring is nearer the middle, and a settled piece doesn't drift. | That pieces settle on their rings, and stay in the basin. |
 | There are five larvae, with inherited tastes. | There are always five. Each is replaced only by her own daughter, who has exactly the taste last chosen for her, or with no choice that of one of the four eggs. Unless she's from a cross, it differs from her mother's in at most one liking. She hatches with no choice made. | That tastes do change over the generations, and that the four eggs are about equally likely. |
@@ -135,10 +143,14 @@ two ways:
   trust. Writing and reading the text are only tested.
 
 **It isn't proved that what you do stays saved.** The page is proved to look for another tab's save
-before it stores anything, but it can miss one that was made a moment before. "Erase the old save"
-is proved to happen only after a yes to that question. The rest of saving is only tested, and that
-includes keeping unsaved cases until you give them up. The tests try two tabs, one that missed the
-other's saves, storage that's full, and in Chromium 500 cases and the browser's real limit.
+before it stores anything, but it can miss one that was made a moment before. It's proved that one
+record of changes counts as ahead of another just when both go back to the same save, and it has all
+of the other's changes and more. "Erase the old save" is proved to happen only after a yes to that
+question. The rest of saving is only tested. That includes recording each change, saving it again or
+saying that it's lost, keeping unsaved cases until you give them up, the second's wait before you
+can, and erasing the copy of an earlier save. The tests try two or three windows whose saves cross,
+one that missed the other's saves, storage that's full, and in Chromium 500 cases and the browser's
+real limit.
 
 Four things are checked as the page runs: that a new or saved courtyard has five larvae, that a
 saved case's pieces are in order and apart, that saved eggs and commissions are well formed, and
@@ -187,8 +199,9 @@ It's all in site/src.
 
 - **The rules** have no vars or views. Start with case.stet, then fitting.stet and hoard.stet.
   courtyard.stet is what the larvae do from moment to moment, and turns.stet is what they may do.
-  Breeding is in clutch.stet, crossing.stet, commissions.stet and ancestry.stet.
-- **The state** is in session.stet, old_save.stet, hand.stet and strands.stet.
+  Breeding is in clutch.stet, crossing.stet, commissions.stet and ancestry.stet. history.stet
+  says which of your changes a save has.
+- **The state** is in session.stet, old_save.stet, hand.stet, presses.stet and strands.stet.
 - **art/** has the SVG drawings, and **views/** has the panels and controls.
 
 It uses Stet's look, icons, tabs, dialog, toasts, sortable, zoomable and data_table. It leaves out
