@@ -96,6 +96,24 @@ test "a line stops, and says why, where either Isolde could be the mother" {
   expect line_shown(tab) == ["Isolde", "Saffi"] and not tab.has_text(css(".line"), "mother’s name")
 }
 
+test "a line that stops says how many could be the mother" {
+  mirels = Jeweler { ..saffis, mother: "Mirel" }
+  tab = open_saved(with_jewelers([alba], [saffi, saffis, ondines, mirels]))
+  tab.click("Her line")
+  expect line_shown(tab) == ["Alba"]
+  expect tab.is_visible(
+    "3 larvae had her mother’s name, and the save doesn’t say which she was. So her line stops here."
+  )
+}
+
+test "a line goes on past an Isolde of another generation" {
+  later = Jeweler { ..ondines, generation: 4 }
+  tab = open_saved(with_jewelers([alba], [saffi, saffis, later]))
+  tab.click("Her line")
+  expect line_shown(tab) == ["Alba", "Isolde", "Saffi"]
+  expect not tab.has_text(css(".line"), "mother’s name")
+}
+
 test "however alike they are, each control acts on the one that was picked" {
   set_time_limit(240s)
 

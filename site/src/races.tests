@@ -264,6 +264,25 @@ test "a save by an earlier page is followed, with a warning if there was a chang
   expect cases_shown(tab) == 3 and tab.is_visible(lost.replace("was", "may have been"))
 }
 
+test "that warning isn't pushed out by later toasts, and doesn't fade" {
+  set_time_limit(120s)
+  warning = "Your last change here may have been lost, because another window saved over it."
+  tab = open_saved(with_three_cases())
+  tab.click("Stir")
+  tab.store(:local, "courtyard", json.encode(with_bare_cases(5)))
+  expect cases_shown(tab) == 5 and tab.is_visible(warning)
+
+  tab.click("Look closer")
+  for maker in ["Ondine", "Mirel", "Saffi", "Juno"] {
+    unpick(tab, maker)
+    expect tab.is_visible("{maker}’s case has been unpicked.")
+  }
+
+  expect tab.is_visible(warning)
+  wait(1m)
+  expect tab.is_visible(warning)
+}
+
 test "a change is saved again, though the window missed the news or had once failed to save" {
   set_time_limit(120s)
   tab = open_saved(with_bare_cases(1))

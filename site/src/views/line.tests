@@ -1,7 +1,7 @@
 import json
-import test_tabs { BrowserTab, becomes_true, css, role }
-import ../keeping { first_visit_pupating, with_many_tastes }
-import ../visits { cases_shown, open_saved }
+import test_tabs { BrowserTab, becomes_true, css, role, wait }
+import ../keeping { first_visit_pupating, with_many_tastes, with_three_cases }
+import ../visits { cases_shown, open_paused, open_saved }
 
 with test_tabs
 
@@ -64,4 +64,29 @@ test "a line of 500 can be read to its first, on a phone" {
   expect line_shown(tab)[0] == "Delphine 13" and not tab.overflows_horizontally(css("dialog"))
   tab.press("end")
   expect becomes_true(5s, () => line_shown(tab).last() == "Ondine")
+}
+
+test "a line that's open lists nobody once another tab has started over" {
+  first = open_saved(with_three_cases())
+  for button in ["Look closer", "Mirel’s line"] { first.click(button) }
+  expect line_shown(first) == ["Mirel"]
+  second = open_paused()
+  for button in ["About", "Start over", "Empty the basin"] { second.click(button) }
+  expect first.is_visible("Mirel is no longer in this courtyard.") and line_shown(first).is_empty()
+}
+
+test "a card's line finds her in the basin, when another tab's save is from before she flew" {
+  before_she_flew = first_visit_pupating([(0, 0.5)])
+  tab = open_saved(before_she_flew)
+  tab.set_frame_rate(10)
+  tab.click("Resume")
+  expect becomes_true(2s, () => cases_shown(tab) == 1)
+  for button in ["Pause", "Look closer", "Ondine’s line"] { tab.click(button) }
+  expect line_shown(tab) == ["Ondine"] and tab.texts(css(".work")) == ["No pieces yet"]
+
+  // This tab saves her flight first.
+  wait(4s)
+  tab.store(:local, "courtyard", json.encode(before_she_flew))
+  expect line_shown(tab) == ["Ondine"]
+  expect tab.texts(css(".work")) == ["In the basin · No pieces yet"]
 }

@@ -1,6 +1,6 @@
 import json
 import test_tabs { BrowserTab, becomes_true, css, role, wait }
-import ../keeping { first_visit_pupating }
+import ../keeping { first_visit_pupating, with_three_cases }
 import ../visits { choose_egg, chosen_eggs, open_eggs, open_paused, open_saved, stored_courtyard }
 
 with test_tabs
@@ -88,4 +88,14 @@ test "clearing another tab's choice is saved, though this tab saved just the sam
   expect chosen_eggs(tab) == [3]
   tab.click("Leave it to chance")
   expect stored_courtyard(tab) == unchosen
+}
+
+test "if another tab's save has someone else in her seat, the page offers that larva's eggs" {
+  tab = open_saved(with_three_cases())
+  open_eggs(tab, 0)
+  expect tab.is_visible(role(:dialog, "Juno’s eggs")) and eggs(tab).size == 4
+  tab.store(:local, "courtyard", json.encode(first_visit_pupating([])))
+  expect tab.is_visible("Juno is no longer in the basin.") and eggs(tab).is_empty()
+  tab.click("See Ondine’s eggs")
+  expect tab.is_visible(role(:heading, "Ondine’s eggs")) and eggs(tab).size == 4
 }

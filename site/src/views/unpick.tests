@@ -213,3 +213,30 @@ test "a sealed case's card says that it can't be unpicked" {
   expect tab.texts(css(".label :is(h3, .kept, .unpick)"))
     == ["Ondine", "It can’t be unpicked.", "Mirel", "Unpick"]
 }
+
+test "an unpick that doesn't fit is shown, and outlasts a reload only if room is made" {
+  set_time_limit(120s)
+  notice = "Your changes couldn't be saved on this device."
+  tab = open_saved(with_three_cases())
+  wait(4s)
+  tab.set_storage_full(true)
+  tab.click("Look closer")
+  unpick(tab, "Mirel")
+  expect tab.is_visible("Mirel’s case has been unpicked.") and tab.is_visible(notice)
+  expect ledger(tab) == [381, 260, 0, 121]
+
+  is_room_made = each(false, true)
+  if is_room_made {
+    tab.set_storage_full(false)
+    wait(4s)
+    expect not tab.is_visible(notice)
+  }
+
+  tab.reload()
+  tab.click("Look closer")
+  if is_room_made {
+    expect cards(tab) == ["Ondine", "Saffi"] and ledger(tab) == [381, 260, 0, 121]
+  } else {
+    expect cards(tab) == ["Ondine", "Mirel", "Saffi"] and ledger(tab) == [381, 200, 0, 181]
+  }
+}
