@@ -2,6 +2,7 @@ import icons { Icon }
 import widgets/dialog
 import widgets/toasts
 import ./art/stones
+import ./clock
 import ./courtyard { Courtyard }
 import ./hoard { Hoard }
 import ./old_save
@@ -68,12 +69,12 @@ view Controls() {
   <div class="row">
     if session.is_tended_elsewhere { <p>"Another tab has the basin."</p> }
     if session.rival is not none { <p>"Not saved yet."</p> }
-    <button on.click={session.toggle_pause()}>
-      <Icon name={if session.is_paused { icons.play } else { icons.pause }}/>
-      if session.is_paused { "Resume" } else { "Pause" }
+    <button on.click={clock.toggle_pause()}>
+      <Icon name={if clock.is_paused { icons.play } else { icons.pause }}/>
+      if clock.is_paused { "Resume" } else { "Pause" }
     </button>
-    <button aria-pressed={session.is_hurried} on.click={session.toggle_hurry()}>
-      <Icon name={icons.fast_forward}/>"Hurry ×{session.hurried_pace}"
+    <button aria-pressed={clock.is_hurried} on.click={clock.toggle_hurry()}>
+      <Icon name={icons.fast_forward}/>"Hurry ×{clock.hurried_pace}"
     </button>
     <About/>
   </div>

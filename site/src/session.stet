@@ -1,25 +1,21 @@
-// The page's state, and the clock that drives it.
+// The page's state.
 import json
 import random
 import storage
 import widgets/toasts
+import ./clock
 import ./clutch { Egg }
-import ./commissions { Attempt }
 import ./courtyard { Courtyard }
+import ./flights
 import ./founders
 import ./history { History, Snapshot, is_undone }
 import ./hoard { Jewel }
-import ./larva { Jeweler, Larva, Seat }
+import ./larva { Jeweler, Seat }
 import ./old_save
 import ./piece { Material }
 import ./point { Point }
 import ./taste { Liking }
 import ./words
-
-// A longer gap between frames, as when the tab was hidden, counts as this many seconds.
-const longest_frame = 0.1
-
-pub const hurried_pace = 4
 
 // What another tab has saved.
 pub data Rival { courtyard: Courtyard, history: History }
@@ -70,14 +66,13 @@ var outdated: Rival? = none
 pub type Question = closed | open | had_no_room
 pub var question = Question.closed
 
-tested claim if @rival is none { @question == :closed } else { @is_paused and @has_unsaved_cases }
+tested claim if @rival is none {
+  @question == :closed
+} else {
+  clock.is_paused and @has_unsaved_cases
+}
 
-pub var is_paused = false
-pub var is_hurried = false
 pub var watched: Seat = 0
-
-// The adults that are still in sight, by the seats that they left.
-pub var flying = Map<Int, Larva>()
 
 // How many pieces of each material are loose in the basin.
 pub live stock = Material.all.map(
@@ -165,69 +160,23 @@ pub fn start_over() {
   if not may_change() { return }
   @courtyard = first_courtyard()
   @has_unsaved_cases = false
-  @is_paused = false
+  clock.resume()
   note_keepers_change()
   save(erases_copy: true)
 }
 
 pub fn watch(seat: Seat) { @watched = seat }
-pub fn toggle_hurry() { @is_hurried = not @is_hurried }
 
-pub fn toggle_pause() {
-  if may_change() { @is_paused = not @is_paused }
-}
-
-fn advance(seconds: F64) {
+pub fn advance(seconds: F64) {
   before = copy @courtyard.larvae
   _ = @courtyard.advance(seconds, edit @rng)
   for seat, larva in before {
     if @courtyard.larvae[seat].jeweler == larva.jeweler { continue }
     @has_unsaved_cases = true
-    see_off(seat, larva)
+    flights.see_off(seat, larva)
   }
 
   note_change()
-}
-
-action see_off(seat: Int, adult: Larva) {
-  overlap if running
-
-  (name, daughter) = (adult.jeweler.name, @courtyard.larvae[seat].jeweler.name)
-  toasts.show("{name} has flown and left you her case. Her daughter {daughter} has hatched.")
-  report_on_commission(adult.jeweler)
-
-  @flying[seat] = adult
-  await sleep(5s)
-  @flying.retain((other, _) => other != seat)
-}
-
-fn report_on_commission(maker: Jeweler) {
-  jewel = @courtyard.hoard.necklace.last_where(jewel => jewel.maker == maker) else return
-  commission = @courtyard.commissions.all.first_where(open => open.taste == maker.taste)
-  if jewel.is_sealed {
-    toasts.show(
-      "{maker.name}’s case has met the commission for {words.taste(maker.taste)}, and wears its seal.",
-      kind: :success,
-      duration: 10s,
-    )
-  } else if commission?.attempt is not none {
-    // The commission's own attempt may be that of another who flew in the same moment.
-    hers = Attempt { maker: maker.name, percent: maker.taste.percent_met(jewel.case) else 0 }
-    toasts.show("{words.shortfall(hers)} The commission stays open.", kind: :warning, duration: 10s)
-  }
-}
-
-task keep_time {
-  run while not @is_paused
-
-  var last_frame = await Window.next_frame()
-  loop {
-    now = await Window.next_frame()
-    seconds = min((now - last_frame) / 1000.0, longest_frame)
-    last_frame = now
-    pace = if @is_hurried { hurried_pace } else { 1 }
-    for _ in 0..pace { advance(seconds) }
-  }
 }
 
 fn note_keepers_change() {
@@ -269,7 +218,7 @@ fn look_at_storage() {
 
 fn give_way_to(take theirs: Rival) {
   @outdated = none
-  @is_paused = true
+  clock.pause()
   if has_cases_to_lose() {
     if @rival is none { @question = :open }
     @rival = theirs

@@ -4,7 +4,9 @@ import ../art/scenery { Floor, Layer, Surface, Wall, extent }
 import ../art/stones { Stone }
 import ../art/tube { Tube }
 import ../case { Case }
+import ../clock
 import ../current { Loose }
+import ../flights
 import ../hand
 import ../larva { Larva, body_length, reach }
 import ../point { Point }
@@ -15,7 +17,7 @@ import ../session
 pub view Basin() {
   <div
     class="basin"
-    class.paused={session.is_paused}
+    class.paused={clock.is_paused}
     role="img"
     aria-label="The basin"
     on.pointerdown={if event.button == 0 { hand.press(event.id, place_of(event)) }}
@@ -43,7 +45,7 @@ pub view Basin() {
     </Layer>
     <Wall/>
     <Layer>
-      for seat, adult in session.flying key seat {
+      for seat, adult in flights.flying key seat {
         <g transform={placement(adult.mouth, -115.0)}><g class="flight"><Adult/></g></g>
       }
     </Layer>
@@ -69,7 +71,7 @@ view Crawler(larva: Larva, case: Case) {
   <g class="larva" transform={placement(larva.mouth, larva.heading.to_degrees())}>
     <g transform="translate({-neck})">
       <path class="shadow" d="M-4 0H{min(8 - case.length(), -12)}"/>
-      <Grub length={body_length(case)} activity={larva.activity} is_still={session.is_paused}/>
+      <Grub length={body_length(case)} activity={larva.activity} is_still={clock.is_paused}/>
       <Tube case={case}/>
     </g>
   </g>

@@ -3,6 +3,7 @@ import ../art/insects { Grub }
 import ../art/stones { Stone }
 import ../art/tube { Tube, project }
 import ../case { Tile, girth }
+import ../clock
 import ../larva { Seat, body_length }
 import ../session
 import ../trials { Trial }
@@ -31,7 +32,7 @@ pub view Closeup(seat: Seat) {
 
   <div class="closeup">
     <svg viewBox="-76 -16 94 32" role="img" aria-label="{@larva.jeweler.name} and her case">
-      <Grub length={body_length(@case)} activity={@larva.activity} is_still={session.is_paused}/>
+      <Grub length={body_length(@case)} activity={@larva.activity} is_still={clock.is_paused}/>
       <Tube case={@case} facing={@facing}>
         if @tried.last() is some(trial) {
           <Held key={trial.fit.piece.id} trial={trial} facing={@facing}/>
