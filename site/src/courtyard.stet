@@ -6,7 +6,6 @@ import ./clutch { Clutch, Egg }
 import ./commissions { Commissions, commission_count, is_new }
 import ./crossing { Cross, Refusal, is_mix }
 import ./foraging
-import ./history { History }
 import ./hoard { Hoard, Jewel, has_same_pieces, is_restrung, is_unpicked }
 import ./larva { Jeweler, Larva, Seat, body_length, full_growth, larva_count, reach }
 import ./names
@@ -50,14 +49,12 @@ pub type Courtyard {
   claim every pub method except [advance] { @commissions == old @commissions }
 
 // A courtyard as it's saved. One from before there was breeding has no clutches or commissions.
-// The `history` is a Snapshot's, and no part of the courtyard.
 pub data Save {
   hoard: Hoard,
   larvae: List<Larva>,
   clutches: List<Clutch>? = none,
   commissions: Commissions? = none,
   unpicked: List<Jeweler> = [],
-  history: History? = none,
 }
 
 pub Save is Json

@@ -8,17 +8,15 @@ import ./clutch { Egg }
 import ./courtyard { Courtyard }
 import ./flights
 import ./founders
-import ./history { History, Snapshot, is_undone }
+import ./history { History, is_undone }
 import ./hoard { Jewel }
 import ./larva { Jeweler, Seat }
 import ./old_save
 import ./piece { Material }
 import ./point { Point }
+import ./snapshot { Snapshot }
 import ./taste { Liking }
 import ./words
-
-// What another tab has saved.
-pub data Rival { courtyard: Courtyard, history: History }
 
 var rng = random.new(Random.below(1 << 30))
 
@@ -56,11 +54,11 @@ pub var is_unsaved = false
 
 // Another tab's latest save, if following it would lose cases that this tab failed to save. Until
 // the keeper chooses between the two, this tab changes nothing and saves nothing.
-pub var rival: Rival? = none
+pub var rival: Snapshot? = none
 
 // Another tab's latest save, if that tab was only running and hadn't heard of a change that this
 // one has. This tab is about to save over it.
-var outdated: Rival? = none
+var outdated: Snapshot? = none
 
 // The question of which to keep. `had_no_room` is open too, after "Keep this one" has failed.
 pub type Question = closed | open | had_no_room
@@ -206,8 +204,8 @@ fn look_at_storage() {
   text = stored else "null"
   decoded = json.try_decode<Snapshot?>(text)
   old_save.note_in_place(decoded is none)
-  some(some(snapshot)) = decoded else return
-  theirs = Rival { courtyard: snapshot.courtyard, history: snapshot.history_from(text) }
+  some(some(read)) = take decoded else return
+  theirs = Snapshot { history: read.history_from(text), courtyard: take read.courtyard }
   if @history.is_ahead_of(theirs.history) and not has_cases_to_lose() {
     @outdated = theirs
     @has_unsaved_changes = true
@@ -216,7 +214,7 @@ fn look_at_storage() {
   }
 }
 
-fn give_way_to(take theirs: Rival) {
+fn give_way_to(take theirs: Snapshot) {
   @outdated = none
   clock.pause()
   if has_cases_to_lose() {
@@ -242,7 +240,7 @@ fn report_any_loss(theirs: History) {
   )
 }
 
-fn follow(take theirs: Rival) {
+fn follow(take theirs: Snapshot) {
   @courtyard = take theirs.courtyard
   @history = take theirs.history
   @is_tended_elsewhere = true

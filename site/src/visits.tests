@@ -2,6 +2,7 @@
 import json
 import test_tabs { BrowserTab, css, open_blank_tab, open_tab }
 import ./courtyard { Courtyard }
+import ./snapshot { Snapshot }
 
 // A tab in which time stands still until "Resume" is clicked.
 pub fn open_paused() -> BrowserTab {
@@ -27,7 +28,7 @@ pub fn stock(tab: BrowserTab) -> List<Int> {
 
 pub fn stored_courtyard(tab: BrowserTab) -> Courtyard {
   text = tab.stored(:local, "courtyard") else panic("nothing is saved")
-  json.try_decode<Courtyard>(text) else panic("the save can't be read")
+  json.try_decode<Snapshot>(text)?.courtyard else panic("the save can't be read")
 }
 
 // The number in the necklace's heading.
