@@ -6,6 +6,7 @@ import ./clock
 import ./courtyard { Courtyard }
 import ./hoard { Hoard }
 import ./old_save
+import ./save_slot
 import ./session
 import ./views/about { About }
 import ./views/basin { Basin }
@@ -40,8 +41,10 @@ claim before session.erase_old_save() { dialog.confirm("Erase the old save?") re
 claim never uses old_save.erase except [session.erase_old_save]
 
 // Nothing is stored without first looking for another tab's save.
-claim never uses Storage.set except [session.save, session.keep_this_one, session.erase_old_save]
 claim before Storage.set(_, _, _) { session.look_at_storage() called }
+claim never uses Storage.set except [save_slot.write, save_slot.erase_replaced, old_save.erase]
+claim never uses save_slot.write except [session.save, session.keep_this_one]
+claim never uses save_slot.erase_replaced except [save_slot.write, session.start_over]
 
 view Page() {
   <main class="light">

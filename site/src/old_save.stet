@@ -1,11 +1,14 @@
-// A save that couldn't be read. It stays in the courtyard's place until the slot has room to copy
-// it, and the slot saves nothing before then.
-import ./session { save_key }
+// A save that couldn't be read. It stays in the courtyard's place until the slot has room to set it
+// aside, and the slot saves nothing before then.
+import ./save_slot { save_key }
 
-// The slot names its copies "courtyard.unread", "courtyard.unread.2" and so on.
-const copy_prefix = "{save_key}.unread"
+// The slot sets such saves aside as "courtyard.unread", "courtyard.unread.2" and so on.
+const unread_prefix = "{save_key}.unread"
 
 const trial_key = "trial"
+
+// Whether the page opened with a new courtyard, in place of a save that it couldn't read.
+pub var is_standing_in = save_slot.is_unreadable()
 
 pub var is_in_place = false
 pub var is_kept = false
@@ -18,19 +21,19 @@ pub fn note_in_place(is_in_place: Bool) {
   look()
 }
 
-// Another tab may have made a copy, or erased one.
+// Another tab may have set one aside, or erased one.
 pub fn look() {
   @is_kept = not keys().is_empty()
   if not @is_kept { @is_in_the_way = false }
 }
 
-fn copy_keys() -> List<Text> {
-  Storage.keys(:local).filter(key => key.starts_with(copy_prefix)).sorted_by(key => key.size)
+fn unread_keys() -> List<Text> {
+  Storage.keys(:local).filter(key => key.starts_with(unread_prefix)).sorted_by(key => key.size)
 }
 
 // Where unreadable texts are stored, with the latest last.
 fn keys() -> List<Text> {
-  if @is_in_place { copy_keys() + [save_key] } else { copy_keys() }
+  if @is_in_place { unread_keys() + [save_key] } else { unread_keys() }
 }
 
 pub fn download() {
@@ -41,12 +44,13 @@ pub fn download() {
 
 pub fn erase() {
   for key in keys() { _ = Storage.set(:local, key, none) }
+  @is_standing_in = false
 }
 
-// Only the latest is kept, so earlier ones give up their room for its copy.
+// Only the latest is kept, so earlier ones give up their room before it's set aside.
 pub fn drop_earlier() {
   if not @is_in_place { return }
-  for key in copy_keys() { _ = Storage.set(:local, key, none) }
+  for key in unread_keys() { _ = Storage.set(:local, key, none) }
 }
 
 pub fn note_saved() { @is_in_the_way = false }

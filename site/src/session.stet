@@ -1,5 +1,4 @@
 // The page's state.
-import json
 import random
 import storage
 import widgets/toasts
@@ -14,31 +13,19 @@ import ./larva { Jeweler, Seat }
 import ./old_save
 import ./piece { Material }
 import ./point { Point }
+import ./save_slot
 import ./snapshot { Snapshot }
 import ./taste { Liking }
 import ./words
 
 var rng = random.new(Random.below(1 << 30))
 
-pub const save_key = "courtyard"
-
-// The slot copies a save to here if it's about to drop part of it, as it does after a rollback.
-const copy_key = "{save_key}.replaced"
-
-live saved = storage.slot<Snapshot?>(save_key, none, shows_notice: false)
-
 // This listens in place of the slot, which stops hearing other tabs once a save has failed.
-live other_tabs = storage.watch(save_key, on.outside_change: look_at_storage())
-
-// What was stored when this tab last looked. Any other text there is another tab's work.
-var last_seen = Storage.get(:local, save_key)
-
-// Whether the page opened with a new courtyard, in place of a save that it couldn't read.
-pub var is_standing_in = @saved.is_unreadable
+live other_tabs = storage.watch(save_slot.save_key, on.outside_change: look_at_storage())
 
 var has_opened = false
 pub var courtyard = opening_courtyard()
-var history = @saved.value?.history_from(@last_seen else "") else History {}
+var history = save_slot.opening_history() else History {}
 
 // What histories call this tab, and how many changes the keeper has made in it.
 var tab_id = Random.below(1 << 48).hex(12)
@@ -48,7 +35,7 @@ var has_unsaved_changes = false
 var has_unsaved_cases = false
 pub var is_tended_elsewhere = false
 
-// Whether a save of the courtyard on show has failed. The slot's `has_failed` outlasts that, if the
+// Whether a save of the courtyard on show has failed. `save_slot.was_full` outlasts that, if the
 // tab has since taken another's courtyard.
 pub var is_unsaved = false
 
@@ -80,7 +67,7 @@ pub live stock = Material.all.map(
 // The claims in app.stet let this make a new courtyard unasked, but can't say when it's called.
 fn opening_courtyard() -> Courtyard {
   if @has_opened { panic("the page is already open") }
-  @saved.value?.courtyard else first_courtyard()
+  save_slot.opening_courtyard() else first_courtyard()
 }
 
 fn first_courtyard() -> Courtyard {
@@ -160,7 +147,8 @@ pub fn start_over() {
   @has_unsaved_cases = false
   clock.resume()
   note_keepers_change()
-  save(erases_copy: true)
+  save()
+  _ = save_slot.erase_replaced()
 }
 
 pub fn watch(seat: Seat) { @watched = seat }
@@ -197,15 +185,7 @@ fn note_change() {
 }
 
 fn look_at_storage() {
-  old_save.look()
-  stored = Storage.get(:local, save_key)
-  if stored == @last_seen { return }
-  @last_seen = stored
-  text = stored else "null"
-  decoded = json.try_decode<Snapshot?>(text)
-  old_save.note_in_place(decoded is none)
-  some(some(read)) = take decoded else return
-  theirs = Snapshot { history: read.history_from(text), courtyard: take read.courtyard }
+  theirs = save_slot.look() else return
   if @history.is_ahead_of(theirs.history) and not has_cases_to_lose() {
     @outdated = theirs
     @has_unsaved_changes = true
@@ -226,7 +206,7 @@ fn give_way_to(take theirs: Snapshot) {
   }
 }
 
-fn has_cases_to_lose() -> Bool { @has_unsaved_cases and @saved.has_failed }
+fn has_cases_to_lose() -> Bool { @has_unsaved_cases and save_slot.was_full() }
 
 fn report_any_loss(theirs: History) {
   if not is_undone(@tab_id, @history, theirs) { return }
@@ -260,15 +240,14 @@ pub fn keep_this_one() {
   // Otherwise the other tab could take this for a save that was made by just running.
   add_to_history()
   write()
-  if @saved.has_failed { @question = :had_no_room }
+  if save_slot.was_full() { @question = :had_no_room }
 }
 
 // What the keeper does is saved at once, since another tab's save replaces whatever isn't.
-pub fn save(erases_copy: Bool = false) {
+pub fn save() {
   // A tab that was frozen, or in the back/forward cache, hasn't heard what was saved meanwhile.
   look_at_storage()
   if @has_unsaved_changes and @rival is none { write() }
-  if erases_copy { _ = erase_copy() }
 
   // If there was no room to replace it, it's the only courtyard that a reload would find.
   if @outdated.take() is some(theirs) { give_way_to(theirs) }
@@ -276,27 +255,8 @@ pub fn save(erases_copy: Bool = false) {
 
 // If storage is full, the changes stay marked as unsaved, since there may be room the next time.
 fn write() {
-  old_save.drop_earlier()
-  @saved.set(snapshot())
-  if @saved.has_failed and erase_copy() { @saved.set(snapshot()) }
-  @is_unsaved = @saved.has_failed
-  if not @saved.has_failed {
-    // The slot skips a value that it saved before, even if unreadable text has since replaced it.
-    stored = Storage.get(:local, save_key)
-    if stored != @last_seen { old_save.note_in_place(false) }
-    @last_seen = stored
-    note_saved()
-  } else if old_save.is_kept {
-    old_save.note_failure(json.encode(snapshot()).size)
-  }
+  if save_slot.write(@courtyard, @history) { note_saved() } else { @is_unsaved = true }
 }
-
-// Returns false if there was none.
-fn erase_copy() -> Bool {
-  Storage.keys(:local).has(copy_key) and Storage.set(:local, copy_key, none)
-}
-
-fn snapshot() -> Snapshot { Snapshot { courtyard: @courtyard, history: @history } }
 
 // The courtyard on show is now the one that's stored.
 fn note_saved() {
@@ -313,16 +273,15 @@ pub fn erase_old_save() {
   look_at_storage()
   if old_save.is_in_place { @has_unsaved_changes = true }
   old_save.erase()
-  @is_standing_in = false
   save()
 }
 
 task open {
   @has_opened = true
-  old_save.note_in_place(@is_standing_in)
+  old_save.note_in_place(old_save.is_standing_in)
 
   // The warning has to say from the start whether the old save is in the way.
-  if @is_standing_in {
+  if old_save.is_standing_in {
     note_change()
     save()
   }
@@ -339,7 +298,7 @@ task save_often {
     await sleep(3s)
 
     // A tab that's out of sight doesn't try again, since the keeper may have gone on in another.
-    if Window.is_visible() or not @saved.has_failed { save() }
+    if Window.is_visible() or not save_slot.was_full() { save() }
   }
 }
 

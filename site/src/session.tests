@@ -1,3 +1,4 @@
+import json
 import test_tabs { BrowserTab, becomes_true, css, open_blank_tab, open_tab, wait }
 import ./keeping { with_bare_cases, with_long_necklace }
 import ./visits { open_paused, open_saved, stock, stored_courtyard }
