@@ -1,4 +1,5 @@
 // The clock that drives the courtyard, and the keeper's ways to stop it and hurry it.
+import ./dispute
 import ./session
 
 // A longer gap between frames, as when the tab was hidden, counts as this many seconds.
@@ -13,7 +14,7 @@ pub fn pause() { @is_paused = true }
 pub fn resume() { @is_paused = false }
 
 pub fn toggle_pause() {
-  if session.may_change() { @is_paused = not @is_paused }
+  if dispute.may_change() { @is_paused = not @is_paused }
 }
 
 pub fn toggle_hurry() { @is_hurried = not @is_hurried }

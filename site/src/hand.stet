@@ -3,6 +3,7 @@ import math { tau }
 import ./current { basin_radius }
 import ./piece { Material }
 import ./point { Point }
+import ./saving
 import ./session
 
 const pinch = 5
@@ -22,7 +23,7 @@ pub fn choose(chosen: Material) { @material = chosen }
 pub fn press(pointer: Int, position: Point) {
   @held[pointer] = position
   drop(@material, position, pinch)
-  session.save()
+  saving.save()
 }
 
 pub fn move(pointer: Int, position: Point) {
@@ -32,7 +33,7 @@ pub fn move(pointer: Int, position: Point) {
 pub fn release(pointer: Int) {
   if not @held.has(pointer) { return }
   @held.retain((other, _) => other != pointer)
-  if @held.is_empty() { session.save() }
+  if @held.is_empty() { saving.save() }
 }
 
 fn release_all() {
@@ -45,7 +46,7 @@ pub fn throw_handful(thrown: Material) {
     drop(thrown, Point.polar(basin_radius * 0.6, F64(Random.below(360)) * tau / 360.0), pinch)
   }
 
-  session.save()
+  saving.save()
 }
 
 fn is_on_water(position: Point) -> Bool { position.length() <= basin_radius }

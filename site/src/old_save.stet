@@ -1,14 +1,11 @@
 // A save that couldn't be read. It stays in the courtyard's place until the slot has room to set it
 // aside, and the slot saves nothing before then.
-import ./save_slot { save_key }
+import ./snapshot { save_key }
 
 // The slot sets such saves aside as "courtyard.unread", "courtyard.unread.2" and so on.
 const unread_prefix = "{save_key}.unread"
 
 const trial_key = "trial"
-
-// Whether the page opened with a new courtyard, in place of a save that it couldn't read.
-pub var is_standing_in = save_slot.is_unreadable()
 
 pub var is_in_place = false
 pub var is_kept = false
@@ -44,7 +41,6 @@ pub fn download() {
 
 pub fn erase() {
   for key in keys() { _ = Storage.set(:local, key, none) }
-  @is_standing_in = false
 }
 
 // Only the latest is kept, so earlier ones give up their room before it's set aside.

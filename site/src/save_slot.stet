@@ -4,9 +4,7 @@ import storage
 import ./courtyard { Courtyard }
 import ./history { History }
 import ./old_save
-import ./snapshot { Snapshot }
-
-pub const save_key = "courtyard"
+import ./snapshot { Snapshot, save_key }
 
 // If the slot is about to drop part of a save, as it does after a rollback, it keeps the text here.
 const replaced_key = "{save_key}.replaced"

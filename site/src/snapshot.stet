@@ -5,6 +5,8 @@ import json { Json }
 import ./courtyard { Courtyard, Save }
 import ./history { History }
 
+pub const save_key = "courtyard"
+
 // An earlier page keeps no history, so its save decodes with an empty one. See `history_from`.
 pub data Snapshot { courtyard: Courtyard, history: History, is_from_earlier_page: Bool = false }
 

@@ -2,6 +2,7 @@
 import icons { Icon }
 import widgets/dialog
 import ../commissions { needed_percent }
+import ../dispute
 import ../old_save
 import ../session
 import ./salvage { Salvage }
@@ -13,7 +14,7 @@ pub view About() {
   action start_over() {
     skip if running
 
-    if not session.may_change() { return }
+    if not dispute.may_change() { return }
     is_sure = await dialog.confirm(
       "Start over?",
       detail: "Your larvae and your necklace will be gone for good.",

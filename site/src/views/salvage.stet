@@ -2,11 +2,11 @@
 import icons { Icon }
 import widgets/dialog
 import ../old_save
-import ../session
+import ../saving
 
 // Once it's dismissed, it only comes back if the old save gets in the way.
 pub view SalvageWarning() {
-  var is_shown = old_save.is_standing_in
+  var is_shown = saving.is_standing_in
 
   task show_again {
     restart on old_save.is_in_the_way
@@ -14,9 +14,9 @@ pub view SalvageWarning() {
     if old_save.is_in_the_way { @is_shown = true }
   }
 
-  if @is_shown and (old_save.is_standing_in or old_save.is_in_the_way) {
+  if @is_shown and (saving.is_standing_in or old_save.is_in_the_way) {
     <div class="salvage alert warning row" role="alert">
-      if old_save.is_standing_in {
+      if saving.is_standing_in {
         <p>"Your saved basin couldn’t be read, so this is a new one."</p>
       }
       <Salvage/>
@@ -38,7 +38,7 @@ pub view Salvage() {
       is_destructive: true,
     )
 
-    if is_sure { session.erase_old_save() }
+    if is_sure { saving.erase_old_save() }
   }
 
   if old_save.is_in_the_way {

@@ -6,6 +6,7 @@ import widgets/dialog
 import ../art/seal { Seal }
 import ../art/strand { Strand }
 import ../art/tube { Tube }
+import ../dispute
 import ../hoard { Jewel }
 import ../picture
 import ../session
@@ -23,7 +24,7 @@ pub view Showcase(on.close) {
   action unpick(jewel: Jewel) {
     skip if running
 
-    if not session.may_change() { return }
+    if not dispute.may_change() { return }
     is_sure = await dialog.confirm(
       "Unpick {jewel.maker.name}’s case?",
       detail: words.unpicking(jewel.case, session.courtyard.hoard.basin.size),

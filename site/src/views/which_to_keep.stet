@@ -2,12 +2,13 @@
 import browser
 import widgets/dialog
 import ../courtyard { Courtyard }
+import ../dispute
 import ../presses
 import ../session
 
-pub view Dispute() {
-  if session.question != :closed and session.rival is some(rival) {
-    <dialog.AlertDialog aria-labelledby="dispute-title" on.close={session.close_question()}>
+pub view WhichToKeep() {
+  if dispute.question != :closed and dispute.rival is some(rival) {
+    <dialog.AlertDialog aria-labelledby="dispute-title" on.close={dispute.close_question()}>
       <div class="dispute stack">
         <h2 id="dispute-title">"Which courtyard do you want to keep?"</h2>
         <p>
@@ -18,7 +19,7 @@ pub view Dispute() {
           <Side name="This tab" courtyard={session.courtyard}/>
           <Side name="The other tab" courtyard={rival.courtyard}/>
         </dl>
-        if session.question == :had_no_room {
+        if dispute.question == :had_no_room {
           <p class="alert danger" role="alert">
             "There’s still no room to save this one. Its cases stay here while this tab is open."
           </p>
@@ -59,11 +60,11 @@ view Answers() {
   }
 
   <div class="row">
-    <button autofocus on.click={session.close_question()}>"Decide later"</button>
-    <button class="end" disabled={not @is_ready} on.click={session.take_the_other()}>
+    <button autofocus on.click={dispute.close_question()}>"Decide later"</button>
+    <button class="end" disabled={not @is_ready} on.click={dispute.take_the_other()}>
       "Take the other"
     </button>
-    <button class="primary" disabled={not @is_ready} on.click={session.keep_this_one()}>
+    <button class="primary" disabled={not @is_ready} on.click={dispute.keep_this_one()}>
       "Keep this one"
     </button>
   </div>
