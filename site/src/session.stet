@@ -41,6 +41,25 @@ fn first_courtyard() -> Courtyard {
   founders.courtyard(edit founding_rng)
 }
 
+// Shows another tab's courtyard in place of this one.
+pub fn adopt(take theirs: Courtyard) { @courtyard = theirs }
+
+// Makes one of the keeper's changes, and saves it at once, since another tab's save replaces
+// whatever isn't. Returns false if a dispute has to be answered first.
+fn change<E>(make: fn() fails E) -> ignorable Bool fails E {
+  if not dispute.may_change() { return false }
+  make()
+  note_change()
+  saving.save()
+  true
+}
+
+fn note_change() {
+  other_tabs.record_change()
+  saving.note_unsaved()
+  other_tabs.take_over()
+}
+
 // Returns false if it's refused. One gesture scatters many times, so it's for the hand to save.
 pub fn scatter(material: Material, position: Point, count: Size) -> Bool {
   if not dispute.may_change() { return false }
@@ -49,68 +68,48 @@ pub fn scatter(material: Material, position: Point, count: Size) -> Bool {
   true
 }
 
-pub fn stir() {
-  if not dispute.may_change() { return }
-  @courtyard.stir()
-  note_change()
-  saving.save()
+pub fn stir() { change(() => @courtyard.stir()) }
+
+pub fn restring(from: Size, to: Size) { change(() => @courtyard.restring(from, to)) }
+
+pub fn choose_egg(seat: Seat, egg: Egg?) { change(() => @courtyard.choose_egg(seat, egg)) }
+
+// Returns false if it's refused.
+pub fn cross(seat: Seat, partner: Jeweler, taken: [Liking]) -> Bool {
+  change(() => @courtyard.cross(seat, partner, taken)) catch refusal {
+    toasts.show(words.refusal(refusal), kind: :error)
+    false
+  }
 }
 
-pub fn restring(from: Size, to: Size) {
-  if not dispute.may_change() { return }
-  @courtyard.restring(from, to)
-  note_change()
-  saving.save()
-}
+data CaseHasGone {}
 
 // Returns false if it's refused.
 pub fn unpick(jewel: Jewel) -> Bool {
   // While the keeper was being asked, another tab may have saved without this one's hearing.
   other_tabs.look()
-  if not dispute.may_change() { return false }
-  if not @courtyard.unpick(jewel) {
+  is_unpicked = change(() => if not @courtyard.unpick(jewel) { fail CaseHasGone {} }) catch _ {
     toasts.show("{jewel.maker.name}’s case is no longer on the necklace.")
     return false
   }
 
-  note_change()
-  saving.save()
-  toasts.show("{jewel.maker.name}’s case has been unpicked.")
-  true
-}
-
-pub fn choose_egg(seat: Seat, egg: Egg?) {
-  if not dispute.may_change() { return }
-  @courtyard.choose_egg(seat, egg)
-  note_change()
-  saving.save()
-}
-
-// Returns false if it's refused.
-pub fn cross(seat: Seat, partner: Jeweler, taken: [Liking]) -> Bool {
-  if not dispute.may_change() { return false }
-  @courtyard.cross(seat, partner, taken) catch refusal {
-    toasts.show(words.refusal(refusal), kind: :error)
-    return false
-  }
-
-  note_change()
-  saving.save()
-  true
+  if is_unpicked { toasts.show("{jewel.maker.name}’s case has been unpicked.") }
+  is_unpicked
 }
 
 pub fn start_over() {
-  if not dispute.may_change() { return }
-  @courtyard = first_courtyard()
-  saving.note_fresh_start()
-  clock.resume()
-  note_change()
-  saving.save()
-  _ = save_slot.erase_replaced()
+  has_started_over = change(() => {
+    @courtyard = first_courtyard()
+    saving.note_fresh_start()
+    clock.resume()
+  })
+
+  if has_started_over { _ = save_slot.erase_replaced() }
 }
 
 pub fn watch(seat: Seat) { @watched = seat }
 
+// Running has to be saved too, but it isn't one of the keeper's changes.
 pub fn advance(seconds: F64) {
   before = copy @courtyard.larvae
   _ = @courtyard.advance(seconds, edit @rng)
@@ -120,15 +119,6 @@ pub fn advance(seconds: F64) {
     flights.see_off(seat, larva)
   }
 
-  saving.note_unsaved()
-  other_tabs.take_over()
-}
-
-// Shows another tab's courtyard in place of this one.
-pub fn adopt(take theirs: Courtyard) { @courtyard = theirs }
-
-fn note_change() {
-  other_tabs.record_change()
   saving.note_unsaved()
   other_tabs.take_over()
 }
