@@ -1,9 +1,9 @@
 // Visits in which another tab saves, while this one has cases that it couldn't.
-import json
 import random
 import test_tabs { BrowserTab, becomes_true, css, wait }
+import ./helpers/saves { store_courtyard, store_text, stored_courtyard }
+import ./helpers/visits { cases_shown, choose_egg, open_eggs, open_paused, open_saved }
 import ./keeping { with_bare_cases, with_three_pupae }
-import ./visits { cases_shown, choose_egg, open_eggs, open_paused, open_saved, stored_courtyard }
 
 with test_tabs
 
@@ -60,7 +60,7 @@ test "until the keeper answers, nothing costs either tab a case" {
   tab = open_with_three_unsaved_cases()
   if bits & 1 != 0 { tab.click("Pause") }
   if bits & 2 != 0 { tab.hide() }
-  tab.store(:local, "courtyard", json.encode(theirs), is_heard: bits & 4 != 0)
+  store_courtyard(tab, theirs, is_heard: bits & 4 != 0)
   tab.set_storage_full(false)
   tab.show()
 
@@ -69,7 +69,7 @@ test "until the keeper answers, nothing costs either tab a case" {
     match Event.all[rng.below(Event.all.size)] {
       :other_saves => {
         theirs = with_bare_cases(rng.below(8))
-        tab.store(:local, "courtyard", json.encode(theirs), is_heard: rng.chance(0.5))
+        store_courtyard(tab, theirs, is_heard: rng.chance(0.5))
       }
       :storage_fills => tab.set_storage_full(true)
       :room_is_made => tab.set_storage_full(false)
@@ -100,7 +100,7 @@ test "closing the question decides nothing, and resuming asks again with the new
   string_one_case(second)
   expect sides(first) == ["This tab 3 cases", "The other tab 2 cases"]
 
-  first.store(:local, "courtyard", json.encode(with_bare_cases(5)), is_heard: false)
+  store_courtyard(first, with_bare_cases(5), is_heard: false)
   first.click("Take the other")
   expect cases_shown(first) == 5 and first.is_visible("Another tab has the basin.")
 }
@@ -172,7 +172,7 @@ test "a yes unpicks nothing, if another tab has saved since it was asked for" {
   tab = open_with_three_unsaved_cases()
   for button in ["Pause", "Look closer", "Unpick Mirel’s case"] { tab.click(button) }
   is_heard = each(true, false)
-  tab.store(:local, "courtyard", json.encode(with_bare_cases(2)), is_heard: is_heard)
+  store_courtyard(tab, with_bare_cases(2), is_heard: is_heard)
   tab.set_storage_full(false)
   if is_heard { tab.click("Decide later") }
   tab.click("Unpick it")
@@ -220,7 +220,7 @@ test "a tab with no case that it failed to save follows without asking" {
   }
 
   tab.click("Scatter a handful")
-  tab.store(:local, "courtyard", json.encode(with_bare_cases(1)))
+  store_courtyard(tab, with_bare_cases(1))
   expect sides(tab).is_empty() and cases_shown(tab) == 1
 }
 
@@ -231,7 +231,7 @@ test "cases that were strung after starting over count, though the last save had
   tab.set_storage_full(true)
   for button in ["Hurry ×4", "About", "Start over", "Empty the basin"] { tab.click(button) }
   expect becomes_true(60s, () => cases_shown(tab) == 1)
-  tab.store(:local, "courtyard", json.encode(with_bare_cases(6)))
+  store_courtyard(tab, with_bare_cases(6))
   expect sides(tab) == ["This tab 1 case", "The other tab 6 cases"]
 }
 
@@ -249,18 +249,18 @@ test "unsaved cases outlast a save that's cleared, or spoiled and erased, before
   tab = open_with_three_unsaved_cases()
   has_put_it_off = each(true, false)
   if has_put_it_off {
-    tab.store(:local, "courtyard", json.encode(with_bare_cases(1)))
+    store_courtyard(tab, with_bare_cases(1))
     tab.click("Decide later")
   }
 
   spoiled: Text? = each(none, "\{}")
-  tab.store(:local, "courtyard", spoiled)
+  store_text(tab, spoiled)
   if spoiled is not none {
     for button in ["About", "Erase the old save", "Erase it"] { tab.click(button) }
     tab.click("Back to the basin")
   }
 
-  tab.store(:local, "courtyard", json.encode(with_bare_cases(2)))
+  store_courtyard(tab, with_bare_cases(2))
   if has_put_it_off { tab.click("Resume") }
   expect sides(tab) == ["This tab 3 cases", "The other tab 2 cases"]
 }

@@ -1,15 +1,16 @@
 // Saves from before there was breeding, or unpicking.
 import json
-import test_tabs { BrowserTab, css, open_blank_tab }
+import test_tabs { css }
 import ./census { Census }
 import ./courtyard { Courtyard }
+import ./helpers/saves { stored_courtyard, stored_text }
+import ./helpers/visits { cases_shown, open_stored, stock }
 import ./hoard { Hoard }
 import ./keeping { courtyard_of, with_long_necklace }
 import ./larva { Jeweler }
 import ./names
 import ./samples { banded }
 import ./taste { Taste }
-import ./visits { cases_shown, stock, stored_courtyard }
 
 // What that page wrote for a basin with no pieces and one bare case, cut down by hand.
 const written = """
@@ -56,21 +57,18 @@ fn ten_cases_on() -> Courtyard {
   courtyard_of(Hoard.from_stand_in(census) else panic("a piece is lost or doubled"), larvae)
 }
 
-fn open_as_earlier(courtyard: Courtyard) -> BrowserTab {
-  tab = open_blank_tab()
+// What a page from before breeding would have saved.
+fn as_earlier(courtyard: Courtyard) -> Text {
   hoard = json.encode(courtyard.hoard).replace(`,"is_sealed":false`, "")
   expect not hoard.contains("is_sealed")
-  tab.store(:local, "courtyard", "\{\"hoard\":{hoard},\"larvae\":{json.encode(courtyard.larvae)}}")
-  tab.visit("/")
-  tab.click("Pause")
-  tab
+  "\{\"hoard\":{hoard},\"larvae\":{json.encode(courtyard.larvae)}}"
 }
 
 test "an earlier save opens whole with no warning, and gains eggs and commissions that last"
     with test_tabs {
   set_time_limit(120s)
   start = ten_cases_on()
-  tab = open_as_earlier(start)
+  tab = open_stored(as_earlier(start))
   expect not tab.screen().contains("couldn’t be read") and cases_shown(tab) == 10
   expect stock(tab).sum() == start.hoard.basin.size
   opened = stored_courtyard(tab)
@@ -78,7 +76,7 @@ test "an earlier save opens whole with no warning, and gains eggs and commission
 
   tab.reload()
   tab.click("Stir")
-  expect tab.stored(:local, "courtyard")?.contains("clutches") == true
+  expect stored_text(tab)?.contains("clutches") == true
   expect stored_courtyard(tab).clutches == opened.clutches
   expect stored_courtyard(tab).commissions == opened.commissions and opened.commissions_met() == 0
   expect tab.stored_keys(:local) == ["courtyard"]
@@ -90,7 +88,7 @@ test "an earlier save's lines can be traced in any order, and all its makers are
   var start = ten_cases_on()
   start.restring(0, 9)
   start.restring(4, 0)
-  tab = open_as_earlier(start)
+  tab = open_stored(as_earlier(start))
   tab.click("Her line")
   expect tab.texts(css(".generation h3")) == ["Fenna", "Isolde", "Ondine"]
   expect tab.texts(css(".changes"))

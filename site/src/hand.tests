@@ -1,7 +1,7 @@
 import random
 import test_tabs { BrowserTab, css, wait }
+import ./helpers/visits { open_paused, open_saved, stock }
 import ./keeping { with_bare_cases }
-import ./visits { open_paused, open_saved, stock }
 
 with test_tabs
 

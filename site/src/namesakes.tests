@@ -3,13 +3,14 @@ import random
 import test_tabs { BrowserTab, css, wait }
 import ./census { Census }
 import ./courtyard { Courtyard, Save, seconds_to_pupate }
+import ./helpers/saves { stored_courtyard }
+import ./helpers/visits { open_eggs, open_saved }
 import ./hoard { Hoard }
 import ./keeping { courtyard_of, with_pieces }
 import ./larva { Jeweler }
 import ./piece { Material }
 import ./samples { banded }
 import ./taste { Taste }
-import ./visits { open_eggs, open_saved, stored_courtyard }
 import ./words
 
 with test_tabs

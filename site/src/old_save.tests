@@ -1,28 +1,15 @@
-import json
 import test_tabs { BrowserTab, becomes_true, css, open_blank_tab, wait }
+import ./helpers/saves {
+  fill_storage, move_to_chromium, storage_limit, store_courtyard, store_text, stored_courtyard,
+  stored_text,
+}
+import ./helpers/visits { cases_shown, open_paused, open_saved, open_stored, stock }
 import ./keeping { with_bare_cases }
-import ./visits { cases_shown, open_paused, open_saved, stock, stored_courtyard }
 
 with test_tabs
 
 const warning = "Your saved basin couldn’t be read, so this is a new one."
 const blame = "The old save takes up so much room that it’s preventing saving."
-
-fn open_with(stored: Str) -> BrowserTab {
-  tab = open_blank_tab()
-  tab.store(:local, "courtyard", stored)
-  tab.visit("/")
-  tab.set_frame_rate(10)
-  tab.click("Pause")
-  tab
-}
-
-// Asking about layout moves a test to Chromium, whose storage has a real limit.
-fn open_in_chromium(stored: Str) -> BrowserTab {
-  tab = open_with(stored)
-  expect not tab.overflows_horizontally(css("html"))
-  tab
-}
 
 fn downloads_as(tab: BrowserTab, expected: Str) -> Bool {
   earlier = tab.downloads().size
@@ -45,7 +32,8 @@ fn offers_under_about(tab: BrowserTab) -> Int {
 test "an old save that prevents saving can be downloaded and erased, and then saving works" {
   set_time_limit(120s)
   letters = "x".repeat(3_000_000)
-  tab = open_in_chromium(letters)
+  tab = open_stored(letters)
+  move_to_chromium(tab)
   expect tab.is_visible(warning) and tab.is_visible(blame) and offers_under_about(tab) == 2
   expect downloads_as(tab, letters)
 
@@ -58,16 +46,17 @@ test "an old save that prevents saving can be downloaded and erased, and then sa
 }
 
 fn is_saving(tab: BrowserTab) -> Bool {
-  before = tab.stored(:local, "courtyard")
+  before = stored_text(tab)
   tab.click("Scatter a handful")
-  tab.stored(:local, "courtyard") != before
+  stored_text(tab) != before
 }
 
 // Chromium has room for 5 MiB, so a copy stops fitting at half of that.
 test "whatever its size, an old save is kept until it's erased, and never stops saving in silence" {
   set_time_limit(180s)
-  stored = "x".repeat(each(0, 2_600_000, 2_700_000, 5 * 1024 * 1024 - "courtyard".size))
-  tab = open_in_chromium(stored)
+  stored = "x".repeat(each(0, 2_600_000, 2_700_000, storage_limit - "courtyard".size))
+  tab = open_stored(stored)
+  move_to_chromium(tab)
   expect tab.is_visible(warning) and is_saving(tab) != tab.is_visible(blame)
 
   for button in ["About", "Start over", "Empty the basin"] { tab.click(button) }
@@ -81,7 +70,8 @@ test "whatever its size, an old save is kept until it's erased, and never stops 
 
 test "erasing the old save asks first, and leaves the courtyard as it is" {
   set_time_limit(180s)
-  tab = open_with("\{}")
+  tab = open_stored("\{}")
+  tab.set_frame_rate(10)
   for button in ["Hurry ×4", "Resume"] { tab.click(button) }
   expect becomes_true(120s, () => cases_shown(tab) == 2)
   tab.reload()
@@ -103,10 +93,10 @@ test "the old save is blamed just when erasing it would make room" {
 
   // A handful takes between 2,000 and 4,000 characters.
   (size, free, is_to_blame) = each((9000, 100, true), (1900, 1900, true), (900, 900, false))
-  tab = open_in_chromium(json.encode(with_bare_cases(0)))
+  tab = open_saved(with_bare_cases(0))
+  move_to_chromium(tab)
   tab.store(:local, "courtyard.unread", "x".repeat(size))
-  used = (tab.stored(:local, "courtyard")?.size else panic("nothing is saved")) + size
-  tab.store(:local, "ballast", "x".repeat(5 * 1024 * 1024 - used - free))
+  fill_storage(tab, free)
   expect not is_saving(tab) and tab.is_visible(blame) == is_to_blame
   expect tab.stored_keys(:local) == ["ballast", "courtyard", "courtyard.unread"]
 
@@ -118,11 +108,11 @@ test "the old save is blamed just when erasing it would make room" {
 test "an old save isn't lost when there's room for its copy, but none for the courtyard" {
   set_time_limit(120s)
   tab = open_blank_tab()
-  tab.store(:local, "courtyard", "\{}")
-  tab.store(:local, "ballast", "x".repeat(5 * 1024 * 1024 - 1000))
+  store_text(tab, "\{}")
+  fill_storage(tab, 1000)
   tab.visit("/")
   tab.click("Pause")
-  expect not tab.overflows_horizontally(css("html"))
+  move_to_chromium(tab)
   wait(7s)
   expect not is_saving(tab) and not tab.is_visible(blame) and downloads_as(tab, "\{}")
   tab.store(:local, "ballast", none)
@@ -140,7 +130,7 @@ test "of several unreadable saves, the latest is the one that's offered" {
   expect downloads_as(tab, "copy 10")
   tab.click("Back to the basin")
 
-  tab.store(:local, "courtyard", "copy 3", is_heard: each(true, false))
+  store_text(tab, "copy 3", is_heard: each(true, false))
   for button in ["Stir", "Scatter a handful"] {
     tab.click(button)
     tab.click("About")
@@ -154,17 +144,17 @@ test "of several unreadable saves, the latest is the one that's offered" {
 
 test "erasing spares a good save that another tab has just put in the old one's place" {
   tab = open_blank_tab()
-  tab.store(:local, "courtyard", "\{}")
+  store_text(tab, "\{}")
   tab.set_storage_full(true)
   tab.visit("/")
   tab.click("Erase the old save")
-  tab.store(:local, "courtyard", json.encode(with_bare_cases(2)), is_heard: false)
+  store_courtyard(tab, with_bare_cases(2), is_heard: false)
   tab.click("Erase it")
   expect cases_shown(tab) == 2 and stored_courtyard(tab).hoard.necklace.size == 2
 }
 
 test "the warning goes when it's dismissed, or when another tab erases the old save" {
-  first = open_with("\{}")
+  first = open_stored("\{}")
   expect first.is_visible(warning)
   is_erased = each(true, false)
   if is_erased {
@@ -182,7 +172,7 @@ test "the warning goes when it's dismissed, or when another tab erases the old s
 test "erasing text that replaced a paused tab's save puts that save back at once" {
   tab = open_saved(with_bare_cases(2))
   tab.click("Stir")
-  tab.store(:local, "courtyard", "\{}", is_heard: each(true, false))
+  store_text(tab, "\{}", is_heard: each(true, false))
   wait(4s)
   tab.click("About")
   erase_it(tab)

@@ -1,11 +1,12 @@
 // Visits in which a window saves before it has heard of another's save.
 import json
 import random
-import test_tabs { BrowserTab, css, open_blank_tab, wait }
+import test_tabs { BrowserTab, css, wait }
 import ./courtyard { Courtyard }
 import ./disputes { answer_with, sides }
+import ./helpers/saves { store_courtyard, store_text, stored_courtyard, stored_text }
+import ./helpers/visits { cards, cases_shown, choose_egg, ledger, open_saved, open_stored, unpick }
 import ./keeping { with_bare_cases, with_pieces, with_three_cases, with_three_pupae }
-import ./visits { cards, cases_shown, choose_egg, ledger, open_saved, stored_courtyard, unpick }
 
 with test_tabs
 
@@ -20,11 +21,9 @@ fn open_windows(count: Size, start: Courtyard) -> Windows {
   text = json.encode(start)
   var tabs = List<BrowserTab>()
   for number in 0..count {
-    tab = open_blank_tab(browser: "window {number}")
-    tab.store(:local, "courtyard", text)
-    tab.visit("/")
+    tab = open_stored(text, browser: "window {number}")
     tab.set_frame_rate(2)
-    for button in ["Pause", "Look closer"] { tab.click(button) }
+    tab.click("Look closer")
     tabs.push(tab)
   }
 
@@ -33,7 +32,7 @@ fn open_windows(count: Size, start: Courtyard) -> Windows {
 
 // If this window has saved, that replaces whatever the others have.
 fn Windows.send(edit self, window: Size) {
-  text = @tabs[window].stored(:local, "courtyard") else panic("nothing is saved")
+  text = stored_text(@tabs[window]) else panic("nothing is saved")
   if text == @copies[window] { return }
   @copies[window] = text
   @latest = text
@@ -44,7 +43,7 @@ fn Windows.hear(edit self, window: Size) {
   @send(window)
   if @copies[window] == @latest { return }
   @copies[window] = @latest
-  @tabs[window].store(:local, "courtyard", @latest)
+  store_text(@tabs[window], @latest)
 }
 
 // Five seconds pass, in which they hear each other.
@@ -257,10 +256,10 @@ test "unsaved cases get their question, and keeping them tells a window whose ch
 test "a save by an earlier page is followed, with a warning if there was a change to lose" {
   set_time_limit(120s)
   tab = open_saved(with_bare_cases(1))
-  tab.store(:local, "courtyard", json.encode(with_bare_cases(2)))
+  store_courtyard(tab, with_bare_cases(2))
   expect cases_shown(tab) == 2 and not says_it_lost_a_change(tab)
   tab.click("Scatter a handful")
-  tab.store(:local, "courtyard", json.encode(with_bare_cases(3)))
+  store_courtyard(tab, with_bare_cases(3))
   expect cases_shown(tab) == 3 and tab.is_visible(lost.replace("was", "may have been"))
 }
 
@@ -269,7 +268,7 @@ test "that warning isn't pushed out by later toasts, and doesn't fade" {
   warning = "Your last change here may have been lost, because another window saved over it."
   tab = open_saved(with_three_cases())
   tab.click("Stir")
-  tab.store(:local, "courtyard", json.encode(with_bare_cases(5)))
+  store_courtyard(tab, with_bare_cases(5))
   expect cases_shown(tab) == 5 and tab.is_visible(warning)
 
   tab.click("Look closer")
@@ -288,15 +287,15 @@ test "a change is saved again, though the window missed the news or had once fai
   tab = open_saved(with_bare_cases(1))
   tab.click("Stir")
   for (has_failed, is_heard) in [(false, false), (true, true), (true, false)] {
-    outdated = tab.stored(:local, "courtyard")
+    outdated = stored_text(tab)
     tab.set_storage_full(has_failed)
     tab.click("Scatter a handful")
     tab.set_storage_full(false)
     wait(4s)
-    changed = tab.stored(:local, "courtyard")
-    tab.store(:local, "courtyard", outdated, is_heard: is_heard)
+    changed = stored_text(tab)
+    store_text(tab, outdated, is_heard: is_heard)
     wait(4s)
-    expect changed != outdated and tab.stored(:local, "courtyard") == changed
+    expect changed != outdated and stored_text(tab) == changed
   }
 
   expect ledger(tab)[0] == 60 and not says_it_lost_a_change(tab)

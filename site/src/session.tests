@@ -1,7 +1,9 @@
-import json
 import test_tabs { BrowserTab, becomes_true, css, open_blank_tab, open_tab, wait }
+import ./helpers/saves {
+  fill_storage, move_to_chromium, store_courtyard, store_text, stored_courtyard,
+}
+import ./helpers/visits { open_paused, open_saved, stock }
 import ./keeping { with_bare_cases, with_long_necklace }
-import ./visits { open_paused, open_saved, stock, stored_courtyard }
 
 with test_tabs
 
@@ -54,7 +56,7 @@ test "a tab that slept through another tab's saves doesn't erase them when it wa
   tab.click("Resume")
   wait(1s)
   tab.hide()
-  tab.store(:local, "courtyard", json.encode(with_bare_cases(3)), is_heard: false)
+  store_courtyard(tab, with_bare_cases(3), is_heard: false)
   tab.show()
   wait(4s)
   expect stored_courtyard(tab).hoard.necklace.size == 3
@@ -74,7 +76,7 @@ test "a handful that's scattered in a new tab isn't undone by the old tab's next
 test "a save that can't be read gives a new courtyard, and the page says so" {
   tab = open_paused()
   wait(4s)
-  tab.store(:local, "courtyard", "\{}")
+  store_text(tab, "\{}")
   tab.reload()
   expect tab.is_visible("Your saved basin couldn’t be read, so this is a new one.")
   expect tab.count(css(".basin .larva")) == 5
@@ -82,7 +84,7 @@ test "a save that can't be read gives a new courtyard, and the page says so" {
 
 test "the warning about a save that can't be read waits for someone who's in another tab" {
   tab = open_blank_tab()
-  tab.store(:local, "courtyard", "\{}")
+  store_text(tab, "\{}")
   tab.visit("/")
   tab.hide()
   wait(10m)
@@ -235,18 +237,12 @@ test "a tab that couldn't save isn't set back to its own last save by a write to
   expect stock(tab) == unsaved
 }
 
-// Asking about layout moves a test to Chromium, whose storage has a real limit.
-fn open_in_chromium(start: Courtyard) -> BrowserTab {
-  tab = open_saved(start)
-  expect not tab.overflows_horizontally(css("html"))
-  tab.set_frame_rate(10)
-  tab
-}
-
 test "a necklace of 500 cases is read, added to and saved whole" {
   set_time_limit(180s)
   start = with_long_necklace(500)
-  tab = open_in_chromium(start)
+  tab = open_saved(start)
+  move_to_chromium(tab)
+  tab.set_frame_rate(10)
   expect tab.is_visible("500 cases on 39 strands") and stock(tab).sum() == 480
 
   tab.click("Hurry ×4")
@@ -261,12 +257,13 @@ test "a necklace of 500 cases is read, added to and saved whole" {
 test "a courtyard that outgrows the browser's limit keeps its last save, and can be started over" {
   set_time_limit(180s)
   start = with_long_necklace(500)
-  tab = open_in_chromium(start)
+  tab = open_saved(start)
+  move_to_chromium(tab)
+  tab.set_frame_rate(10)
   wait(4s)
 
-  // Chromium has room for 5 MiB. This leaves too little of it for another handful.
-  size = tab.stored(:local, "courtyard")?.size else panic("nothing is saved")
-  tab.store(:local, "ballast", "x".repeat(5 * 1024 * 1024 - size - 500))
+  // This leaves too little for another handful.
+  fill_storage(tab, 500)
   tab.click("Scatter a handful")
   wait(4s)
   expect says_it_is_unsaved(tab)

@@ -1,9 +1,9 @@
 // Visits in which tabs share one save. Opening a page is slow, so they're few and long.
-import json
 import random
 import test_tabs { BrowserTab, css, wait }
+import ./helpers/saves { store_courtyard, stored_courtyard }
+import ./helpers/visits { cards, ledger, open_paused, open_saved, unpick }
 import ./keeping { with_bare_cases, with_pieces, with_three_cases }
-import ./visits { cards, ledger, open_paused, open_saved, stored_courtyard, unpick }
 
 with test_tabs
 
@@ -50,7 +50,7 @@ test "whatever a tab is doing, it keeps and shows the cases that another tab has
 
     theirs = with_bare_cases(earlier + 1)
     tab.set_storage_full(false)
-    tab.store(:local, "courtyard", json.encode(theirs), is_heard: encounter.is_heard)
+    store_courtyard(tab, theirs, is_heard: encounter.is_heard)
 
     if encounter.is_hidden { tab.show() }
     match encounter.next {
@@ -162,7 +162,7 @@ test "the same goes for a tab that didn't hear of the other's save" {
   }
 
   theirs.restring(0, 1)
-  tab.store(:local, "courtyard", json.encode(theirs), is_heard: false)
+  store_courtyard(tab, theirs, is_heard: false)
   tab.click("Unpick it")
   expect cards(tab) == ["Saffi", "Ondine"] and ledger(tab) == [381, 260, 0, 121]
   expect stored_courtyard(tab).hoard.basin.size == 260
@@ -171,7 +171,7 @@ test "the same goes for a tab that didn't hear of the other's save" {
 test "a yes doesn't unpick another Mirel's case, after another tab has started over" {
   tab = open_asking_about_mirel()
   theirs = with_pieces([], [[(:grit, 40)], [(:grit, 60)]])
-  tab.store(:local, "courtyard", json.encode(theirs), is_heard: each(true, false))
+  store_courtyard(tab, theirs, is_heard: each(true, false))
   tab.click("Unpick it")
   expect cards(tab) == ["Ondine", "Mirel"] and stored_courtyard(tab) == theirs
 }
@@ -181,7 +181,7 @@ test "the question outlasts its card's move to another strand" {
   tab = open_saved(courtyard)
   for button in ["Look closer", "Unpick Sabra’s case"] { tab.click(button) }
   expect courtyard.unpick(copy courtyard.hoard.necklace[0])
-  tab.store(:local, "courtyard", json.encode(courtyard))
+  store_courtyard(tab, courtyard)
   expect cards(tab) == ["Liora"]
   tab.click("Unpick it")
   expect stored_courtyard(tab).unpicked.map(maker => maker.name) == ["Ondine", "Sabra"]

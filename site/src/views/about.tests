@@ -1,5 +1,5 @@
 import test_tabs { role }
-import ../visits { open_paused, stock }
+import ../helpers/visits { open_paused, stock }
 
 with test_tabs
 

@@ -1,7 +1,7 @@
-import json
 import test_tabs { BrowserTab, becomes_true, css, role, wait }
+import ../helpers/saves { store_courtyard }
+import ../helpers/visits { cases_shown, open_paused, open_saved }
 import ../keeping { first_visit_pupating, with_many_tastes, with_three_cases }
-import ../visits { cases_shown, open_paused, open_saved }
 
 with test_tabs
 
@@ -49,7 +49,7 @@ test "a line that's open stays whole when another tab unpicks its cases" {
     expect courtyard.unpick(copy courtyard.hoard.necklace[place])
   }
 
-  tab.store(:local, "courtyard", json.encode(courtyard))
+  store_courtyard(tab, courtyard)
   expect tab.texts(css(".generation :is(h3, .lineage, .likings, .changes)")) == before
   expect tab.texts(css(".generation :is(.unpicked, .work)"))
     == ["Case unpicked", "No pieces yet", "Case unpicked"]
@@ -86,7 +86,7 @@ test "a card's line finds her in the basin, when another tab's save is from befo
 
   // This tab saves her flight first.
   wait(4s)
-  tab.store(:local, "courtyard", json.encode(before_she_flew))
+  store_courtyard(tab, before_she_flew)
   expect line_shown(tab) == ["Ondine"]
   expect tab.texts(css(".work")) == ["In the basin · No pieces yet"]
 }

@@ -1,8 +1,7 @@
-import test_tabs { BrowserTab, becomes_true, css, role }
+import test_tabs { BrowserTab, becomes_true, css }
+import ../helpers/saves { stored_courtyard }
+import ../helpers/visits { choose_egg, chosen_eggs, open_eggs, open_paused, open_saved, unpick }
 import ../keeping { first_visit_pupating, with_many_tastes, with_three_cases }
-import ../visits {
-  choose_egg, chosen_eggs, open_eggs, open_paused, open_saved, stored_courtyard, unpick,
-}
 
 with test_tabs
 

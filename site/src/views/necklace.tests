@@ -1,5 +1,5 @@
 import test_tabs { becomes_true, css, wait }
-import ../visits { ledger, open_paused, stock }
+import ../helpers/visits { ledger, open_paused, stock }
 
 with test_tabs
 

@@ -1,7 +1,7 @@
-import json
 import test_tabs { BrowserTab, becomes_true, css, role, wait }
+import ../helpers/saves { store_courtyard, stored_courtyard }
+import ../helpers/visits { choose_egg, chosen_eggs, open_eggs, open_paused, open_saved }
 import ../keeping { first_visit_pupating, with_three_cases }
-import ../visits { choose_egg, chosen_eggs, open_eggs, open_paused, open_saved, stored_courtyard }
 
 with test_tabs
 
@@ -82,7 +82,7 @@ test "clearing another tab's choice is saved, though this tab saved just the sam
   unchosen = stored_courtyard(tab)
   var theirs = copy unchosen
   theirs.choose_egg(0, 2)
-  tab.store(:local, "courtyard", json.encode(theirs), is_heard: each(true, false))
+  store_courtyard(tab, theirs, is_heard: each(true, false))
   wait(4s)
   open_eggs(tab, 0)
   expect chosen_eggs(tab) == [3]
@@ -94,7 +94,7 @@ test "if another tab's save has someone else in her seat, the page offers that l
   tab = open_saved(with_three_cases())
   open_eggs(tab, 0)
   expect tab.is_visible(role(:dialog, "Juno’s eggs")) and eggs(tab).size == 4
-  tab.store(:local, "courtyard", json.encode(first_visit_pupating([])))
+  store_courtyard(tab, first_visit_pupating([]))
   expect tab.is_visible("Juno is no longer in the basin.") and eggs(tab).is_empty()
   tab.click("See Ondine’s eggs")
   expect tab.is_visible(role(:heading, "Ondine’s eggs")) and eggs(tab).size == 4

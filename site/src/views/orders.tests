@@ -1,7 +1,7 @@
 import test_tabs { BrowserTab, becomes_true, css }
+import ../helpers/visits { cases_shown, open_eggs, open_saved }
 import ../keeping { with_finished_cases }
 import ../samples { asked }
-import ../visits { cases_shown, open_eggs, open_saved }
 
 with test_tabs
 

@@ -1,7 +1,7 @@
 import test_tabs { BrowserTab, css }
+import ../helpers/visits { open_paused, open_saved }
 import ../keeping { tended }
 import ../piece { Material }
-import ../visits { open_paused, open_saved }
 
 with test_tabs
 

@@ -1,6 +1,8 @@
 // Unpicking from a case's card.
 import random
 import test_tabs { BrowserTab, becomes_true, css, wait }
+import ../helpers/saves { stored_courtyard }
+import ../helpers/visits { cards, cases_shown, ledger, open_saved, stock, unpick }
 import ../keeping {
   two_hundred, with_finished_cases, with_many_tastes, with_pieces, with_three_cases,
   with_three_pupae,
@@ -8,7 +10,6 @@ import ../keeping {
 import ../names
 import ../piece { Material }
 import ../samples { asked }
-import ../visits { cards, cases_shown, ledger, open_saved, stock, stored_courtyard, unpick }
 
 with test_tabs
 

@@ -1,12 +1,12 @@
 // Presses that were meant for the water, when the question of which courtyard to keep gets under
 // them.
-import json
 import random
 import test_tabs { BoundingBox, BrowserTab, css, wait }
 import ../disputes { open_with_three_unsaved_cases, sides }
+import ../helpers/saves { store_courtyard, stored_courtyard }
+import ../helpers/visits { cases_shown }
 import ../keeping { with_bare_cases }
 import ../point { Point }
-import ../visits { cases_shown, stored_courtyard }
 
 with test_tabs
 
@@ -22,7 +22,7 @@ fn open_on_a_phone() -> BrowserTab {
 }
 
 fn save_in_another_tab(tab: BrowserTab) {
-  tab.store(:local, "courtyard", json.encode(with_bare_cases(0)))
+  store_courtyard(tab, with_bare_cases(0))
   tab.set_storage_full(false)
 }
 

@@ -1,6 +1,7 @@
 import test_tabs { becomes_true, css, role, wait }
+import ../helpers/saves { stored_courtyard }
+import ../helpers/visits { open_paused, open_saved, stock }
 import ../keeping { tended }
-import ../visits { open_paused, open_saved, stock, stored_courtyard }
 
 with test_tabs
 

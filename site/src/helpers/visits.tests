@@ -1,8 +1,8 @@
-// What the page tests share.
+// Opening the page, reading it and working its controls.
 import json
 import test_tabs { BrowserTab, css, open_blank_tab, open_tab }
-import ./courtyard { Courtyard }
-import ./snapshot { Snapshot }
+import ../courtyard { Courtyard }
+import ./saves { store_text }
 
 // A tab in which time stands still until "Resume" is clicked.
 pub fn open_paused() -> BrowserTab {
@@ -13,9 +13,12 @@ pub fn open_paused() -> BrowserTab {
 }
 
 // The same, for someone who has come back to this courtyard.
-pub fn open_saved(courtyard: Courtyard) -> BrowserTab {
-  tab = open_blank_tab()
-  tab.store(:local, "courtyard", json.encode(courtyard))
+pub fn open_saved(courtyard: Courtyard) -> BrowserTab { open_stored(json.encode(courtyard)) }
+
+// The same, for a save that's given as text. Only tabs in the same `browser` share their storage.
+pub fn open_stored(text: Str, browser: Str = "tab") -> BrowserTab {
+  tab = open_blank_tab(browser: browser)
+  store_text(tab, text)
   tab.visit("/")
   tab.click("Pause")
   tab
@@ -24,11 +27,6 @@ pub fn open_saved(courtyard: Courtyard) -> BrowserTab {
 // The numbers under the dishes.
 pub fn stock(tab: BrowserTab) -> List<Int> {
   tab.texts(css(".dish small")).map(text => text.to_int() else panic("a dish has no number"))
-}
-
-pub fn stored_courtyard(tab: BrowserTab) -> Courtyard {
-  text = tab.stored(:local, "courtyard") else panic("nothing is saved")
-  json.try_decode<Snapshot>(text)?.courtyard else panic("the save can't be read")
 }
 
 // The number in the necklace's heading.
