@@ -4,7 +4,7 @@ import test_tabs { BrowserTab, css, wait }
 import ./census { Census }
 import ./courtyard { Courtyard, Save, seconds_to_pupate }
 import ./helpers/saves { stored_courtyard }
-import ./helpers/visits { open_eggs, open_saved }
+import ./helpers/visits { line_shown, open_eggs, open_saved }
 import ./hoard { Hoard }
 import ./keeping { courtyard_of, with_pieces }
 import ./larva { Jeweler }
@@ -56,8 +56,6 @@ fn pick_partner(tab: BrowserTab, row: Int) {
 fn card(number: Int, part: Str = "") -> Text { css(".labels > li:nth-child({number}) {part}") }
 
 const handle = "button:not(.trace, .unpick)"
-
-fn line_shown(tab: BrowserTab) -> List<Text> { tab.texts(css(".generation h3")) }
 
 test "a cross takes the likings of the Isolde who was picked" {
   tab = open_saved(with_jewelers([mirel, ondines, saffis], []))

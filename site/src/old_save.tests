@@ -178,3 +178,22 @@ test "erasing text that replaced a paused tab's save puts that save back at once
   erase_it(tab)
   expect stored_courtyard(tab).hoard.necklace.size == 2 and tab.stored_keys(:local) == ["courtyard"]
 }
+
+test "a save that can't be read gives a new courtyard, and the page says so" {
+  tab = open_paused()
+  wait(4s)
+  store_text(tab, "\{}")
+  tab.reload()
+  expect tab.is_visible("Your saved basin couldn’t be read, so this is a new one.")
+  expect tab.count(css(".basin .larva")) == 5
+}
+
+test "the warning about a save that can't be read waits for someone who's in another tab" {
+  tab = open_blank_tab()
+  store_text(tab, "\{}")
+  tab.visit("/")
+  tab.hide()
+  wait(10m)
+  tab.show()
+  expect tab.is_visible("Your saved basin couldn’t be read, so this is a new one.")
+}

@@ -1,6 +1,6 @@
 // Opening the page, reading it and working its controls.
 import json
-import test_tabs { BrowserTab, css, open_blank_tab, open_tab }
+import test_tabs { BrowserTab, css, open_blank_tab, open_tab, wait }
 import ../courtyard { Courtyard }
 import ./saves { store_text }
 
@@ -24,6 +24,24 @@ pub fn open_stored(text: Str, browser: Str = "tab") -> BrowserTab {
   tab
 }
 
+// A paused tab that has saved its courtyard, and can't save any more.
+pub fn open_with_storage_full() -> BrowserTab {
+  tab = open_paused()
+  tab.click("Stir")
+  wait(4s)
+  tab.set_storage_full(true)
+  tab
+}
+
+pub const unsaved_notice = "Your changes couldn't be saved on this device."
+
+pub fn says_it_is_unsaved(tab: BrowserTab) -> Bool { tab.has_text(css("body"), unsaved_notice) }
+
+// Where each larva is drawn.
+pub fn positions(tab: BrowserTab) -> List<Text?> {
+  List.filled_by(5, seat => tab.attribute(css(".larva:nth-child({seat + 1})"), "transform"))
+}
+
 // The numbers under the dishes.
 pub fn stock(tab: BrowserTab) -> List<Int> {
   tab.texts(css(".dish small")).map(text => text.to_int() else panic("a dish has no number"))
@@ -45,6 +63,15 @@ pub fn cards(tab: BrowserTab) -> List<Text> { tab.texts(css(".label h3")) }
 pub fn unpick(tab: BrowserTab, maker: Str) {
   for button in ["Unpick {maker}’s case", "Unpick it"] { tab.click(button) }
 }
+
+// The names in the line that's open.
+pub fn line_shown(tab: BrowserTab) -> List<Text> { tab.texts(css(".generation h3")) }
+
+// The names in the table of partners.
+pub fn offered(tab: BrowserTab) -> List<Text> { tab.texts(css(".partner")) }
+
+// Their tastes, in words.
+pub fn eggs(tab: BrowserTab) -> List<Text> { tab.texts(css(".egg .likings")) }
 
 pub fn open_eggs(tab: BrowserTab, seat: Int) {
   tab.click(css("[role=tab]:nth-child({seat + 1})"))

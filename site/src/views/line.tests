@@ -1,11 +1,8 @@
-import test_tabs { BrowserTab, becomes_true, css, role, wait }
-import ../helpers/saves { store_courtyard }
-import ../helpers/visits { cases_shown, open_paused, open_saved }
-import ../keeping { first_visit_pupating, with_many_tastes, with_three_cases }
+import test_tabs { becomes_true, css, role }
+import ../helpers/visits { cases_shown, line_shown, open_saved }
+import ../keeping { first_visit_pupating, with_many_tastes }
 
 with test_tabs
-
-fn line_shown(tab: BrowserTab) -> List<Text> { tab.texts(css(".generation h3")) }
 
 test "a line gives each one's taste, any partner, and what changed from her mother" {
   var start = first_visit_pupating([(2, 0.5)])
@@ -40,22 +37,6 @@ test "a case's card leads to her line, and closing that goes back to the card" {
   expect tab.is_visible(role(:dialog, "The showcase")) and tab.is_focused("Saffi’s line")
 }
 
-test "a line that's open stays whole when another tab unpicks its cases" {
-  var courtyard = with_many_tastes(3)
-  tab = open_saved(courtyard)
-  for button in ["Look closer", "Saffi’s line"] { tab.click(button) }
-  before = tab.texts(css(".generation :is(h3, .lineage, .likings, .changes)"))
-  for place in [2, 0] {
-    expect courtyard.unpick(copy courtyard.hoard.necklace[place])
-  }
-
-  store_courtyard(tab, courtyard)
-  expect tab.texts(css(".generation :is(h3, .lineage, .likings, .changes)")) == before
-  expect tab.texts(css(".generation :is(.unpicked, .work)"))
-    == ["Case unpicked", "No pieces yet", "Case unpicked"]
-  expect tab.texts(css(".generation:has(.tube) h3")) == ["Mirel"]
-}
-
 test "a line of 500 can be read to its first, on a phone" {
   set_time_limit(120s)
   tab = open_saved(with_many_tastes(500))
@@ -64,29 +45,4 @@ test "a line of 500 can be read to its first, on a phone" {
   expect line_shown(tab)[0] == "Delphine 13" and not tab.overflows_horizontally(css("dialog"))
   tab.press("end")
   expect becomes_true(5s, () => line_shown(tab).last() == "Ondine")
-}
-
-test "a line that's open lists nobody once another tab has started over" {
-  first = open_saved(with_three_cases())
-  for button in ["Look closer", "Mirel’s line"] { first.click(button) }
-  expect line_shown(first) == ["Mirel"]
-  second = open_paused()
-  for button in ["About", "Start over", "Empty the basin"] { second.click(button) }
-  expect first.is_visible("Mirel is no longer in this courtyard.") and line_shown(first).is_empty()
-}
-
-test "a card's line finds her in the basin, when another tab's save is from before she flew" {
-  before_she_flew = first_visit_pupating([(0, 0.5)])
-  tab = open_saved(before_she_flew)
-  tab.set_frame_rate(10)
-  tab.click("Resume")
-  expect becomes_true(2s, () => cases_shown(tab) == 1)
-  for button in ["Pause", "Look closer", "Ondine’s line"] { tab.click(button) }
-  expect line_shown(tab) == ["Ondine"] and tab.texts(css(".work")) == ["No pieces yet"]
-
-  // This tab saves her flight first.
-  wait(4s)
-  store_courtyard(tab, before_she_flew)
-  expect line_shown(tab) == ["Ondine"]
-  expect tab.texts(css(".work")) == ["In the basin · No pieces yet"]
 }

@@ -1,11 +1,9 @@
 import test_tabs { BrowserTab, becomes_true, css }
 import ../helpers/saves { stored_courtyard }
-import ../helpers/visits { choose_egg, chosen_eggs, open_eggs, open_paused, open_saved, unpick }
-import ../keeping { first_visit_pupating, with_many_tastes, with_three_cases }
+import ../helpers/visits { choose_egg, chosen_eggs, offered, open_eggs, open_saved }
+import ../keeping { first_visit_pupating, with_many_tastes }
 
 with test_tabs
-
-fn offered(tab: BrowserTab) -> List<Text> { tab.texts(css(".partner")) }
 
 fn outcome(tab: BrowserTab) -> Text {
   tab.texts(css(".outcome .likings, .outcome .alert")).join("")
@@ -97,20 +95,4 @@ test "every step of a cross fits a phone" {
     expect box.x >= 0.0 and box.x + box.width <= 360.0
     expect not tab.overflows_horizontally(css("dialog"))
   }
-}
-
-test "a cross goes back to the partners, when another tab unpicks the partner's case" {
-  first = open_saved(with_three_cases())
-  open_eggs(first, 0)
-  for control in ["Cross her with a partner", "Cross with Ondine", "Ondine’s size: large"] {
-    first.click(control)
-  }
-
-  expect first.is_enabled("Choose this cross")
-  second = open_paused()
-  second.click("Look closer")
-  unpick(second, "Ondine")
-  expect first.is_visible("Find her a partner")
-  expect offered(first) == ["Tansy", "Isolde", "Wren", "Zaida", "Mirel", "Saffi"]
-  expect stored_courtyard(first).clutches.all(clutch => clutch.choice is none)
 }

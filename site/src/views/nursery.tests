@@ -1,11 +1,9 @@
-import test_tabs { BrowserTab, becomes_true, css, role, wait }
-import ../helpers/saves { store_courtyard, stored_courtyard }
-import ../helpers/visits { choose_egg, chosen_eggs, open_eggs, open_paused, open_saved }
-import ../keeping { first_visit_pupating, with_three_cases }
+import test_tabs { becomes_true, css, role, wait }
+import ../helpers/saves { stored_courtyard }
+import ../helpers/visits { choose_egg, chosen_eggs, eggs, open_eggs, open_paused, open_saved }
+import ../keeping { first_visit_pupating }
 
 with test_tabs
-
-fn eggs(tab: BrowserTab) -> List<Text> { tab.texts(css(".egg .likings")) }
 
 test "her eggs are shown in pictures and words, with each difference marked" {
   tab = open_paused()
@@ -62,40 +60,4 @@ test "a choice can be made and cleared by the keys, and starting over forgets it
   expect tab.is_focused("Choose her daughter") and tab.count(css(".chosen")) == 1
   for button in ["About", "Start over", "Empty the basin"] { tab.click(button) }
   expect tab.count(css(".chosen")) == 0
-}
-
-test "an egg that's chosen in one tab shows as chosen in the other" {
-  first = open_saved(first_visit_pupating([]))
-  second = open_paused()
-  for tab in [first, second] { open_eggs(tab, 3) }
-  choose_egg(first, 2)
-  expect chosen_eggs(second) == [2]
-  second.click("Leave it to chance")
-  expect chosen_eggs(first).is_empty()
-  choose_egg(first, 2)
-  expect chosen_eggs(second) == [2]
-}
-
-test "clearing another tab's choice is saved, though this tab saved just the same before" {
-  tab = open_saved(first_visit_pupating([]))
-  tab.click("Stir")
-  unchosen = stored_courtyard(tab)
-  var theirs = copy unchosen
-  theirs.choose_egg(0, 2)
-  store_courtyard(tab, theirs, is_heard: each(true, false))
-  wait(4s)
-  open_eggs(tab, 0)
-  expect chosen_eggs(tab) == [3]
-  tab.click("Leave it to chance")
-  expect stored_courtyard(tab) == unchosen
-}
-
-test "if another tab's save has someone else in her seat, the page offers that larva's eggs" {
-  tab = open_saved(with_three_cases())
-  open_eggs(tab, 0)
-  expect tab.is_visible(role(:dialog, "Juno’s eggs")) and eggs(tab).size == 4
-  store_courtyard(tab, first_visit_pupating([]))
-  expect tab.is_visible("Juno is no longer in the basin.") and eggs(tab).is_empty()
-  tab.click("See Ondine’s eggs")
-  expect tab.is_visible(role(:heading, "Ondine’s eggs")) and eggs(tab).size == 4
 }

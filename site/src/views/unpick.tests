@@ -2,7 +2,7 @@
 import random
 import test_tabs { BrowserTab, becomes_true, css, wait }
 import ../helpers/saves { stored_courtyard }
-import ../helpers/visits { cards, cases_shown, ledger, open_saved, stock, unpick }
+import ../helpers/visits { cards, cases_shown, ledger, open_saved, stock, unpick, unsaved_notice }
 import ../keeping {
   two_hundred, with_finished_cases, with_many_tastes, with_pieces, with_three_cases,
   with_three_pupae,
@@ -217,20 +217,19 @@ test "a sealed case's card says that it can't be unpicked" {
 
 test "an unpick that doesn't fit is shown, and outlasts a reload only if room is made" {
   set_time_limit(120s)
-  notice = "Your changes couldn't be saved on this device."
   tab = open_saved(with_three_cases())
   wait(4s)
   tab.set_storage_full(true)
   tab.click("Look closer")
   unpick(tab, "Mirel")
-  expect tab.is_visible("Mirel’s case has been unpicked.") and tab.is_visible(notice)
+  expect tab.is_visible("Mirel’s case has been unpicked.") and tab.is_visible(unsaved_notice)
   expect ledger(tab) == [381, 260, 0, 121]
 
   is_room_made = each(false, true)
   if is_room_made {
     tab.set_storage_full(false)
     wait(4s)
-    expect not tab.is_visible(notice)
+    expect not tab.is_visible(unsaved_notice)
   }
 
   tab.reload()

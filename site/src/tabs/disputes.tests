@@ -1,29 +1,12 @@
 // Visits in which another tab saves, while this one has cases that it couldn't.
 import random
 import test_tabs { BrowserTab, becomes_true, css, wait }
-import ./helpers/saves { store_courtyard, store_text, stored_courtyard }
-import ./helpers/visits { cases_shown, choose_egg, open_eggs, open_paused, open_saved }
-import ./keeping { with_bare_cases, with_three_pupae }
+import ../helpers/disputes { answer_with, open_with_three_unsaved_cases, sides }
+import ../helpers/saves { store_courtyard, store_text, stored_courtyard }
+import ../helpers/visits { cases_shown, choose_egg, open_eggs, open_paused, open_saved }
+import ../keeping { with_bare_cases }
 
 with test_tabs
-
-// What the question says of each side. It's empty if nothing is being asked.
-pub fn sides(tab: BrowserTab) -> List<Text> { tab.texts(css(".dispute dl > div")) }
-
-// The answers wait for a second with no press.
-pub fn answer_with(tab: BrowserTab, answer: Str) {
-  wait(1500ms)
-  tab.click(answer)
-}
-
-pub fn open_with_three_unsaved_cases() -> BrowserTab {
-  tab = open_saved(with_three_pupae(0))
-  tab.set_frame_rate(10)
-  tab.set_storage_full(true)
-  tab.click("Resume")
-  wait(7s)
-  tab
-}
 
 // Room is made, and a second tab opens and saves before the first can.
 fn open_in_dispute() -> (BrowserTab, BrowserTab) {

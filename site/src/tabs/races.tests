@@ -2,11 +2,11 @@
 import json
 import random
 import test_tabs { BrowserTab, css, wait }
-import ./courtyard { Courtyard }
-import ./disputes { answer_with, sides }
-import ./helpers/saves { store_courtyard, store_text, stored_courtyard, stored_text }
-import ./helpers/visits { cards, cases_shown, choose_egg, ledger, open_saved, open_stored, unpick }
-import ./keeping { with_bare_cases, with_pieces, with_three_cases, with_three_pupae }
+import ../courtyard { Courtyard }
+import ../helpers/disputes { answer_with, sides }
+import ../helpers/saves { store_courtyard, store_text, stored_courtyard, stored_text }
+import ../helpers/visits { cards, cases_shown, choose_egg, ledger, open_saved, open_stored, unpick }
+import ../keeping { with_bare_cases, with_pieces, with_three_cases, with_three_pupae }
 
 with test_tabs
 

@@ -2,7 +2,7 @@
 // them.
 import random
 import test_tabs { BoundingBox, BrowserTab, css, wait }
-import ../disputes { open_with_three_unsaved_cases, sides }
+import ../helpers/disputes { open_with_three_unsaved_cases, sides }
 import ../helpers/saves { store_courtyard, stored_courtyard }
 import ../helpers/visits { cases_shown }
 import ../keeping { with_bare_cases }
