@@ -4,7 +4,7 @@ import test_tabs { css }
 import ./census { Census }
 import ./courtyard { Courtyard }
 import ./helpers/saves { stored_courtyard, stored_text }
-import ./helpers/visits { cases_shown, open_stored, stock }
+import ./helpers/visits { cases_shown, line_shown, offered, open_stored, stock }
 import ./hoard { Hoard }
 import ./keeping { courtyard_of, with_long_necklace }
 import ./larva { Jeweler }
@@ -90,14 +90,13 @@ test "an earlier save's lines can be traced in any order, and all its makers are
   start.restring(4, 0)
   tab = open_stored(as_earlier(start))
   tab.click("Her line")
-  expect tab.texts(css(".generation h3")) == ["Fenna", "Isolde", "Ondine"]
+  expect line_shown(tab) == ["Fenna", "Isolde", "Ondine"]
   expect tab.texts(css(".changes"))
     == ["The same taste as her mother.", "Changed from her mother: pattern from bands to tips."]
   tab.press("escape")
 
   for button in ["Choose her daughter", "Cross her with a partner"] { tab.click(button) }
-  first_page = tab.texts(css(".partner"))
+  first_page = offered(tab)
   tab.click("Next page")
-  expect (first_page + tab.texts(css(".partner")))[4..]
-    == start.hoard.necklace.map(jewel => jewel.maker.name)
+  expect (first_page + offered(tab))[4..] == start.hoard.necklace.map(jewel => jewel.maker.name)
 }

@@ -4,7 +4,7 @@ import test_tabs { BrowserTab, css, wait }
 import ./census { Census }
 import ./courtyard { Courtyard, Save, seconds_to_pupate }
 import ./helpers/saves { stored_courtyard }
-import ./helpers/visits { line_shown, open_eggs, open_saved }
+import ./helpers/visits { card, handle, line_shown, move_card, open_eggs, open_saved }
 import ./hoard { Hoard }
 import ./keeping { courtyard_of, with_pieces }
 import ./larva { Jeweler }
@@ -48,14 +48,10 @@ fn with_jewelers(living: [Jeweler], strung: [Jeweler]) -> Courtyard {
   Courtyard.from_stand_in(Save { hoard, larvae }) else panic("the save is unsound")
 }
 
-// Rows and cards are numbered from 1.
+// Rows are numbered from 1.
 fn pick_partner(tab: BrowserTab, row: Int) {
   tab.click(css(".partners tbody tr:nth-child({row}) .partner"))
 }
-
-fn card(number: Int, part: Str = "") -> Text { css(".labels > li:nth-child({number}) {part}") }
-
-const handle = "button:not(.trace, .unpick)"
 
 test "a cross takes the likings of the Isolde who was picked" {
   tab = open_saved(with_jewelers([mirel, ondines, saffis], []))
@@ -73,10 +69,9 @@ test "moving an Isolde's card moves her own case" {
   tab = open_saved(with_jewelers([alba], [saffi, saffis, ondines]))
   tab.click("Look closer")
   if each("keys", "dragging") == "keys" {
-    tab.press_in(card(3, handle), "space")
-    for key in ["left", "left", "space"] { tab.press(key) }
+    move_card(tab, 3, ["left", "left"])
   } else {
-    tab.drag(card(3, "h3"), card(1, handle))
+    tab.drag(card(3, "h3"), handle(1))
   }
 
   wait(1s)
@@ -141,10 +136,9 @@ test "however alike they are, each control acts on the one that was picked" {
   var necklace = copy start.hoard.necklace
   while necklace.size > 1 {
     (from, picked) = (1 + rng.below(necklace.size - 1), rng.below(necklace.size))
-    tab.press_in(card(from + 1, handle), "space")
-    for key in ["left", "space"] { tab.press(key) }
+    move_card(tab, from + 1, ["left"])
     necklace.swap(from, from - 1)
-    expect stored_courtyard(tab).hoard.necklace == necklace and tab.is_focused(card(from, handle))
+    expect stored_courtyard(tab).hoard.necklace == necklace and tab.is_focused(handle(from))
 
     jewel = necklace.remove(picked)
     tab.click(card(picked + 1, ".trace"))

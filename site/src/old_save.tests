@@ -3,7 +3,7 @@ import ./helpers/saves {
   fill_storage, move_to_chromium, storage_limit, store_courtyard, store_text, stored_courtyard,
   stored_text,
 }
-import ./helpers/visits { cases_shown, open_paused, open_saved, open_stored, stock }
+import ./helpers/visits { cases_shown, open_paused, open_saved, open_stored, start_over, stock }
 import ./keeping { with_bare_cases }
 
 with test_tabs
@@ -59,7 +59,7 @@ test "whatever its size, an old save is kept until it's erased, and never stops 
   move_to_chromium(tab)
   expect tab.is_visible(warning) and is_saving(tab) != tab.is_visible(blame)
 
-  for button in ["About", "Start over", "Empty the basin"] { tab.click(button) }
+  start_over(tab)
   tab.reload()
   tab.click("About")
   expect downloads_as(tab, stored)

@@ -4,7 +4,7 @@ import test_tabs { BrowserTab, becomes_true, css }
 import ./helpers/saves {
   fill_storage, move_to_chromium, store_courtyard, store_text, stored_courtyard, stored_text,
 }
-import ./helpers/visits { cases_shown, open_saved }
+import ./helpers/visits { cases_shown, open_saved, start_over }
 import ./keeping { with_bare_cases, with_long_necklace }
 
 with test_tabs
@@ -31,7 +31,7 @@ test "starting over erases the copy, and keeps an unreadable save" {
   tab = open_saved(with_bare_cases(1))
   tab.store(:local, replaced_key, json.encode(with_bare_cases(2)))
   tab.store(:local, each("courtyard", "courtyard.unread"), "\{}")
-  for button in ["About", "Start over", "Empty the basin"] { tab.click(button) }
+  start_over(tab)
   expect tab.stored_keys(:local) == ["courtyard", "courtyard.unread"]
   for button in ["About", "Download the old save"] { tab.click(button) }
   expect tab.downloads().map(file => file.text()) == ["\{}"]
@@ -88,7 +88,7 @@ test "a copy that this page's own save makes is never in the way, and goes on st
     fill_storage(tab, from_a_later_page.size + 1000)
     tab.click("Scatter a handful")
   } else {
-    for button in ["About", "Start over", "Empty the basin"] { tab.click(button) }
+    start_over(tab)
   }
 
   expect tab.count(css(".unsaved")) == 0 and not tab.stored_keys(:local).has(replaced_key)

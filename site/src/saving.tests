@@ -1,8 +1,8 @@
 import test_tabs { becomes_true, css, wait }
 import ./helpers/saves { fill_storage, move_to_chromium, stored_courtyard }
 import ./helpers/visits {
-  open_paused, open_saved, open_with_storage_full, positions, says_it_is_unsaved, stock,
-  unsaved_notice,
+  move_card, open_paused, open_saved, open_with_storage_full, positions, says_it_is_unsaved,
+  start_over, stock, unsaved_notice,
 }
 import ./keeping { with_bare_cases, with_long_necklace }
 
@@ -37,12 +37,11 @@ test "each other thing that the keeper does is saved before another tab can undo
   expect stored_courtyard(tab).hoard.basin[0].afloat > unstirred
 
   tab.click("Look closer")
-  tab.press_in(css(".labels li:first-child button:not(.trace, .unpick)"), "space")
-  tab.press("right")
-  tab.press("space")
+  move_card(tab, 1, ["right"])
   expect stored_courtyard(tab).hoard.necklace.map(jewel => jewel.maker.name) == ["Mirel", "Ondine"]
 
-  for button in ["Close", "About", "Start over", "Empty the basin"] { tab.click(button) }
+  tab.click("Close")
+  start_over(tab)
   expect stored_courtyard(tab).hoard.necklace.is_empty()
 }
 
@@ -143,9 +142,7 @@ test "a courtyard that outgrows the browser's limit keeps its last save, and can
   kept = stored_courtyard(tab).hoard
   expect kept.scattered == start.hoard.scattered and kept.necklace == start.hoard.necklace
 
-  tab.click("About")
-  tab.click("Start over")
-  tab.click("Empty the basin")
+  start_over(tab)
   wait(4s)
   expect not says_it_is_unsaved(tab) and stored_courtyard(tab).hoard.necklace.is_empty()
 }

@@ -60,8 +60,24 @@ pub fn ledger(tab: BrowserTab) -> List<Int> {
 // The names on the showcase's cards.
 pub fn cards(tab: BrowserTab) -> List<Text> { tab.texts(css(".label h3")) }
 
+// A part of one of those cards, which are numbered from 1.
+pub fn card(number: Int, part: Str) -> Text { css(".labels > li:nth-child({number}) {part}") }
+
+pub fn handle(number: Int) -> Text { card(number, "button:not(.trace, .unpick)") }
+
+// Picks a card up by the keyboard, presses these arrow keys, and puts it down.
+pub fn move_card(tab: BrowserTab, number: Int, arrows: [Text]) {
+  tab.press_in(handle(number), "space")
+  for arrow in arrows { tab.press(arrow) }
+  tab.press("space")
+}
+
 pub fn unpick(tab: BrowserTab, maker: Str) {
   for button in ["Unpick {maker}’s case", "Unpick it"] { tab.click(button) }
+}
+
+pub fn start_over(tab: BrowserTab) {
+  for button in ["About", "Start over", "Empty the basin"] { tab.click(button) }
 }
 
 // The names in the line that's open.

@@ -2,8 +2,8 @@
 import test_tabs { BrowserTab, becomes_true, css, role, wait }
 import ../helpers/saves { store_courtyard, stored_courtyard }
 import ../helpers/visits {
-  cards, cases_shown, choose_egg, chosen_eggs, eggs, ledger, line_shown, offered, open_eggs,
-  open_paused, open_saved, unpick,
+  cards, cases_shown, choose_egg, chosen_eggs, eggs, ledger, line_shown, move_card, offered,
+  open_eggs, open_paused, open_saved, start_over, unpick,
 }
 import ../keeping {
   first_visit_pupating, with_bare_cases, with_many_tastes, with_pieces, with_three_cases,
@@ -25,8 +25,7 @@ test "a yes is about that very case, though another tab has moved or unpicked it
   second.click("Look closer")
   is_moved = each(true, false)
   if is_moved {
-    second.press_in(css(".labels li:nth-child(2) button:not(.trace, .unpick)"), "space")
-    for key in ["right", "space"] { second.press(key) }
+    move_card(second, 2, ["right"])
     expect cards(first) == ["Ondine", "Saffi", "Mirel"]
   } else {
     unpick(second, "Mirel")
@@ -99,7 +98,7 @@ test "a line that's open lists nobody once another tab has started over" {
   for button in ["Look closer", "Mirel’s line"] { first.click(button) }
   expect line_shown(first) == ["Mirel"]
   second = open_paused()
-  for button in ["About", "Start over", "Empty the basin"] { second.click(button) }
+  start_over(second)
   expect first.is_visible("Mirel is no longer in this courtyard.") and line_shown(first).is_empty()
 }
 

@@ -3,7 +3,9 @@ import random
 import test_tabs { BrowserTab, becomes_true, css, wait }
 import ../helpers/disputes { answer_with, open_with_three_unsaved_cases, sides }
 import ../helpers/saves { store_courtyard, store_text, stored_courtyard }
-import ../helpers/visits { cases_shown, choose_egg, open_eggs, open_paused, open_saved }
+import ../helpers/visits {
+  cases_shown, choose_egg, move_card, open_eggs, open_paused, open_saved, start_over,
+}
 import ../keeping { with_bare_cases }
 
 with test_tabs
@@ -116,8 +118,7 @@ test "each way of changing the courtyard asks again, and changes nothing" {
     "tap" => tab.click(css(".basin"))
     "restring" => {
       tab.click("Look closer")
-      tab.press_in(css(".labels li:first-child button:not(.trace, .unpick)"), "space")
-      for key in ["right", "space"] { tab.press(key) }
+      move_card(tab, 1, ["right"])
     }
     "unpick" => {
       for button in ["Look closer", "Unpick Mirel’s case"] { tab.click(button) }
@@ -199,7 +200,7 @@ test "a tab with no case that it failed to save follows without asking" {
     wait(4s)
     tab.set_storage_full(true)
   } else {
-    for button in ["About", "Start over", "Empty the basin"] { tab.click(button) }
+    start_over(tab)
   }
 
   tab.click("Scatter a handful")
@@ -212,7 +213,8 @@ test "cases that were strung after starting over count, though the last save had
   tab = open_saved(with_bare_cases(5))
   tab.set_frame_rate(10)
   tab.set_storage_full(true)
-  for button in ["Hurry ×4", "About", "Start over", "Empty the basin"] { tab.click(button) }
+  tab.click("Hurry ×4")
+  start_over(tab)
   expect becomes_true(60s, () => cases_shown(tab) == 1)
   store_courtyard(tab, with_bare_cases(6))
   expect sides(tab) == ["This tab 1 case", "The other tab 6 cases"]

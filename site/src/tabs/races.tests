@@ -5,7 +5,9 @@ import test_tabs { BrowserTab, css, wait }
 import ../courtyard { Courtyard }
 import ../helpers/disputes { answer_with, sides }
 import ../helpers/saves { store_courtyard, store_text, stored_courtyard, stored_text }
-import ../helpers/visits { cards, cases_shown, choose_egg, ledger, open_saved, open_stored, unpick }
+import ../helpers/visits {
+  cards, cases_shown, choose_egg, ledger, move_card, open_saved, open_stored, start_over, unpick,
+}
 import ../keeping { with_bare_cases, with_pieces, with_three_cases, with_three_pupae }
 
 with test_tabs
@@ -140,8 +142,7 @@ fn make(tab: BrowserTab, change: Str) {
   match change {
     "move" => {
       tab.click("Look closer")
-      tab.press_in(css(".labels li:first-child button:not(.trace, .unpick)"), "space")
-      for key in ["right", "space"] { tab.press(key) }
+      move_card(tab, 1, ["right"])
       tab.click("Close")
     }
     "egg" | "cross" | "chance" => {
@@ -158,7 +159,7 @@ fn make(tab: BrowserTab, change: Str) {
     "scatter" => tab.click("Scatter a handful")
     "tap" => tab.click(css(".basin"))
     "stir" => tab.click("Stir")
-    else => for button in ["About", "Start over", "Empty the basin"] { tab.click(button) }
+    else => start_over(tab)
   }
 
   // Starting over sets it running.

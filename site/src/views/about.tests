@@ -1,5 +1,5 @@
 import test_tabs { role }
-import ../helpers/visits { open_paused, stock }
+import ../helpers/visits { open_paused, start_over, stock }
 
 with test_tabs
 
@@ -12,9 +12,7 @@ test "starting over asks first, and then lasts" {
   tab.click("Back to the basin")
   expect stock(tab)[4] > 100
 
-  tab.click("About")
-  tab.click("Start over")
-  tab.click("Empty the basin")
+  start_over(tab)
   expect stock(tab)[4] < 100 and tab.count(role(:dialog)) == 0 and tab.is_visible("Pause")
   tab.reload()
   expect stock(tab)[4] < 100

@@ -1,6 +1,8 @@
 import test_tabs { becomes_true, css, role, wait }
 import ../helpers/saves { stored_courtyard }
-import ../helpers/visits { choose_egg, chosen_eggs, eggs, open_eggs, open_paused, open_saved }
+import ../helpers/visits {
+  choose_egg, chosen_eggs, eggs, open_eggs, open_paused, open_saved, start_over,
+}
 import ../keeping { first_visit_pupating }
 
 with test_tabs
@@ -58,6 +60,6 @@ test "a choice can be made and cleared by the keys, and starting over forgets it
   choose_egg(tab, 4)
   tab.press("escape")
   expect tab.is_focused("Choose her daughter") and tab.count(css(".chosen")) == 1
-  for button in ["About", "Start over", "Empty the basin"] { tab.click(button) }
+  start_over(tab)
   expect tab.count(css(".chosen")) == 0
 }

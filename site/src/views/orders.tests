@@ -1,5 +1,5 @@
 import test_tabs { BrowserTab, becomes_true, css }
-import ../helpers/visits { cases_shown, open_eggs, open_saved }
+import ../helpers/visits { cards, cases_shown, move_card, open_eggs, open_saved, start_over }
 import ../keeping { with_finished_cases }
 import ../samples { asked }
 
@@ -36,7 +36,7 @@ test "the page says how far a case fell short, and counts the one that's good en
   expect count_met(tab) == "1 met" and tab.count(css(".shortfall")) == 0
   expect open_orders(tab)[0] != chevrons and open_orders(tab)[1..] == before[1..]
 
-  for button in ["About", "Start over", "Empty the basin"] { tab.click(button) }
+  start_over(tab)
   expect count_met(tab) == "0 met"
     and open_orders(tab).size == 3
     and open_orders(tab)[1..] != before[1..]
@@ -48,11 +48,10 @@ test "a seal stays on its own case when that's moved, after a reload and in the 
   run_until(tab, 2)
   expect count_met(tab) == "1 met" and not tab.screen().contains("is needed")
   tab.click("Look closer")
-  tab.press_in(css(".labels li:first-child button:not(.trace, .unpick)"), "space")
-  for key in ["right", "space"] { tab.press(key) }
+  move_card(tab, 1, ["right"])
   tab.reload()
   tab.click("Look closer")
-  expect count_met(tab) == "1 met" and tab.texts(css(".label h3")) == ["Mirel", "Ondine"]
+  expect count_met(tab) == "1 met" and cards(tab) == ["Mirel", "Ondine"]
   expect tab.texts(css(".label:has(.wax) h3")) == ["Ondine"]
 
   tab.click("Save a picture")

@@ -1,5 +1,5 @@
 import test_tabs { BrowserTab, css }
-import ../helpers/visits { open_paused, open_saved }
+import ../helpers/visits { cards, move_card, open_paused, open_saved }
 import ../keeping { tended }
 import ../piece { Material }
 
@@ -34,9 +34,9 @@ test "every case is on show, thirteen to a strand" {
   (tab, necklace) = open_showcase()
   names = necklace.map(jewel => jewel.maker.name)
   expect tab.is_visible("Strand 2 of 2") and tab.is_disabled("Later strand")
-  expect tab.texts(css(".label h3")) == names[13..]
+  expect cards(tab) == names[13..]
   tab.click("Earlier strand")
-  expect tab.texts(css(".label h3")) == names[..13] and tab.is_disabled("Earlier strand")
+  expect cards(tab) == names[..13] and tab.is_disabled("Earlier strand")
   for place in [0, 6, 12] { check_pendant(tab, place, necklace[place]) }
 
   tab.click("Close")
@@ -48,15 +48,13 @@ test "moving a case on the second strand leaves the first alone, and outlasts a 
   set_time_limit(120s)
   (tab, necklace) = open_showcase()
   var names = necklace.map(jewel => jewel.maker.name)
-  tab.press_in(css(".labels li:first-child button:not(.trace, .unpick)"), "space")
-  tab.press("right")
-  tab.press("space")
+  move_card(tab, 1, ["right"])
   names.swap(13, 14)
   tab.reload()
   tab.click("Look closer")
-  expect tab.texts(css(".label h3")) == names[13..]
+  expect cards(tab) == names[13..]
   tab.click("Earlier strand")
-  expect tab.texts(css(".label h3")) == names[..13]
+  expect cards(tab) == names[..13]
 }
 
 test "the saved picture has the strand that's on show, and the stones that it refers to" {

@@ -2,7 +2,9 @@
 import random
 import test_tabs { BrowserTab, becomes_true, css, wait }
 import ../helpers/saves { stored_courtyard }
-import ../helpers/visits { cards, cases_shown, ledger, open_saved, stock, unpick, unsaved_notice }
+import ../helpers/visits {
+  cards, cases_shown, ledger, line_shown, offered, open_saved, stock, unpick, unsaved_notice,
+}
 import ../keeping {
   two_hundred, with_finished_cases, with_many_tastes, with_pieces, with_three_cases,
   with_three_pupae,
@@ -183,13 +185,13 @@ test "its maker stays in her descendants' lines, and isn't offered as a partner"
   tab.click("Close")
   for _ in 0..2 {
     tab.click("Her line")
-    expect tab.texts(css(".generation h3")) == ["Saffi", "Mirel", "Ondine"]
+    expect line_shown(tab) == ["Saffi", "Mirel", "Ondine"]
     expect tab.texts(rows) == before and tab.count(css(".changes")) == 2
     expect tab.texts(css(".generation :is(.unpicked, .work)"))
       == ["In the basin · No pieces yet", "Case unpicked", "No pieces yet"]
     tab.press("escape")
     for button in ["Choose her daughter", "Cross her with a partner"] { tab.click(button) }
-    expect tab.texts(css(".partner")) == ["Juno", "Tansy", "Isolde", "Wren", "Ondine"]
+    expect offered(tab) == ["Juno", "Tansy", "Isolde", "Wren", "Ondine"]
     tab.reload()
   }
 }
