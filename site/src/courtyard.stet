@@ -2,6 +2,7 @@
 import json { Json }
 import math { tau }
 import random { Rng }
+import ./ancestry
 import ./clutch { Clutch, Egg }
 import ./commissions { Commissions, commission_count, is_new }
 import ./crossing { Cross, Refusal, is_mix }
@@ -406,5 +407,5 @@ fn Courtyard.emerge(edit self, seat: Seat, edit rng: Rng) -> Larva {
 
 // Everyone who has hatched here.
 fn Courtyard.jewelers(self) -> List<Jeweler> {
-  @larvae.map(larva => larva.jeweler) + @hoard.necklace.map(jewel => jewel.maker) + @unpicked
+  @larvae.map(larva => larva.jeweler) + ancestry.flown(@hoard.necklace, @unpicked)
 }

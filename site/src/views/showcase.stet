@@ -67,7 +67,7 @@ pub view Showcase(on.close) {
     </Sortable>
   </dialog.Dialog>
   if @traced is some(jewel) {
-    <Line jeweler={jewel.maker} picked={:card(jewel)} on.close={@traced = none}/>
+    <Line picked={:card(jewel)} on.close={@traced = none}/>
   }
 }
 

@@ -42,7 +42,7 @@ pub view Workbench() {
     <Nursery seat={session.watched} on.close={@is_breeding = false}/>
   }
   if @traced is some(jeweler) {
-    <Line jeweler={jeweler} picked={:portrait(session.watched)} on.close={@traced = none}/>
+    <Line picked={:portrait(session.watched, jeweler)} on.close={@traced = none}/>
   }
 }
 
