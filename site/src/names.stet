@@ -27,26 +27,5 @@ pub fn unused(hatched: [Jeweler]) -> Text {
   }
 }
 
-// Names can repeat after a rollback, and so can all else that's known of a larva. This gives each
-// of some descriptions a number, so that no two rows of a list have the same key.
-pub fn told_apart(descriptions: [Text]) -> List<(Text, Size)> {
-  claim result.map(key => key.0) == descriptions
-  claim every later in 0..result.size {
-    every earlier in 0..later { result[earlier] != result[later] }
-  }
-
-  var keys = List<(Text, Size)>(), seen = Map<Text, Size>()
-  for description in descriptions {
-    invariant every key in keys { key.1 < (seen.get(key.0) else 0) }
-
-    number = seen.get(description) else 0
-    keys.push((description, number))
-    seen[description] = number + 1
-  }
-
-  keys
-}
-
-expect told_apart(["a", "b", "a"]) == [("a", 0), ("b", 0), ("a", 1)]
 expect [nth(0), nth(39), nth(40)] == ["Ondine", "Ursa", "Ondine 2"]
 expect Set.of(names).size == names.size

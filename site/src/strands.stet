@@ -1,8 +1,7 @@
-// Which strand of the necklace is on show.
-import json
+// Which strand of the necklace is on show, and the cards for its cases.
 import ./art/strand { places }
 import ./hoard { Jewel }
-import ./names
+import ./row_keys
 import ./session
 
 // With none, it's the newest.
@@ -15,12 +14,14 @@ pub live shown = min(@chosen else @count, @count - 1)
 live start = @shown * places
 pub live jewels = session.courtyard.hoard.necklace[@start..min(@start + places, @case_count)]
 
-// A card's id stays with its case wherever that moves, since no other case has the same pieces.
-pub data Card { id: (Text, Size), jewel: Jewel }
+// A card's id stays with its case wherever that moves.
+pub data Card { id: Text, jewel: Jewel }
 
+// No other case has the same first piece. But a bare case has none, and its maker may have a
+// namesake who's just like her, so the ids still have to be told apart.
 pub fn cards_for(strung: [Jewel]) -> List<Card> {
-  ids = names.told_apart(
-    strung.map(jewel => "{json.encode(jewel.maker)} {jewel.case.tiles.first()?.piece.id else 0}")
+  ids = row_keys.for_rows(
+    strung.map(jewel => (jewel.maker, jewel.case.tiles.first()?.piece.id else 0))
   )
   List.filled_by(strung.size, place => Card { id: ids[place], jewel: strung[place] })
 }

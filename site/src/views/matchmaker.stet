@@ -1,12 +1,11 @@
 // Finding a partner for a larva, and mixing their likings.
 import fields
-import json
 import extra/data_table { Query }
 import ../art/ideal { Ideal }
 import ../art/seal { Seal }
 import ../crossing { Refusal }
 import ../larva { Jeweler, Seat }
-import ../names
+import ../row_keys
 import ../session
 import ../taste { Liking, Taste }
 import ../words
@@ -47,11 +46,11 @@ data Candidate {
 Candidate is fields.Fields
 
 fn candidates_for(partners: [Jeweler]) -> List<Candidate> {
-  ids = names.told_apart(partners.map(partner => json.encode(partner)))
+  ids = row_keys.for_rows(partners)
   List.filled_by(partners.size, place => {
     partner = partners[place]
     Candidate {
-      id: "{ids[place].0} {ids[place].1}",
+      id: ids[place],
       place,
       name: partner.name,
       pattern: partner.taste.pattern.name,
