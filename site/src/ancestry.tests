@@ -1,10 +1,10 @@
 import random
 import ./case { Case }
-import ./keeping { with_many_tastes }
-import ./samples { banded }
+import ./helpers/courtyards { with_many_tastes }
+import ./helpers/samples { banded }
 
 test "a line is the same however the necklace is ordered, and whichever cases are unpicked" {
-  in_order = with_many_tastes(50).hoard.necklace
+  in_order = with_many_tastes(case_count: 50).hoard.necklace
   var necklace = copy in_order, rng = random.new(each(0..4))
   rng.shuffle(edit necklace)
   (place, strung) = (each(0, 1, 44), each(50, 30, 0))

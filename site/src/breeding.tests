@@ -4,7 +4,7 @@ import random { Rng }
 import ./courtyard { Courtyard }
 import ./crossing
 import ./founders
-import ./keeping { step, top_up }
+import ./helpers/keeper { step, top_up }
 import ./piece { Material }
 import ./taste { Liking, Taste }
 

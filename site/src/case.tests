@@ -1,4 +1,4 @@
-import ./samples { case_of, tile }
+import ./helpers/samples { case_of, tile }
 
 test "tiles may touch but not overlap" {
   case = case_of([tile(0, 10, 0)])

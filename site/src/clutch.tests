@@ -1,6 +1,6 @@
 import json
 import random
-import ./samples { banded }
+import ./helpers/samples { banded }
 
 test "any change of one liking can turn up in an egg, and nothing else does" {
   var rng = random.new(1), seen = Set<Taste>()

@@ -1,13 +1,9 @@
 import random
 import ./courtyard { Courtyard }
 import ./founders
-import ./keeping { step, with_finished_cases }
-import ./samples { asked }
-
-fn fly(edit courtyard: Courtyard, seconds: Int, seed: Int) {
-  var rng = random.new(seed)
-  for _ in 0..seconds * 10 { _ = courtyard.advance(step, edit rng) }
-}
+import ./helpers/courtyards { Finisher, with_finishers }
+import ./helpers/keeper { run }
+import ./helpers/samples { asked }
 
 fn seals(courtyard: Courtyard) -> List<Bool> {
   courtyard.hoard.necklace.map(jewel => jewel.is_sealed)
@@ -37,17 +33,21 @@ test "a first visit has three commissions, each two likings from a larva" {
 
 test "a commission takes the exact taste, and 72 pieces of 80" {
   large = Taste { ..asked, grain: :bold }
-  var courtyard = with_finished_cases([(large, 80, 0.5), (asked, 71, 1.5), (asked, 72, 2.5)])
+  var courtyard = with_finishers([
+    Finisher { taste: large, liked: 80, flies_in: 0.5s },
+    Finisher { taste: asked, liked: 71, flies_in: 1.5s },
+    Finisher { taste: asked, liked: 72, flies_in: 2.5s },
+  ])
   (before, seed) = (copy courtyard.commissions, each(0..8))
-  fly(edit courtyard, 1, seed)
+  run(edit courtyard, seconds: 1, seed: seed)
   expect seals(courtyard) == [false] and courtyard.commissions == before
 
-  fly(edit courtyard, 1, seed)
+  run(edit courtyard, seconds: 1, seed: seed)
   expect seals(courtyard) == [false, false] and courtyard.commissions_met() == 0
   expect courtyard.commissions.all[0]
     == Commission { taste: asked, attempt: Attempt { maker: "Mirel", percent: 88 } }
 
-  fly(edit courtyard, 1, seed)
+  run(edit courtyard, seconds: 1, seed: seed)
   expect seals(courtyard) == [false, false, true] and courtyard.commissions_met() == 1
   expect courtyard.commissions.all[1..] == before.all[1..]
   expect not courtyard.commissions.asks_for(asked) and courtyard.commissions.all[0].attempt is none
@@ -60,19 +60,20 @@ test "of several who fly in the same moment, just one has the seal for a commiss
     ([80, 80, 80, 80, 80], [true, false, false, false, false]),
     ([71, 80, 71, 80, 0], [false, true, false, false, false]),
   )
-  start = with_finished_cases(liked.map(count => (asked, count, 0.5)))
+  start =
+    with_finishers(liked.map(count => Finisher { taste: asked, liked: count, flies_in: 0.5s }))
   for seed in 0..300 {
     var courtyard = copy start
-    fly(edit courtyard, 1, seed)
+    run(edit courtyard, seconds: 1, seed: seed)
     expect seals(courtyard) == expected and not courtyard.commissions.asks_for(asked)
     check_that_it_is_new(courtyard.commissions.all[0].taste, courtyard)
   }
 }
 
 test "all three commissions can be met in the same moment" {
-  tastes = with_finished_cases([]).commissions.all.map(commission => commission.taste)
-  var courtyard = with_finished_cases(tastes.map(taste => (taste, 80, 0.5)))
-  fly(edit courtyard, 1, each(0..20))
+  tastes = with_finishers([]).commissions.all.map(commission => commission.taste)
+  var courtyard = with_finishers(tastes.map(taste => Finisher { taste, liked: 80, flies_in: 0.5s }))
+  run(edit courtyard, seconds: 1, seed: each(0..20))
   expect seals(courtyard) == [true, true, true] and courtyard.commissions_met() == 3
   for commission in courtyard.commissions.all {
     expect not tastes.has(commission.taste)

@@ -2,8 +2,9 @@ import random
 import ./case { Case, girth }
 import ./current { basin_radius }
 import ./founders
-import ./keeping { courtyard_of, step, tended, top_up }
-import ./samples { larva_at }
+import ./helpers/courtyards { courtyard_of }
+import ./helpers/keeper { step, tended, top_up }
+import ./helpers/samples { larva_at }
 import ./trials
 
 fn percent_covered(case: Case) -> Int {
@@ -11,7 +12,7 @@ fn percent_covered(case: Case) -> Int {
 }
 
 test "well supplied larvae leave close-set cases that follow their tastes" {
-  necklace = tended(Material.all, 480).hoard.necklace
+  necklace = tended(Material.all, seconds: 480).hoard.necklace
   expect necklace.size >= 7
   for jewel in necklace {
     expect 53 <= jewel.case.length() <= 62 and percent_covered(jewel.case) >= 75
@@ -21,12 +22,12 @@ test "well supplied larvae leave close-set cases that follow their tastes" {
 
 test "larvae that get nothing but grit still finish, in grit" {
   set_time_limit(120s)
-  last = tended([:grit], 600).hoard.necklace.last() else panic("nobody finished")
+  last = tended([:grit], seconds: 600).hoard.necklace.last() else panic("nobody finished")
   expect last.maker.generation > 1
 
   // The first visit's other pieces are trimmed off and used again, until they've all been strung.
-  later =
-    tended([:grit], 1800, seed: each(0..8)).hoard.necklace.last() else panic("nobody finished")
+  later = tended([:grit], seconds: 1800, seed: each(0..8)).hoard.necklace.last()
+    else panic("nobody finished")
   expect later.case.tiles.count(tile => tile.piece.material != :grit) < 5
 }
 
@@ -50,7 +51,7 @@ test "five hatchlings that get only grit each leave a case of it within ten minu
 }
 
 test "with nothing scattered they use up the basin and wait, and go on when there's more" {
-  var courtyard = tended([], 420), rng = random.new(1)
+  var courtyard = tended([], seconds: 420), rng = random.new(1)
   expect courtyard.hoard.basin.is_empty()
     and courtyard.larvae.all(larva => larva.activity == :waiting)
   courtyard.scatter(:shell, Point {}, 5, edit rng)

@@ -1,6 +1,6 @@
-import random
 import ./courtyard { Courtyard }
-import ./keeping { first_visit_pupating, step }
+import ./helpers/courtyards { Pupa, with_founders, with_pupae }
+import ./helpers/keeper { run }
 import ./words
 
 const ondine = 0
@@ -12,22 +12,21 @@ fn cross(edit courtyard: Courtyard, seat: Int, partner: Int, taken: [Liking]) {
   courtyard.cross(seat, copy courtyard.larvae[partner].jeweler, taken)
 }
 
-fn pass(edit courtyard: Courtyard, seconds: Int, seed: Int) {
-  var rng = random.new(seed)
-  for _ in 0..seconds * 10 { _ = courtyard.advance(step, edit rng) }
-}
-
 test "a partner may fly first and serve several crosses, and her own daughter is from her eggs" {
-  var courtyard = first_visit_pupating([(ondine, 0.5), (saffi, 1.5), (mirel, 1.5)])
+  var courtyard = with_pupae(with_founders(), [
+    Pupa { seat: ondine, flies_in: 0.5s },
+    Pupa { seat: saffi, flies_in: 1.5s },
+    Pupa { seat: mirel, flies_in: 1.5s },
+  ])
   (partner, eggs) = (copy courtyard.larvae[ondine].jeweler, copy courtyard.clutches[ondine].eggs)
   cross(edit courtyard, saffi, ondine, [:accent, :size])
   seed = each(0..8)
-  pass(edit courtyard, 1, seed)
+  run(edit courtyard, seconds: 1, seed: seed)
   hers = copy courtyard.larvae[ondine].jeweler
   expect hers.mother == "Ondine" and hers.partner is none and eggs.has(hers.taste)
 
   courtyard.cross(mirel, partner, [:pattern])
-  pass(edit courtyard, 1, seed)
+  run(edit courtyard, seconds: 1, seed: seed)
   daughters = [saffi, mirel].map(seat => courtyard.larvae[seat].jeweler)
   expect daughters.map(daughter => words.taste(daughter.taste))
     == ["chevrons of gold on glass, in small pieces", "bands of coral on pearl, in small pieces"]
@@ -36,7 +35,7 @@ test "a partner may fly first and serve several crosses, and her own daughter is
 }
 
 test "a cross that's refused changes nothing, and one that's accepted replaces the egg" {
-  var courtyard = first_visit_pupating([(juno, 0.5)])
+  var courtyard = with_pupae(with_founders(), [Pupa { seat: juno, flies_in: 0.5s }])
   courtyard.choose_egg(juno, 1)
   before = copy courtyard
   expect cross(edit courtyard, juno, saffi, [:ground]) fails Refusal.one_material(:glass)
@@ -45,17 +44,17 @@ test "a cross that's refused changes nothing, and one that's accepted replaces t
   expect courtyard == before
 
   cross(edit courtyard, juno, saffi, [:ground, :accent])
-  pass(edit courtyard, 1, 0)
+  run(edit courtyard, seconds: 1, seed: 0)
   expect words.taste(courtyard.larvae[juno].jeweler.taste)
     == "stripes of amethyst on glass, in large pieces"
 }
 
 test "an egg replaces a cross, and leaves no partner in her daughter's line" {
-  var courtyard = first_visit_pupating([(juno, 0.5)])
+  var courtyard = with_pupae(with_founders(), [Pupa { seat: juno, flies_in: 0.5s }])
   cross(edit courtyard, juno, mirel, Liking.all)
   courtyard.choose_egg(juno, 3)
   chosen = courtyard.clutches[juno].eggs[3]
-  pass(edit courtyard, 1, each(0..8))
+  run(edit courtyard, seconds: 1, seed: each(0..8))
   daughter = courtyard.larvae[juno].jeweler
   expect daughter.taste == chosen and daughter.partner is none
 }

@@ -1,15 +1,14 @@
 // Saves from before there was breeding, or unpicking.
 import json
 import test_tabs { css }
-import ./census { Census }
 import ./courtyard { Courtyard }
+import ./helpers/courtyards { courtyard_of, hoard_of, with_long_necklace }
+import ./helpers/samples { banded }
 import ./helpers/saves { stored_courtyard, stored_text }
 import ./helpers/visits { cases_shown, line_shown, offered, open_stored, stock }
-import ./hoard { Hoard }
-import ./keeping { courtyard_of, with_long_necklace }
+import ./hoard
 import ./larva { Jeweler }
 import ./names
-import ./samples { banded }
 import ./taste { Taste }
 
 // What that page wrote for a basin with no pieces and one bare case, cut down by hand.
@@ -35,7 +34,7 @@ test "a save in the earlier page's own words is read" {
 }
 
 test "a save from before unpicking is read whole, with its choices" {
-  var start = with_long_necklace(3)
+  var start = with_long_necklace(case_count: 3)
   start.choose_egg(1, 2)
   saved = json.encode(start).replace(`,"unpicked":[]`, "")
   expect not saved.contains("unpicked") and json.decode<Courtyard>(saved) == start
@@ -43,7 +42,7 @@ test "a save from before unpicking is read whole, with its choices" {
 
 // Among its ten cases are Ondine's and her daughter Isolde's, whose daughter Fenna is in the basin.
 fn ten_cases_on() -> Courtyard {
-  start = with_long_necklace(10)
+  start = with_long_necklace(case_count: 10)
   var necklace = copy start.hoard.necklace, larvae = copy start.larvae
   for place in 0..10 {
     necklace[place].maker = Jeweler { name: names.nth(place), taste: banded }
@@ -53,8 +52,10 @@ fn ten_cases_on() -> Courtyard {
   necklace[5].maker = Jeweler { name: "Isolde", mother: "Ondine", generation: 2, taste: tipped }
   larvae[0].jeweler = Jeweler { name: "Fenna", mother: "Isolde", generation: 3, taste: tipped }
   larvae[1].jeweler.name = "Alba"
-  census = Census { basin: start.hoard.basin, cases: start.hoard.cases, necklace }
-  courtyard_of(Hoard.from_stand_in(census) else panic("a piece is lost or doubled"), larvae)
+  courtyard_of(
+    hoard_of(basin: start.hoard.basin, worn: start.hoard.cases, necklace: necklace),
+    larvae,
+  )
 }
 
 // What a page from before breeding would have saved.

@@ -1,5 +1,5 @@
+import ./helpers/samples { banded, case_of, tile }
 import ./piece { Material, Side }
-import ./samples { banded, case_of, tile }
 
 fn sized(id: Size, width: Side, length: Side, material: Material = :lapis) -> Piece {
   Piece { id, material, width, length }

@@ -1,6 +1,6 @@
+import ./helpers/samples { larva_at }
 import ./piece { Material }
 import ./point { Point }
-import ./samples { larva_at }
 
 // A larva at the middle wants lapis for this gap. Her other favorite is gold.
 const first_gap = [Gap { start: 0, width: 20, floor: 0 }]

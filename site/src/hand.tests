@@ -1,7 +1,7 @@
 import random
 import test_tabs { BrowserTab, css, wait }
+import ./helpers/courtyards { with_bare_cases }
 import ./helpers/visits { open_paused, open_saved, stock }
-import ./keeping { with_bare_cases }
 
 with test_tabs
 

@@ -1,7 +1,7 @@
 import json
 import random
+import ./helpers/samples { banded, larva_at }
 import ./rim
-import ./samples { banded, larva_at }
 
 fn hoard_with(pieces: [(Material, F64)]) -> Hoard {
   var hoard = Hoard(), rng = random.new(1)

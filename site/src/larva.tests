@@ -1,4 +1,4 @@
-import ./samples { case_of, larva_at, tile }
+import ./helpers/samples { case_of, larva_at, tile }
 
 test "her reach is a circle round her mouth" {
   larva = larva_at(100.0, 50.0)

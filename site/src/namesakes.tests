@@ -1,15 +1,13 @@
 // Visits to a courtyard in which larvae share a name, as they can after a rollback.
 import random
 import test_tabs { BrowserTab, css, wait }
-import ./census { Census }
-import ./courtyard { Courtyard, Save, seconds_to_pupate }
+import ./courtyard { Courtyard, Save }
+import ./helpers/courtyards { Pupa, courtyard_from, hoard_of, with_pieces, with_pupae }
+import ./helpers/samples { banded }
 import ./helpers/saves { stored_courtyard }
 import ./helpers/visits { card, handle, line_shown, move_card, open_eggs, open_saved }
-import ./hoard { Hoard }
-import ./keeping { courtyard_of, with_pieces }
 import ./larva { Jeweler }
 import ./piece { Material }
-import ./samples { banded }
 import ./taste { Taste }
 import ./words
 
@@ -39,13 +37,13 @@ const saffis = Jeweler {
 
 // The `living` have the first seats. The first case has one piece, the second two, and so on.
 fn with_jewelers(living: [Jeweler], strung: [Jeweler]) -> Courtyard {
-  start = with_pieces([], List.filled_by(strung.size, place => [(Material.grit, place + 1)]))
+  start = with_pieces(loose: [], strung: List.filled_by(strung.size, place => [
+    (Material.grit, place + 1),
+  ]))
   var larvae = copy start.larvae, necklace = copy start.hoard.necklace
   for seat, jeweler in living { larvae[seat].jeweler = jeweler }
   for place, maker in strung { necklace[place].maker = maker }
-  hoard = Hoard.from_stand_in(Census { basin: [], cases: start.hoard.cases, necklace })
-    else panic("a piece is lost or doubled")
-  Courtyard.from_stand_in(Save { hoard, larvae }) else panic("the save is unsound")
+  courtyard_from(Save { hoard: hoard_of(necklace: necklace), larvae })
 }
 
 // Rows are numbered from 1.
@@ -154,13 +152,8 @@ test "however alike they are, each control acts on the one that was picked" {
 test "when two Isoldes fly, each is seen off with her own daughter, and keeps her own line" {
   set_time_limit(120s)
   start = with_jewelers([each(ondines, saffis), saffis], [])
-  var larvae = copy start.larvae
-  for seat in 0..2 {
-    larvae[seat].activity = :pupating
-    larvae[seat].seconds = seconds_to_pupate - 0.5 - F64(seat)
-  }
-
-  tab = open_saved(courtyard_of(start.hoard, larvae))
+  pupae = [Pupa { seat: 0, flies_in: 0.5s }, Pupa { seat: 1, flies_in: 1.5s }]
+  tab = open_saved(with_pupae(start, pupae))
   tab.set_frame_rate(10)
   for button in ["Resume", "Her line"] { tab.click(button) }
   wait(1s)

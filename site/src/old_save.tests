@@ -1,10 +1,10 @@
 import test_tabs { BrowserTab, becomes_true, css, open_blank_tab, wait }
+import ./helpers/courtyards { with_bare_cases }
 import ./helpers/saves {
   fill_storage, move_to_chromium, storage_limit, store_courtyard, store_text, stored_courtyard,
   stored_text,
 }
 import ./helpers/visits { cases_shown, open_paused, open_saved, open_stored, start_over, stock }
-import ./keeping { with_bare_cases }
 
 with test_tabs
 

@@ -1,11 +1,11 @@
 // Visits to a browser that holds a copy of an earlier save, as it does after a rollback.
 import json
 import test_tabs { BrowserTab, becomes_true, css }
+import ./helpers/courtyards { with_bare_cases, with_long_necklace }
 import ./helpers/saves {
   fill_storage, move_to_chromium, store_courtyard, store_text, stored_courtyard, stored_text,
 }
 import ./helpers/visits { cases_shown, open_saved, start_over }
-import ./keeping { with_bare_cases, with_long_necklace }
 
 with test_tabs
 
@@ -13,7 +13,7 @@ const replaced_key = "courtyard.replaced"
 
 test "a save of half the limit grows into the room of a copy that's as large" {
   set_time_limit(180s)
-  tab = open_saved(with_long_necklace(283))
+  tab = open_saved(with_long_necklace(case_count: 283))
   tab.set_frame_rate(10)
   move_to_chromium(tab)
   fill_storage(tab, 500, key: replaced_key)

@@ -1,6 +1,6 @@
 import ./case { Tile }
+import ./helpers/samples { case_of, tile }
 import ./piece { Piece }
-import ./samples { case_of, tile }
 
 test "an empty case is one gap all the way round" {
   expect gaps(Case(), 5) == [Gap { start: 0, width: girth, floor: 0 }]

@@ -1,10 +1,10 @@
 import test_tabs { becomes_true, css, wait }
+import ./helpers/courtyards { with_bare_cases, with_long_necklace }
 import ./helpers/saves { fill_storage, move_to_chromium, stored_courtyard }
 import ./helpers/visits {
   move_card, open_paused, open_saved, open_with_storage_full, positions, says_it_is_unsaved,
   start_over, stock, unsaved_notice,
 }
-import ./keeping { with_bare_cases, with_long_necklace }
 
 with test_tabs
 
@@ -111,7 +111,7 @@ test "what couldn't be saved is saved once there's room, though nothing more has
 
 test "a necklace of 500 cases is read, added to and saved whole" {
   set_time_limit(180s)
-  start = with_long_necklace(500)
+  start = with_long_necklace(case_count: 500)
   tab = open_saved(start)
   move_to_chromium(tab)
   tab.set_frame_rate(10)
@@ -128,7 +128,7 @@ test "a necklace of 500 cases is read, added to and saved whole" {
 
 test "a courtyard that outgrows the browser's limit keeps its last save, and can be started over" {
   set_time_limit(180s)
-  start = with_long_necklace(500)
+  start = with_long_necklace(case_count: 500)
   tab = open_saved(start)
   move_to_chromium(tab)
   tab.set_frame_rate(10)

@@ -1,19 +1,19 @@
 // What a taste for small or large pieces does to whole cases.
 import math { tau }
 import random { Rng }
-import ./census { Census }
 import ./current { Loose }
+import ./helpers/courtyards { courtyard_of, hoard_of }
+import ./helpers/keeper { step, tended, top_up }
+import ./helpers/samples { banded }
 import ./hoard { Hoard, Jewel }
-import ./keeping { courtyard_of, step, tended, top_up }
 import ./larva { Jeweler, Larva }
 import ./names
 import ./piece { Material, Piece }
 import ./point { Point }
-import ./samples { banded }
 import ./taste { Pattern, Taste }
 
-// The case that a hatchling leaves, while the other four are kept busy with shell and grit.
-fn finished_case(taste: Taste, hoard: Hoard, edit rng: Rng) -> Jewel {
+// Returns the case that she leaves, while the other four are kept busy with shell and grit.
+fn raise_hatchling(taste: Taste, hoard: Hoard, edit rng: Rng) -> Jewel {
   others = Taste { ..banded, ground: :shell, accent: :grit }
   var courtyard = courtyard_of(hoard, List.filled_by(5, seat => Larva {
     jeweler: Jeweler { name: names.nth(seat), taste: if seat == 0 { taste } else { others } },
@@ -40,7 +40,7 @@ fn ten_cases(taste: Taste) -> List<Jewel> {
       }
     }
 
-    finished_case(taste, hoard, edit rng)
+    raise_hatchling(taste, hoard, edit rng)
   })
 }
 
@@ -84,15 +84,15 @@ test "a larva who likes small pieces makes do with large ones, and keeps to her 
       Point.polar(120.0, rng.float() * tau),
     ),
   )
-  hoard = Hoard.from_stand_in(Census { basin, cases: Hoard().cases, necklace: [] })
-    else panic("a piece is lost or doubled")
-  jewel = finished_case(Taste { ..banded, grain: :fine }, hoard, edit rng)
+  hoard = hoard_of(basin: basin)
+  jewel = raise_hatchling(Taste { ..banded, grain: :fine }, hoard, edit rng)
   expect (jewel.maker.taste.percent_met(jewel.case) else 0) >= 90
 }
 
 // The same eight basins gave 208 cases when no larva walked any further for a size.
 test "walking for the right size costs a well-stocked basin at most a quarter of its cases" {
   set_time_limit(120s)
-  counts = List.filled_by(8, seed => tended(Material.all, 1200, seed: seed).hoard.necklace.size)
+  counts =
+    List.filled_by(8, seed => tended(Material.all, seconds: 1200, seed: seed).hoard.necklace.size)
   expect counts.sum() >= 208 * 3 / 4
 }

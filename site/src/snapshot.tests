@@ -1,5 +1,5 @@
 import json
-import ./keeping { with_three_cases }
+import ./helpers/courtyards { with_three_cases }
 
 test "a history is stored after the courtyard's own fields, and a save without one begins its own" {
   courtyard = with_three_cases()

@@ -1,5 +1,5 @@
 import random
-import ./samples { banded, case_of, tile }
+import ./helpers/samples { banded, case_of, tile }
 
 // One letter for every fourth spot from the tail to the rim: # for the accent, and . for the
 // ground.

@@ -1,5 +1,5 @@
+import ./helpers/samples { banded, case_of, tile }
 import ./piece { Material, Side }
-import ./samples { banded, case_of, tile }
 
 // The gap is 6 wide, and the taste calls for lapis there.
 fn verdict_on(material: Material, side: Side) -> Verdict {

@@ -4,13 +4,14 @@ import random
 import ./courtyard { Courtyard, Save }
 import ./current { ring_radius }
 import ./founders
-import ./hoard { Jewel }
-import ./keeping {
-  step, top_up, with_finished_cases, with_pieces, with_three_cases, with_three_pupae,
+import ./helpers/courtyards {
+  Finisher, courtyard_from, with_finishers, with_pieces, with_three_cases, with_three_pupae,
 }
+import ./helpers/keeper { run, step, top_up }
+import ./helpers/samples { asked }
+import ./hoard { Jewel }
 import ./names
 import ./piece { Material }
-import ./samples { asked }
 
 fn strung(courtyard: Courtyard) -> List<Text> {
   courtyard.hoard.necklace.map(jewel => jewel.maker.name)
@@ -18,11 +19,6 @@ fn strung(courtyard: Courtyard) -> List<Text> {
 
 fn unpick_at(edit courtyard: Courtyard, place: Size) {
   expect courtyard.unpick(copy courtyard.hoard.necklace[place])
-}
-
-fn run(edit courtyard: Courtyard, seconds: Int) {
-  var rng = random.new(1)
-  for _ in 0..seconds * 10 { _ = courtyard.advance(step, edit rng) }
 }
 
 test "a case is unpicked wherever it has moved to, and only once" {
@@ -39,13 +35,16 @@ test "a case is unpicked wherever it has moved to, and only once" {
 
 test "another case by a maker of the same name isn't unpicked" {
   var courtyard = with_three_cases()
-  expect not courtyard.unpick(with_pieces([], [[(:grit, 60)]]).hoard.necklace[0])
+  expect not courtyard.unpick(with_pieces(loose: [], strung: [[(:grit, 60)]]).hoard.necklace[0])
   expect courtyard == with_three_cases()
 }
 
 test "a sealed case can't be unpicked, though one that fell short can" {
-  var courtyard = with_finished_cases([(asked, 71, 0.5), (asked, 80, 1.5)])
-  run(edit courtyard, 2)
+  var courtyard = with_finishers([
+    Finisher { taste: asked, liked: 71, flies_in: 0.5s },
+    Finisher { taste: asked, liked: 80, flies_in: 1.5s },
+  ])
+  run(edit courtyard, seconds: 2)
   [short, sealed] = copy courtyard.hoard.necklace else panic("two should have flown")
   expect not courtyard.unpick(sealed) and not courtyard.unpick(Jewel { ..sealed, is_sealed: false })
   expect courtyard.unpick(short)
@@ -53,13 +52,13 @@ test "a sealed case can't be unpicked, though one that fell short can" {
 }
 
 test "a full basin takes all of the pieces" {
-  var courtyard = with_pieces([(:shell, 500)], [[(:gold, 71)]])
+  var courtyard = with_pieces(loose: [(:shell, 500)], strung: [[(:gold, 71)]])
   unpick_at(edit courtyard, 0)
   expect courtyard.hoard.basin.size == 571 and courtyard.room() == 0
 }
 
 test "the current sorts the pieces onto their rings" {
-  var courtyard = with_pieces([], [Material.all.map(material => (material, 8))])
+  var courtyard = with_pieces(loose: [], strung: [Material.all.map(material => (material, 8))])
   unpick_at(edit courtyard, 0)
   expect courtyard.hoard.basin.size == 64
   for loose in courtyard.hoard.basin {
@@ -70,24 +69,23 @@ test "the current sorts the pieces onto their rings" {
 }
 
 test "a maker is no longer a partner, but a cross with her that's already chosen stands" {
-  var courtyard = with_three_pupae(2)
+  var courtyard = with_three_pupae(bare_cases: 2)
   ondine = copy courtyard.hoard.necklace[0].maker
   courtyard.cross(0, ondine, [:size])
   unpick_at(edit courtyard, 0)
   expect courtyard.cross(1, ondine, [:size]) fails :not_a_partner
-  run(edit courtyard, 1)
+  run(edit courtyard, seconds: 1)
   expect courtyard.larvae[0].jeweler.partner == "Ondine"
 }
 
 test "daughters get new names, even if an earlier page has dropped the unpicked makers" {
-  var courtyard = with_three_pupae(3)
+  var courtyard = with_three_pupae(bare_cases: 3)
   for _ in 0..2 { unpick_at(edit courtyard, 0) }
   if each(true, false) {
-    courtyard = Courtyard.from_stand_in(Save { hoard: courtyard.hoard, larvae: courtyard.larvae })
-      else panic("the save is unsound")
+    courtyard = courtyard_from(Save { hoard: courtyard.hoard, larvae: courtyard.larvae })
   }
 
-  run(edit courtyard, 3)
+  run(edit courtyard, seconds: 3)
   expect courtyard.larvae.map(larva => larva.jeweler.name)
     == ["Perla", "Nixie", "Alba", "Wren", "Zaida"]
 }

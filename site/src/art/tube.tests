@@ -1,4 +1,4 @@
-import ../samples { tile }
+import ../helpers/samples { tile }
 
 test "a tile that faces us is drawn across the axis, at about its own size" {
   // The radius there is 6.136, and 6.136 × sin(2.5 / 44 of a turn) is 2.14.

@@ -1,6 +1,6 @@
 // Bringing up the question of which courtyard to keep, and answering it.
 import test_tabs { BrowserTab, css, wait }
-import ../keeping { with_three_pupae }
+import ./courtyards { with_three_pupae }
 import ./visits { open_saved }
 
 // What the question says of each side. It's empty if nothing is being asked.
@@ -13,7 +13,7 @@ pub fn answer_with(tab: BrowserTab, answer: Str) {
 }
 
 pub fn open_with_three_unsaved_cases() -> BrowserTab {
-  tab = open_saved(with_three_pupae(0))
+  tab = open_saved(with_three_pupae(bare_cases: 0))
   tab.set_frame_rate(10)
   tab.set_storage_full(true)
   tab.click("Resume")

@@ -2,10 +2,10 @@
 // them.
 import random
 import test_tabs { BoundingBox, BrowserTab, css, wait }
+import ../helpers/courtyards { with_bare_cases }
 import ../helpers/disputes { open_with_three_unsaved_cases, sides }
 import ../helpers/saves { store_courtyard, stored_courtyard }
 import ../helpers/visits { cases_shown }
-import ../keeping { with_bare_cases }
 import ../point { Point }
 
 with test_tabs

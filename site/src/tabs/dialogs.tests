@@ -1,12 +1,12 @@
 // Visits in which another tab saves while this one has a question, a line or the eggs on show.
 import test_tabs { BrowserTab, becomes_true, css, role, wait }
+import ../helpers/courtyards {
+  Pupa, with_bare_cases, with_founders, with_many_tastes, with_pieces, with_pupae, with_three_cases,
+}
 import ../helpers/saves { store_courtyard, stored_courtyard }
 import ../helpers/visits {
   cards, cases_shown, choose_egg, chosen_eggs, eggs, ledger, line_shown, move_card, offered,
   open_eggs, open_paused, open_saved, start_over, unpick,
-}
-import ../keeping {
-  first_visit_pupating, with_bare_cases, with_many_tastes, with_pieces, with_three_cases,
 }
 
 with test_tabs
@@ -60,7 +60,7 @@ test "the same goes for a tab that didn't hear of the other's save" {
 
 test "a yes doesn't unpick another Mirel's case, after another tab has started over" {
   tab = open_asking_about_mirel()
-  theirs = with_pieces([], [[(:grit, 40)], [(:grit, 60)]])
+  theirs = with_pieces(loose: [], strung: [[(:grit, 40)], [(:grit, 60)]])
   store_courtyard(tab, theirs, is_heard: each(true, false))
   tab.click("Unpick it")
   expect cards(tab) == ["Ondine", "Mirel"] and stored_courtyard(tab) == theirs
@@ -78,7 +78,7 @@ test "the question outlasts its card's move to another strand" {
 }
 
 test "a line that's open stays whole when another tab unpicks its cases" {
-  var courtyard = with_many_tastes(3)
+  var courtyard = with_many_tastes(case_count: 3)
   tab = open_saved(courtyard)
   for button in ["Look closer", "Saffi’s line"] { tab.click(button) }
   before = tab.texts(css(".generation :is(h3, .lineage, .likings, .changes)"))
@@ -103,7 +103,7 @@ test "a line that's open lists nobody once another tab has started over" {
 }
 
 test "a card's line finds her in the basin, when another tab's save is from before she flew" {
-  before_she_flew = first_visit_pupating([(0, 0.5)])
+  before_she_flew = with_pupae(with_founders(), [Pupa { seat: 0, flies_in: 0.5s }])
   tab = open_saved(before_she_flew)
   tab.set_frame_rate(10)
   tab.click("Resume")
@@ -119,7 +119,7 @@ test "a card's line finds her in the basin, when another tab's save is from befo
 }
 
 test "an egg that's chosen in one tab shows as chosen in the other" {
-  first = open_saved(first_visit_pupating([]))
+  first = open_saved(with_founders())
   second = open_paused()
   for tab in [first, second] { open_eggs(tab, 3) }
   choose_egg(first, 2)
@@ -131,7 +131,7 @@ test "an egg that's chosen in one tab shows as chosen in the other" {
 }
 
 test "clearing another tab's choice is saved, though this tab saved just the same before" {
-  tab = open_saved(first_visit_pupating([]))
+  tab = open_saved(with_founders())
   tab.click("Stir")
   unchosen = stored_courtyard(tab)
   var theirs = copy unchosen
@@ -148,7 +148,7 @@ test "if another tab's save has someone else in her seat, the page offers that l
   tab = open_saved(with_three_cases())
   open_eggs(tab, 0)
   expect tab.is_visible(role(:dialog, "Juno’s eggs")) and eggs(tab).size == 4
-  store_courtyard(tab, first_visit_pupating([]))
+  store_courtyard(tab, with_founders())
   expect tab.is_visible("Juno is no longer in the basin.") and eggs(tab).is_empty()
   tab.click("See Ondine’s eggs")
   expect tab.is_visible(role(:heading, "Ondine’s eggs")) and eggs(tab).size == 4

@@ -1,12 +1,12 @@
 // Visits in which another tab saves, while this one has cases that it couldn't.
 import random
 import test_tabs { BrowserTab, becomes_true, css, wait }
+import ../helpers/courtyards { with_bare_cases }
 import ../helpers/disputes { answer_with, open_with_three_unsaved_cases, sides }
 import ../helpers/saves { store_courtyard, store_text, stored_courtyard }
 import ../helpers/visits {
   cases_shown, choose_egg, move_card, open_eggs, open_paused, open_saved, start_over,
 }
-import ../keeping { with_bare_cases }
 
 with test_tabs
 

@@ -1,11 +1,11 @@
 // Visits in which one tab follows another's save.
 import random
 import test_tabs { BrowserTab, css, open_tab, wait }
+import ../helpers/courtyards { with_bare_cases }
 import ../helpers/saves { store_courtyard, stored_courtyard }
 import ../helpers/visits {
   open_paused, open_saved, open_with_storage_full, says_it_is_unsaved, stock,
 }
-import ../keeping { with_bare_cases }
 
 with test_tabs
 

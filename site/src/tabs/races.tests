@@ -3,12 +3,12 @@ import json
 import random
 import test_tabs { BrowserTab, css, wait }
 import ../courtyard { Courtyard }
+import ../helpers/courtyards { with_bare_cases, with_pieces, with_three_cases, with_three_pupae }
 import ../helpers/disputes { answer_with, sides }
 import ../helpers/saves { store_courtyard, store_text, stored_courtyard, stored_text }
 import ../helpers/visits {
   cards, cases_shown, choose_egg, ledger, move_card, open_saved, open_stored, start_over, unpick,
 }
-import ../keeping { with_bare_cases, with_pieces, with_three_cases, with_three_pupae }
 
 with test_tabs
 
@@ -115,7 +115,7 @@ test "of two unpicks in the same moment one stands, and the other window says so
 
 test "every kind of change outlasts such a save, and the window that was running follows it" {
   set_time_limit(300s)
-  var windows = open_windows(2, with_pieces([(:gold, 1)], [[], [], []]))
+  var windows = open_windows(2, with_pieces(loose: [(:gold, 1)], strung: [[], [], []]))
   [first, second] = copy windows.tabs else panic("there are two")
   for tab in windows.tabs { tab.click("Close") }
 
@@ -233,7 +233,7 @@ test "a window with no room to save its change again follows, and says that the 
 
 test "unsaved cases get their question, and keeping them tells a window whose change that undoes" {
   set_time_limit(180s)
-  var windows = open_windows(2, with_three_pupae(2))
+  var windows = open_windows(2, with_three_pupae(bare_cases: 2))
   [first, second] = copy windows.tabs else panic("there are two")
   first.set_storage_full(true)
   is_changed_first = each(true, false)

@@ -1,11 +1,11 @@
 import test_tabs { becomes_true, css, role }
+import ../helpers/courtyards { Pupa, with_founders, with_many_tastes, with_pupae }
 import ../helpers/visits { cases_shown, line_shown, open_saved }
-import ../keeping { first_visit_pupating, with_many_tastes }
 
 with test_tabs
 
 test "a line gives each one's taste, any partner, and what changed from her mother" {
-  var start = first_visit_pupating([(2, 0.5)])
+  var start = with_pupae(with_founders(), [Pupa { seat: 2, flies_in: 0.5s }])
   start.cross(2, copy start.larvae[0].jeweler, [:accent, :size])
   tab = open_saved(start)
   tab.set_frame_rate(10)
@@ -29,7 +29,7 @@ test "a line gives each one's taste, any partner, and what changed from her moth
 }
 
 test "a case's card leads to her line, and closing that goes back to the card" {
-  tab = open_saved(with_many_tastes(4))
+  tab = open_saved(with_many_tastes(case_count: 4))
   tab.click("Look closer")
   if each(true, false) { tab.click("Saffi’s line") } else { tab.press_in("Saffi’s line", "enter") }
   expect line_shown(tab) == ["Saffi", "Mirel", "Ondine"]
@@ -39,7 +39,7 @@ test "a case's card leads to her line, and closing that goes back to the card" {
 
 test "a line of 500 can be read to its first, on a phone" {
   set_time_limit(120s)
-  tab = open_saved(with_many_tastes(500))
+  tab = open_saved(with_many_tastes(case_count: 500))
   tab.resize(360, 700)
   tab.click("Her line")
   expect line_shown(tab)[0] == "Delphine 13" and not tab.overflows_horizontally(css("dialog"))

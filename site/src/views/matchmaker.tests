@@ -1,7 +1,7 @@
 import test_tabs { BrowserTab, becomes_true, css }
+import ../helpers/courtyards { Pupa, with_founders, with_many_tastes, with_pupae }
 import ../helpers/saves { stored_courtyard }
 import ../helpers/visits { choose_egg, chosen_eggs, offered, open_eggs, open_saved }
-import ../keeping { first_visit_pupating, with_many_tastes }
 
 with test_tabs
 
@@ -10,7 +10,10 @@ fn outcome(tab: BrowserTab) -> Text {
 }
 
 test "a cross is shown, saved at once, and hatches though the partner has flown" {
-  tab = open_saved(first_visit_pupating([(0, 1.0), (2, 3.0)]))
+  tab = open_saved(with_pupae(with_founders(), [
+    Pupa { seat: 0, flies_in: 1s },
+    Pupa { seat: 2, flies_in: 3s },
+  ]))
   open_eggs(tab, 2)
   for button in ["Cross her with a partner", "Cross with Ondine"] { tab.click(button) }
   expect outcome(tab) == "Take at least one liking from her partner."
@@ -33,7 +36,7 @@ test "a cross is shown, saved at once, and hatches though the partner has flown"
 }
 
 test "glass on glass is refused with the reason, and leaves her egg chosen" {
-  tab = open_saved(first_visit_pupating([]))
+  tab = open_saved(with_founders())
   open_eggs(tab, 3)
   choose_egg(tab, 2)
   tab.click("Cross her with a partner")
@@ -52,7 +55,7 @@ test "glass on glass is refused with the reason, and leaves her egg chosen" {
 }
 
 test "a partner who flies while her likings are being picked can still be used" {
-  tab = open_saved(first_visit_pupating([(0, 2.0)]))
+  tab = open_saved(with_pupae(with_founders(), [Pupa { seat: 0, flies_in: 2s }]))
   tab.set_frame_rate(10)
   tab.click("Resume")
   open_eggs(tab, 1)
@@ -67,7 +70,7 @@ test "a partner who flies while her likings are being picked can still be used" 
 
 test "among 500 cases, the filters find just the partners who have a liking" {
   set_time_limit(180s)
-  start = with_many_tastes(500)
+  start = with_many_tastes(case_count: 500)
   tab = open_saved(start)
   open_eggs(tab, 0)
   tab.click("Cross her with a partner")
@@ -87,7 +90,7 @@ test "among 500 cases, the filters find just the partners who have a liking" {
 
 test "every step of a cross fits a phone" {
   set_time_limit(120s)
-  tab = open_saved(with_many_tastes(60))
+  tab = open_saved(with_many_tastes(case_count: 60))
   tab.resize(360, 700)
   for button in ["Choose her daughter", "Cross her with a partner", "Cross with Ondine"] {
     tab.click(button)

@@ -1,9 +1,9 @@
 import test_tabs { becomes_true, css, role, wait }
+import ../helpers/courtyards { Pupa, with_founders, with_pupae }
 import ../helpers/saves { stored_courtyard }
 import ../helpers/visits {
   choose_egg, chosen_eggs, eggs, open_eggs, open_paused, open_saved, start_over,
 }
-import ../keeping { first_visit_pupating }
 
 with test_tabs
 
@@ -27,7 +27,7 @@ test "her eggs are shown in pictures and words, with each difference marked" {
 }
 
 test "a choice outlasts a reload, and can be changed while she pupates" {
-  tab = open_saved(first_visit_pupating([(1, 8.0)]))
+  tab = open_saved(with_pupae(with_founders(), [Pupa { seat: 1, flies_in: 8s }]))
   open_eggs(tab, 1)
   before = eggs(tab)
   choose_egg(tab, 3)

@@ -1,7 +1,7 @@
 import test_tabs { BrowserTab, becomes_true, css }
+import ../helpers/courtyards { Finisher, with_finishers }
+import ../helpers/samples { asked }
 import ../helpers/visits { cards, cases_shown, move_card, open_eggs, open_saved, start_over }
-import ../keeping { with_finished_cases }
-import ../samples { asked }
 
 with test_tabs
 
@@ -19,7 +19,11 @@ fn run_until(tab: BrowserTab, case_count: Int) {
 
 test "the page says how far a case fell short, and counts the one that's good enough" {
   large = Taste { ..asked, grain: :bold }
-  tab = open_saved(with_finished_cases([(large, 80, 0.5), (asked, 71, 1.5), (asked, 72, 2.5)]))
+  tab = open_saved(with_finishers([
+    Finisher { taste: large, liked: 80, flies_in: 0.5s },
+    Finisher { taste: asked, liked: 71, flies_in: 1.5s },
+    Finisher { taste: asked, liked: 72, flies_in: 2.5s },
+  ]))
   before = open_orders(tab)
   expect before.size == 3 and before[0] == chevrons and count_met(tab) == "0 met"
   run_until(tab, 1)
@@ -44,7 +48,10 @@ test "the page says how far a case fell short, and counts the one that's good en
 
 test "a seal stays on its own case when that's moved, after a reload and in the picture" {
   set_time_limit(120s)
-  tab = open_saved(with_finished_cases([(asked, 80, 0.5), (asked, 80, 0.5)]))
+  tab = open_saved(with_finishers([
+    Finisher { taste: asked, liked: 80, flies_in: 0.5s },
+    Finisher { taste: asked, liked: 80, flies_in: 0.5s },
+  ]))
   run_until(tab, 2)
   expect count_met(tab) == "1 met" and not tab.screen().contains("is needed")
   tab.click("Look closer")
@@ -62,7 +69,7 @@ test "a seal stays on its own case when that's moved, after a reload and in the 
 }
 
 test "a larva, an egg or a cross is marked just when it has a commission's taste" {
-  tab = open_saved(with_finished_cases([(asked, 80, 8.0)]))
+  tab = open_saved(with_finishers([Finisher { taste: asked, liked: 80, flies_in: 8s }]))
   expect tab.texts(css("[role=tab]:has(.commissioned)")) == ["Ondine"]
   expect tab.count(css(".about .wanted")) == 1
   open_eggs(tab, 0)

@@ -1,13 +1,13 @@
 import test_tabs { BrowserTab, css }
+import ../helpers/keeper { tended }
 import ../helpers/visits { cards, move_card, open_paused, open_saved }
-import ../keeping { tended }
 import ../piece { Material }
 
 with test_tabs
 
 // A tab with the showcase open on two strands, and the necklace that it was given.
 fn open_showcase() -> (BrowserTab, List<Jewel>) {
-  courtyard = tended(Material.all, 900)
+  courtyard = tended(Material.all, seconds: 900)
   tab = open_saved(courtyard)
   tab.click("Look closer")
   (tab, courtyard.hoard.necklace)

@@ -1,17 +1,17 @@
 // Unpicking from a case's card.
 import random
 import test_tabs { BrowserTab, becomes_true, css, wait }
+import ../helpers/courtyards {
+  Finisher, two_hundred, with_finishers, with_many_tastes, with_pieces, with_three_cases,
+  with_three_pupae,
+}
+import ../helpers/samples { asked }
 import ../helpers/saves { stored_courtyard }
 import ../helpers/visits {
   cards, cases_shown, ledger, line_shown, offered, open_saved, stock, unpick, unsaved_notice,
 }
-import ../keeping {
-  two_hundred, with_finished_cases, with_many_tastes, with_pieces, with_three_cases,
-  with_three_pupae,
-}
 import ../names
 import ../piece { Material }
-import ../samples { asked }
 
 with test_tabs
 
@@ -50,7 +50,7 @@ test "the question warns when the loose pieces would come to 500, and a yes puts
     (500, " That will make 571 loose pieces, and scattering stops at 500."),
   )
 
-  tab = open_saved(with_pieces([(:shell, loose)], [[(:gold, 71)]]))
+  tab = open_saved(with_pieces(loose: [(:shell, loose)], strung: [[(:gold, 71)]]))
   for button in ["Look closer", "Unpick Ondine’s case"] { tab.click(button) }
   expect tab.is_visible(goes_back + warning)
   tab.click("Cancel")
@@ -63,7 +63,7 @@ test "through a run of unpicks, the warning comes just when a yes stops scatteri
   set_time_limit(180s)
   var rng = random.new(1)
   cases: List<List<(Material, Size)>> = List.filled_by(12, _ => [(:gold, 50 + rng.below(40))])
-  tab = open_saved(with_pieces([(:shell, 320)], cases))
+  tab = open_saved(with_pieces(loose: [(:shell, 320)], strung: cases))
   tab.click("Look closer")
   for maker in cards(tab) {
     tab.click("Unpick {maker}’s case")
@@ -84,7 +84,7 @@ test "through a run of unpicks, the warning comes just when a yes stops scatteri
 }
 
 fn open_fourteen() -> BrowserTab {
-  tab = open_saved(with_pieces(two_hundred, List.filled(14, [(Material.coral, 1)])))
+  tab = open_saved(with_pieces(loose: two_hundred, strung: List.filled(14, [(Material.coral, 1)])))
   tab.click("Look closer")
   tab
 }
@@ -107,7 +107,7 @@ test "if the strand on show is gone, the last one is shown" {
 }
 
 test "the showcase stays on that strand when the next case begins a new one" {
-  tab = open_saved(with_three_pupae(14))
+  tab = open_saved(with_three_pupae(bare_cases: 14))
   tab.set_frame_rate(10)
   for button in ["Resume", "Look closer"] { tab.click(button) }
   unpick(tab, "Sabra")
@@ -116,7 +116,7 @@ test "the showcase stays on that strand when the next case begins a new one" {
 }
 
 test "the question stays about its own case while others are strung" {
-  tab = open_saved(with_three_pupae(2))
+  tab = open_saved(with_three_pupae(bare_cases: 2))
   tab.set_frame_rate(10)
   for button in ["Resume", "Look closer", "Unpick Mirel’s case"] { tab.click(button) }
   expect becomes_true(5s, () => cases_shown(tab) == 5)
@@ -136,7 +136,7 @@ fn go_to(tab: BrowserTab, control: Str, key: Str = "tab") {
 test "every case can be unpicked by keyboard, and the keeper can go on to scatter" {
   set_time_limit(120s)
   makers = ["Ondine", "Mirel"][..each(1, 2)]
-  tab = open_saved(with_pieces(two_hundred, makers.map(_ => [(Material.coral, 60)])))
+  tab = open_saved(with_pieces(loose: two_hundred, strung: makers.map(_ => [(Material.coral, 60)])))
   go_to(tab, "Look closer")
   tab.press("enter")
   for maker in makers {
@@ -174,7 +174,7 @@ test "a case can be unpicked by touch, on a phone" {
 
 test "its maker stays in her descendants' lines, and isn't offered as a partner" {
   set_time_limit(120s)
-  start = with_many_tastes(2)
+  start = with_many_tastes(case_count: 2)
   tab = open_saved(start)
   rows = css(".generation :is(h3, .lineage, .likings, .changes)")
   tab.click("Her line")
@@ -198,7 +198,7 @@ test "its maker stays in her descendants' lines, and isn't offered as a partner"
 
 test "hatchlings in an empty basin build with the pieces within a minute" {
   set_time_limit(120s)
-  tab = open_saved(with_pieces([], [[(:grit, 60)]]))
+  tab = open_saved(with_pieces(loose: [], strung: [[(:grit, 60)]]))
   tab.set_frame_rate(10)
   tab.click("Look closer")
   unpick(tab, "Ondine")
@@ -208,7 +208,10 @@ test "hatchlings in an empty basin build with the pieces within a minute" {
 }
 
 test "a sealed case's card says that it can't be unpicked" {
-  tab = open_saved(with_finished_cases([(asked, 80, 0.5), (asked, 71, 0.5)]))
+  tab = open_saved(with_finishers([
+    Finisher { taste: asked, liked: 80, flies_in: 0.5s },
+    Finisher { taste: asked, liked: 71, flies_in: 0.5s },
+  ]))
   tab.set_frame_rate(10)
   tab.click("Resume")
   wait(1s)

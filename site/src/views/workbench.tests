@@ -1,7 +1,7 @@
 import test_tabs { becomes_true, css, role, wait }
+import ../helpers/keeper { tended }
 import ../helpers/saves { stored_courtyard }
 import ../helpers/visits { open_paused, open_saved, stock }
-import ../keeping { tended }
 
 with test_tabs
 
@@ -58,7 +58,7 @@ test "neglected larvae ask for their favorites, and then for anything" {
 
 test "each larva's figures and drawings come from her own case" {
   // On a diet of two materials, no case is quite to its wearer's taste.
-  tab = open_saved(tended([:gold, :glass], 200))
+  tab = open_saved(tended([:gold, :glass], seconds: 200))
 
   // A frame may pass before the pause, so go by what the page has saved since.
   wait(4s)

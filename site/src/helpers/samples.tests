@@ -1,9 +1,9 @@
 // Values that several modules' tests build on.
-import ./case { Around, Case, Tile }
-import ./larva { Jeweler, Larva }
-import ./piece { Material, Piece }
-import ./point { Point }
-import ./taste { Taste }
+import ../case { Around, Case, Tile }
+import ../larva { Jeweler, Larva }
+import ../piece { Material, Piece }
+import ../point { Point }
+import ../taste { Taste }
 
 // This wants lapis up to 12 from the tail, gold from there to 24, and so on.
 pub const banded = Taste { ground: :lapis, accent: :gold, pattern: :bands, grain: :bold }

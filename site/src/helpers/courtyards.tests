@@ -1,22 +1,20 @@
-// A simulated keeper, for tests that need a courtyard with some history.
+// Ready-made courtyards, for tests to start from.
 import json
-import math { tau }
-import random { Rng }
-import ./case { Case, Tile }
-import ./census { Census }
-import ./commissions { Commission, Commissions }
-import ./courtyard { Courtyard, Save, seconds_to_pupate }
-import ./current { Loose, ring_radius }
-import ./founders
-import ./hoard { Hoard, Jewel }
-import ./larva { Jeweler, Larva, Seat }
-import ./names
-import ./piece { Material, Piece }
-import ./point { Point }
+import random
+import ../case { Case, Tile }
+import ../census { Census }
+import ../commissions { Commission, Commissions }
+import ../courtyard { Courtyard, Save, seconds_to_pupate }
+import ../current { Loose, ring_radius }
+import ../founders
+import ../hoard { Hoard, Jewel }
+import ../larva { Jeweler, Larva, Seat }
+import ../names
+import ../piece { Material, Piece }
+import ../point { Point }
+import ../taste { Taste }
+import ./keeper { tended }
 import ./samples { asked, banded, case_of, larva_at }
-import ./taste { Taste }
-
-pub const step = 0.1
 
 // Its eggs are the same on every run.
 pub fn courtyard_of(hoard: Hoard, larvae: [Larva]) -> Courtyard {
@@ -24,24 +22,18 @@ pub fn courtyard_of(hoard: Hoard, larvae: [Larva]) -> Courtyard {
   Courtyard(hoard, larvae, edit rng)
 }
 
-pub fn top_up(edit courtyard: Courtyard, materials: [Material], edit rng: Rng) {
-  for material in materials {
-    if courtyard.hoard.basin.count(loose => loose.piece.material == material) < 35 {
-      courtyard.scatter(material, Point.polar(100.0, rng.float() * tau), 8, edit rng)
-    }
-  }
+pub fn courtyard_from(save: Save) -> Courtyard {
+  Courtyard.from_stand_in(save) else panic("the save is unsound")
 }
 
-// The courtyard after someone has kept it stocked with these materials for a while.
-pub fn tended(materials: [Material], seconds: Int, seed: Int = 7) -> Courtyard {
-  var rng = random.new(seed)
-  var courtyard = founders.courtyard(edit rng)
-  for _ in 0..seconds {
-    top_up(edit courtyard, materials, edit rng)
-    for _ in 0..10 { _ = courtyard.advance(step, edit rng) }
-  }
-
-  courtyard
+// The worn cases are bare, unless they're given.
+pub fn hoard_of(
+  basin: [Loose] = [],
+  worn: [Case] = Hoard().cases,
+  necklace: [Jewel] = [],
+) -> Hoard {
+  Hoard.from_stand_in(Census { basin, cases: worn, necklace })
+    else panic("a piece is lost or doubled")
 }
 
 // A basin with room for one more handful, and a necklace that would take hours to grow. Each of its
@@ -51,7 +43,7 @@ pub fn with_long_necklace(case_count: Size) -> Courtyard {
   var first = founders.courtyard(edit rng)
   first.scatter(:amethyst, Point {}, first.room() - 20, edit rng)
 
-  finished = tended(Material.all, 480).hoard.necklace
+  finished = tended(Material.all, seconds: 480).hoard.necklace
   model = finished.max_by(jewel => jewel.case.tiles.size) else panic("nobody finished")
   necklace = List.filled_by(case_count, place => {
     var tiles = copy model.case.tiles
@@ -64,8 +56,10 @@ pub fn with_long_necklace(case_count: Size) -> Courtyard {
 
   var larvae = copy first.larvae
   for seat in 0..larvae.size { larvae[seat].jeweler.name = names.nth(case_count + seat) }
-  census = Census { basin: first.hoard.basin, cases: first.hoard.cases, necklace }
-  courtyard_of(Hoard.from_stand_in(census) else panic("a piece is lost or doubled"), larvae)
+  courtyard_of(
+    hoard_of(basin: first.hoard.basin, worn: first.hoard.cases, necklace: necklace),
+    larvae,
+  )
 }
 
 // A courtyard that has no pieces, and so is quick to draw. The cases on its necklace are bare.
@@ -93,29 +87,30 @@ pub fn with_many_tastes(case_count: Size) -> Courtyard {
   courtyard_of(hoard, larvae)
 }
 
-// Its cases are bare, and three larvae are about to fly: after half a second, and then one a
-// second.
-pub fn with_three_pupae(case_count: Size) -> Courtyard {
-  start = with_bare_cases(case_count)
-  var larvae = copy start.larvae
-  for seat in 0..3 {
-    larvae[seat].activity = :pupating
-    larvae[seat].seconds = seconds_to_pupate - 0.5 - F64(seat)
-  }
+// A first visit's larvae, in an empty basin.
+pub fn with_founders() -> Courtyard {
+  var rng = random.new(1)
+  courtyard_of(Hoard(), founders.courtyard(edit rng).larvae)
+}
 
+fn pupate(edit larva: Larva, flies_in: Duration) {
+  larva.activity = :pupating
+  larva.seconds = seconds_to_pupate - F64(flies_in.ms()) / 1000.0
+}
+
+pub data Pupa { seat: Seat, flies_in: Duration }
+
+// The same pieces and larvae, but some of those are about to fly.
+pub fn with_pupae(start: Courtyard, pupae: [Pupa]) -> Courtyard {
+  var larvae = copy start.larvae
+  for pupa in pupae { pupate(edit larvae[pupa.seat], pupa.flies_in) }
   courtyard_of(start.hoard, larvae)
 }
 
-// A first visit's larvae in an empty basin. Those in these seats fly after so many seconds.
-pub fn first_visit_pupating(flights: [(Seat, F64)]) -> Courtyard {
-  var rng = random.new(1)
-  var larvae = copy founders.courtyard(edit rng).larvae
-  for (seat, seconds) in flights {
-    larvae[seat].activity = :pupating
-    larvae[seat].seconds = seconds_to_pupate - seconds
-  }
-
-  courtyard_of(Hoard(), larvae)
+// The first three larvae fly after half a second, and then one a second.
+pub fn with_three_pupae(bare_cases: Size) -> Courtyard {
+  pupae = List.filled_by(3, seat => Pupa { seat, flies_in: 500ms + 1s * seat })
+  with_pupae(with_bare_cases(bare_cases), pupae)
 }
 
 // So many pieces of each material, numbered on from `first_id`.
@@ -142,44 +137,45 @@ pub fn with_pieces(loose: [(Material, Size)], strung: [List<(Material, Size)>]) 
     necklace.push(Jewel { maker, case: case_of(tiles) })
   }
 
-  hoard = Hoard.from_stand_in(Census { basin, cases: Hoard().cases, necklace })
-    else panic("a piece is lost or doubled")
-  courtyard_of(hoard, with_bare_cases(strung.size).larvae)
+  courtyard_of(hoard_of(basin: basin, necklace: necklace), with_bare_cases(strung.size).larvae)
 }
 
 pub const two_hundred: List<(Material, Size)> = [(:gold, 20), (:lapis, 30), (:shell, 150)]
 
 // Ondine's case has 71 pieces, Mirel's has 60 and Saffi's has 50.
 pub fn with_three_cases() -> Courtyard {
-  with_pieces(two_hundred, [[(:gold, 30), (:lapis, 41)], [(:pearl, 60)], [(:glass, 50)]])
+  with_pieces(loose: two_hundred, strung: [
+    [(:gold, 30), (:lapis, 41)],
+    [(:pearl, 60)],
+    [(:glass, 50)],
+  ])
 }
 
-// A case of 80 pieces, of which the first `liked` are what the taste wants.
-fn finished_case(taste: Taste, liked: Int, first_id: Int) -> Case {
+// A larva who's about to leave a case of 80 pieces, of which `liked` are to her taste.
+pub data Finisher { taste: Taste, liked: Int, flies_in: Duration }
+
+fn case_by(finisher: Finisher, first_id: Int) -> Case {
+  taste = finisher.taste
   case_of(List.filled_by(80, index => {
     (around, along) = (index % 8 * 5, 20 + index / 8 * 6)
     wanted = taste.wants(around + 2, along + 3)
     unwanted = if wanted == taste.ground { taste.accent } else { taste.ground }
-    material = if index < liked { wanted } else { unwanted }
+    material = if index < finisher.liked { wanted } else { unwanted }
     Tile { piece: Piece { id: first_id + index, material, width: 5, length: 6 }, around, along }
   }))
 }
 
-// The first commission is for `asked`. Each of these larvae has a taste, a case with so many of its
-// 80 pieces to that taste, and some seconds until she flies.
-pub fn with_finished_cases(pupae: [(Taste, Int, F64)]) -> Courtyard {
-  var larvae = copy first_visit_pupating([]).larvae, cases = copy Hoard().cases
-  for seat, (taste, liked, seconds) in pupae {
-    larvae[seat].jeweler.taste = taste
-    larvae[seat].activity = :pupating
-    larvae[seat].seconds = seconds_to_pupate - seconds
-    cases[seat] = finished_case(taste, liked, seat * 80)
+// They have the first seats, and the first commission is for `asked`.
+pub fn with_finishers(finishers: [Finisher]) -> Courtyard {
+  var larvae = copy with_founders().larvae, worn = copy Hoard().cases
+  for seat, finisher in finishers {
+    larvae[seat].jeweler.taste = finisher.taste
+    pupate(edit larvae[seat], finisher.flies_in)
+    worn[seat] = case_by(finisher, seat * 80)
   }
 
   tastes = [asked, Taste { ..banded, ground: :grit }, Taste { ..banded, accent: :shell }]
   all = json.encode(tastes.map(taste => Commission { taste }))
   commissions = json.try_decode<Commissions>("\{\"all\":{all}}") else panic("two are alike")
-  hoard = Hoard.from_stand_in(Census { basin: [], cases, necklace: [] })
-    else panic("a piece is lost or doubled")
-  Courtyard.from_stand_in(Save { hoard, larvae, commissions }) else panic("the save is unsound")
+  courtyard_from(Save { hoard: hoard_of(worn: worn), larvae, commissions })
 }
