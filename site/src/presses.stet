@@ -4,8 +4,6 @@ import browser
 // Whether each pointer that's down is a mouse, by its id.
 var down = Map<Int, Bool>()
 
-pub live is_any_down = not @down.is_empty()
-
 // How many there have been, since a quick one may be over before a task sees it.
 pub var count = 0
 
@@ -31,4 +29,20 @@ task listen {
     event => if event.buttons == 0 { release(event) } else { press(event) },
     capture: true,
   )
+}
+
+// Pointers are followed from the start, and touches only while the view that has this is on show.
+pub helper watch() {
+  // A finger that the browser has taken for scrolling is no longer a pointer, but it's still down.
+  var is_touched = false
+
+  pub live is_any_down = not @down.is_empty() or @is_touched
+
+  fn note_touch(event: browser.TouchEvent) { @is_touched = not event.touches.is_empty() }
+
+  task listen_for_touches {
+    window.on_touchmove(event => note_touch(event), passive: true)
+    window.on_touchend(event => note_touch(event))
+    window.on_touchcancel(event => note_touch(event))
+  }
 }

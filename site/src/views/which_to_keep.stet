@@ -36,20 +36,14 @@ view Answers() {
   var is_ready = false
   var is_in_sight = Window.is_visible()
 
-  // A finger that the browser has taken for scrolling is no longer a pointer, but it's still down.
-  var is_touched = false
-
-  fn note_touch(event: TouchEvent) { @is_touched = not event.touches.is_empty() }
+  live pressing = presses.watch()
 
   task listen {
     document.on_visibilitychange(_ => @is_in_sight = Window.is_visible())
-    window.on_touchmove(event => note_touch(event), passive: true)
-    window.on_touchend(event => note_touch(event))
-    window.on_touchcancel(event => note_touch(event))
   }
 
   task wait_for_calm {
-    run while @is_in_sight and not presses.is_any_down and not @is_touched
+    run while @is_in_sight and not @pressing.is_any_down
     restart on presses.count
 
     // A busy page may draw the question late, or hear of a press late. A frame comes after both.
