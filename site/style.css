@@ -66,7 +66,7 @@ main .row > button[aria-pressed="true"] { color: var(--primary-foreground); back
   main { grid-template-columns: minmax(0, 1.32fr) minmax(0, 1fr); column-gap: 1.25rem; max-width: 112rem; }
   .courtyard { grid-template-columns: minmax(0, 1fr) 10rem; }
   .courtyard > :is(.dishes, .actions) { grid-column: 1 / -1; }
-  .courtyard > .orders { grid-area: 1 / 2; }
+  .courtyard > .commissions { grid-area: 1 / 2; }
 }
 
 @media (max-width: 56rem) {

@@ -13,9 +13,9 @@ import ./saving
 import ./session
 import ./views/about { About }
 import ./views/basin { Basin }
+import ./views/commission_board { CommissionBoard }
 import ./views/dishes { Dishes }
 import ./views/necklace { Necklace }
-import ./views/orders { Orders }
 import ./views/salvage { SalvageWarning }
 import ./views/unsaved { UnsavedNotice }
 import ./views/which_to_keep { WhichToKeep }
@@ -66,7 +66,7 @@ view Page() {
       <Controls/>
     </header>
     if old_save.is_kept { <SalvageWarning/> }
-    <section class="courtyard" aria-label="Courtyard"><Basin/><Dishes/><Orders/></section>
+    <section class="courtyard" aria-label="Courtyard"><Basin/><Dishes/><CommissionBoard/></section>
     <div class="panels"><Workbench/><Necklace/></div>
     <WhichToKeep/>
     <toasts.ToastList/>

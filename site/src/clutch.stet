@@ -29,7 +29,7 @@ pub fn Clutch.new(hers: Taste, edit rng: Rng) -> Clutch {
 
   var eggs: List<Taste> = [hers]
   while eggs.size < egg_count {
-    egg = hers.passed_on(edit rng)
+    egg = hers.varied(edit rng)
     if not eggs.has(egg) { eggs.push(egg) }
   }
 

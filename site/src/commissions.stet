@@ -60,7 +60,7 @@ fn draw(larvae: [Larva], others: [Commission], edit rng: Rng) -> Commission {
 
   loop {
     near = larvae[rng.below(larvae.size)].jeweler.taste
-    taste = near.passed_on(edit rng).passed_on(edit rng)
+    taste = near.varied(edit rng).varied(edit rng)
     is_taken =
       larvae.any(larva => larva.jeweler.taste == taste) or others.any(other => other.taste == taste)
     if near.changes_from(taste).size == 2 and not is_taken { return Commission { taste } }

@@ -1,4 +1,4 @@
-// How a larva measures pieces against the gaps in its rim, and chooses among them.
+// How a larva measures pieces against the gaps in her rim, and chooses among them.
 import ./case { Case, Tile }
 import ./piece { Piece, shortest_side }
 import ./rim { Gap }

@@ -1,4 +1,4 @@
-// What a larva would like its case to look like.
+// What a larva would like her case to look like.
 import json { Json }
 import random { Rng }
 import ./case { Case, Tile, girth }
@@ -7,7 +7,8 @@ import ./piece { Material, Piece, longest_side, shortest_side }
 pub type Pattern = bands | spiral | stripes | chevrons | tips
 pub Pattern is Json
 
-// Whether it prefers small pieces or large ones.
+// Whether she prefers small pieces or large ones. The page and `Liking` call this her size, but
+// "grain", "fine" and "bold" are in every save, so they stay.
 pub type Grain = fine | bold
 pub Grain is Json
 
@@ -26,7 +27,7 @@ fn is_accented(pattern: Pattern, around: Int, along: Int) -> Bool {
   }
 }
 
-// The material that it wants for a spot on its case.
+// The material that she wants for a spot on her case.
 pub fn Taste.wants(self, around: Int, along: Int) -> Material {
   if is_accented(@pattern, around % girth, along) { @accent } else { @ground }
 }
@@ -40,13 +41,13 @@ const least_area = shortest_side * shortest_side
 const most_area = longest_side * longest_side
 pub const worst_size_error = most_area - least_area
 
-// How far a piece's area is from the one that it likes best.
+// How far a piece's area is from the one that she likes best.
 pub fn Taste.size_error(self, piece: Piece) -> Int {
   area = piece.width * piece.length
   if @grain == :fine { area - least_area } else { most_area - area }
 }
 
-// The percentage of a case's pieces that are what it wanted there, rounded down.
+// The percentage of a case's pieces that are what she wanted there, rounded down.
 pub fn Taste.percent_met(self, case: Case) -> Int? {
   if case.tiles.is_empty() { return none }
   case.tiles.count(tile => @likes(tile)) * 100 / case.tiles.size
@@ -59,6 +60,7 @@ pub spec fn differences(a: Taste, b: Taste) -> Int {
     + Int(a.grain != b.grain)
 }
 
+// The page shows these names. `size` is a Taste's `grain`.
 pub table Liking | label: Str {
   ground         | "Ground"
   accent         | "Accent"
@@ -81,8 +83,8 @@ pub fn Taste.changes_from(self, other: Taste) -> List<Liking> {
   Liking.all.filter(liking => not @shares(other, liking))
 }
 
-pub fn Taste.passed_on(self, edit rng: Rng) -> Taste {
-  // An egg differs from its mother in one liking at most.
+// Draws a new value for one liking, for an egg or a commission. It may come out unchanged.
+pub fn Taste.varied(self, edit rng: Rng) -> Taste {
   claim differences(self, result) <= 1
 
   material = Material.all[rng.below(Material.all.size)]

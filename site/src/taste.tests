@@ -40,7 +40,7 @@ test "over many generations a line comes to like every material and pattern" {
   var rng = random.new(1), taste = banded
   var grounds = Set<Material>(), patterns = Set<Pattern>()
   for _ in 0..300 {
-    taste = taste.passed_on(edit rng)
+    taste = taste.varied(edit rng)
     grounds.add(taste.ground)
     patterns.add(taste.pattern)
   }

@@ -79,7 +79,7 @@ pub fn with_many_tastes(case_count: Size) -> Courtyard {
   var maker = Jeweler { name: names.nth(0), taste: banded }
   for place in 1..=case_count {
     hoard.string(0, maker)
-    taste = maker.taste.passed_on(edit rng)
+    taste = maker.taste.varied(edit rng)
     maker = Jeweler { name: names.nth(place), mother: maker.name, generation: place + 1, taste }
   }
 

@@ -3,7 +3,7 @@ import icons { Icon }
 import ../art/ideal { Ideal }
 import ../taste { Liking, Taste }
 import ../words
-import ./orders { Wanted }
+import ./commission_board { Wanted }
 
 const sentence: List<(Liking, Text)> = [
   (:pattern, " of "), (:accent, " on "), (:ground, ", in "), (:size, " pieces"),

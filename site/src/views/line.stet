@@ -5,9 +5,9 @@ import ../art/tube { Tube }
 import ../session
 import ../whereabouts { Pick, Whereabouts, of_foremother }
 import ../words
+import ./commission_board { Wanted }
 import ./folio { Folio }
 import ./likings { Likings }
-import ./orders { Wanted }
 
 pub view Line(picked: Pick, on.close) {
   // These change seldom, so the line isn't traced again on every frame.

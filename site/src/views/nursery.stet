@@ -3,10 +3,10 @@ import icons { Icon }
 import ../larva { Seat }
 import ../session
 import ../words
+import ./commission_board { CommissionBoard }
 import ./folio { Folio }
 import ./likings { Prospect }
 import ./matchmaker { Matchmaker }
-import ./orders { Orders }
 
 // Time doesn't wait for it. It stays with one larva, so that a choice that comes too late isn't
 // made for her daughter.
@@ -29,7 +29,7 @@ pub view Nursery(seat: Seat, on.close) {
         <button autofocus on.click={@mother = @occupant}>"See {@occupant.name}’s eggs"</button>
       </div>
     }
-    <Orders/>
+    <CommissionBoard/>
   </Folio>
 }
 

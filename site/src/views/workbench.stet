@@ -9,9 +9,9 @@ import ../piece { Material }
 import ../session
 import ../words
 import ./closeup { Closeup }
+import ./commission_board { Wanted }
 import ./line { Line }
 import ./nursery { Nursery }
-import ./orders { Wanted }
 
 const seats: List<Seat> = [0, 1, 2, 3, 4]
 

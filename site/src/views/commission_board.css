@@ -1,4 +1,4 @@
-.orders { container-type: inline-size; z-index: 1; width: 100%; max-width: 46rem; }
+.commissions { container-type: inline-size; z-index: 1; width: 100%; max-width: 46rem; }
 h2 { margin: 0 0 0.35rem; font-size: 1.15rem; }
 ul { display: grid; gap: 0.5rem; margin: 0; padding: 0; }
 

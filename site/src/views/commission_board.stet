@@ -6,10 +6,10 @@ import ../taste { Taste }
 import ../words
 import ./likings { Likings }
 
-pub view Orders(...section) {
+pub view CommissionBoard(...section) {
   live met = session.courtyard.commissions_met()
 
-  <section class="orders" aria-label="Commissions" ...>
+  <section class="commissions" aria-label="Commissions" ...>
     <h2>"Commissions "<small>"{@met} met"</small></h2>
     <ul>
       for commission in session.courtyard.commissions.all key commission.taste {

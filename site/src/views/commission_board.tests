@@ -7,8 +7,11 @@ with test_tabs
 
 const chevrons = "chevrons of gold on glass, in small pieces"
 
-fn open_orders(tab: BrowserTab) -> List<Text> { tab.texts(css(".courtyard .orders .likings")) }
-fn count_met(tab: BrowserTab) -> Text { tab.texts(css(".courtyard .orders h2 small"))[0] }
+fn open_commissions(tab: BrowserTab) -> List<Text> {
+  tab.texts(css(".courtyard .commissions .likings"))
+}
+
+fn count_met(tab: BrowserTab) -> Text { tab.texts(css(".courtyard .commissions h2 small"))[0] }
 
 fn run_until(tab: BrowserTab, case_count: Int) {
   tab.set_frame_rate(10)
@@ -24,26 +27,28 @@ test "the page says how far a case fell short, and counts the one that's good en
     Finisher { taste: asked, liked: 71, flies_in: 1.5s },
     Finisher { taste: asked, liked: 72, flies_in: 2.5s },
   ]))
-  before = open_orders(tab)
+  before = open_commissions(tab)
   expect before.size == 3 and before[0] == chevrons and count_met(tab) == "0 met"
   run_until(tab, 1)
-  expect open_orders(tab) == before and tab.count(css(".shortfall, .seal")) == 0
+  expect open_commissions(tab) == before and tab.count(css(".shortfall, .seal")) == 0
 
   run_until(tab, 2)
   short = "Mirel’s case was 88% to her taste, where 90% is needed."
   expect tab.is_visible("{short} The commission stays open.")
     and tab.texts(css(".shortfall")) == [short]
-  expect open_orders(tab) == before and count_met(tab) == "0 met" and tab.count(css(".seal")) == 0
+  expect open_commissions(tab) == before
+    and count_met(tab) == "0 met"
+    and tab.count(css(".seal")) == 0
 
   run_until(tab, 3)
   expect tab.is_visible("Saffi’s case has met the commission for {chevrons}, and wears its seal.")
   expect count_met(tab) == "1 met" and tab.count(css(".shortfall")) == 0
-  expect open_orders(tab)[0] != chevrons and open_orders(tab)[1..] == before[1..]
+  expect open_commissions(tab)[0] != chevrons and open_commissions(tab)[1..] == before[1..]
 
   start_over(tab)
   expect count_met(tab) == "0 met"
-    and open_orders(tab).size == 3
-    and open_orders(tab)[1..] != before[1..]
+    and open_commissions(tab).size == 3
+    and open_commissions(tab)[1..] != before[1..]
 }
 
 test "a seal stays on its own case when that's moved, after a reload and in the picture" {
