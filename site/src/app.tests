@@ -1,4 +1,5 @@
-import test_tabs { css, open_tab, wait }
+import test_tabs { becomes_true, css, open_tab, wait }
+import ./helpers/visits { cards }
 
 with test_tabs
 
@@ -8,6 +9,23 @@ test "a first visit finds five larvae already at work" {
   before = tab.attribute(css(".basin .larva:first-child"), "transform")
   wait(5s)
   expect tab.attribute(css(".basin .larva:first-child"), "transform") != before
+}
+
+test "the README's steps put a first case on the necklace" {
+  set_time_limit(120s)
+  tab = open_tab("/")
+  tab.set_frame_rate(10)
+  expect tab.is_visible("She likes bands of gold on lapis, in small pieces.")
+  for dish in ["Gold", "Lapis"] {
+    tab.click(dish)
+    tab.click("Scatter a handful")
+  }
+
+  tab.click("Hurry ×4")
+  news = "Ondine has flown and left you her case. Her daughter Isolde has hatched."
+  expect becomes_true(20s, () => tab.is_visible(news))
+  tab.click("Look closer")
+  expect cards(tab) == ["Ondine"]
 }
 
 test "the page fits a phone, and all of it is in sight on a laptop" {
