@@ -50,7 +50,10 @@ pub fn line(her: Jeweler, necklace: [Jewel], unpicked: [Jeweler]) -> List<Genera
   claim every index in 1..result.size { result[index - 1].mother == :known(result[index].jeweler) }
   claim {
     last = result[result.size - 1]
-    count = flown(necklace, unpicked).count(maker => could_be_mother_of(maker, last.jeweler))
+    count = (necklace.map(jewel => jewel.maker) + unpicked).count(maker => {
+      last.jeweler.mother == maker.name and last.jeweler.generation == maker.generation + 1
+    })
+
     count != 1 and last.mother == if count == 0 { :nobody } else { :one_of(count) }
   }
 
